@@ -1,0 +1,1 @@
+# The glue uses Python's standard library alone.

@@ -1,0 +1,9 @@
+﻿From ann@example.org Mon Mar  1 10:00:00 2004
+Subject: First
+
+Text.
+
+From ann@example.org Mon Mar  1 10:00:00 2004
+Subject: Second
+
+Text.
