@@ -1,1 +1,2 @@
 # The glue uses Python's standard library alone.
+# files: src/mime_text.py

@@ -9,7 +9,8 @@ import os
 import re
 from datetime import datetime, timezone
 
-from stet import Caps, Entry, Finding, Mail, Place, Skip, SkipReason
+from mime_text import body, decode_words, header
+from stet import Attachment, Caps, Entry, Finding, Mail, Place, Skip, SkipReason
 
 PEEK_BYTES = 64 << 10  # how much is read to tell whether something is mail
 COMPRESSED = (b"\x1f\x8b", b"BZh", b"\xfd7zXZ", b"PK\x03\x04", b"\x28\xb5\x2f\xfd")
@@ -154,15 +155,17 @@ def read_message(file, start, stop, caps, is_mbox):
 
 
 def decode(message, stored_size):
+    text, attachments = body(message)
     return Mail(
         stored_size=stored_size,
         message_id=header(message, "message-id"),
         in_reply_to=header(message, "in-reply-to"),
         references=header(message, "references"),
-        sender=header(message, "from"),
-        subject=header(message, "subject"),
+        sender=decode_words(header(message, "from")),
+        subject=decode_words(header(message, "subject")),
         unix_seconds=unix_seconds(header(message, "date")),
-        text=(message.get_payload(decode=True) or b"").decode("utf-8", "replace"),
+        text=text,
+        attachments=[Attachment(*each) for each in attachments],
     )
 
 
@@ -175,14 +178,6 @@ def within_caps(mail, caps):
     if len(mail.text.encode()) > caps.text:
         return skipped(SkipReason.text_too_large, mail.message_id)
     return Finding.mail(mail)
-
-
-def header(message, name):
-    """Returns the first header with this name on one line, or "" if there's none."""
-    for key, value in message.raw_items():
-        if key.lower() == name:
-            return " ".join(value.encode("ascii", "surrogateescape").decode("utf-8", "replace").split())
-    return ""
 
 
 def unix_seconds(date):

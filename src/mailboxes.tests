@@ -66,3 +66,34 @@ test "a message at the caps is handed over, and one over any of them is skipped"
     skip(:message_too_large, "<4@x>"),
   ]
 }
+
+fn encoded(file: Str) -> Mail {
+  mails(in_file(read_all(grants.readable("testdata/encodings"), Caps {}), file))[0]
+}
+
+test "encoded words and declared charsets are decoded" {
+  mail = encoded("words.eml")
+  expect mail.sender == "Renée <r@example.org>" and mail.subject == "Café menu and =?utf-8?b?A?="
+  expect mail.text == "пчела\n"
+}
+
+test "text in an unknown charset is read as Windows-1252" {
+  mail = encoded("lying.eml")
+  expect mail.subject == "£5" and mail.text == "naïve\n"
+}
+
+test "HTML becomes text, with its quotes marked" {
+  expect encoded("html.eml").text == "Ann wrote:\n> Fish & chips\nYes\nplease"
+}
+
+test "the plain alternative and forwarded mail are text, and other parts are attachments" {
+  mail = encoded("parts.eml")
+  expect mail.text
+    == "Plain.\n----- Forwarded message -----\nFrom: Bo\nSubject: Inner\n\nPassed on."
+  expect mail.attachments.map(each => "{each.name} {each.size} {each.digest[..8]}")
+    == ["comb.png 3 ba7816bf"]
+}
+
+test "a multipart with no boundary keeps its text" {
+  expect encoded("boundary.eml").text == "No boundary here.\n"
+}

@@ -1,0 +1,124 @@
+"""Turns encoded headers and MIME bodies into plain text. Old mail often lies about its charset."""
+import email.errors
+import email.header
+import hashlib
+import html.parser
+import re
+
+ENCODED_WORD = r"=\?[!->@-~]+\?[bBqQ]\?[ ->@-~]*\?="
+ENCODED_WORDS = re.compile(rf"{ENCODED_WORD}(?:\s+{ENCODED_WORD})*")
+
+
+def to_text(data, charset=None):
+    """Tries the declared charset and then UTF-8. Windows-1252 reads whatever is left."""
+    for name in (charset or "utf-8", "utf-8"):
+        try:
+            text = data.decode(name)
+            text.encode()  # A few codecs can produce half of a surrogate pair.
+            return text
+        except (LookupError, ValueError):
+            pass
+    return data.decode("cp1252", "replace")
+
+
+def header(message, name):
+    """Returns the first header with this name on one line, or "" if there's none."""
+    for key, value in message.raw_items():
+        if key.lower() == name:
+            data = value.encode("utf-8", "surrogateescape")
+            return " ".join(to_text(data, message.get_content_charset()).split())
+    return ""
+
+
+def decode_words(value):
+    """Decodes a header's =?charset?q?words?=, and leaves any that are broken as they are."""
+
+    def decode(match):
+        try:
+            parts = email.header.decode_header(match[0])
+        except email.errors.HeaderParseError:
+            return match[0]
+        return "".join(to_text(data, charset) for data, charset in parts)
+
+    return " ".join(ENCODED_WORDS.sub(decode, value).split())
+
+
+def body(message):
+    """Returns a message's text, and a name, a size and a digest for each of its other parts."""
+    texts, attachments = [], []
+    add_part(message, texts, attachments)
+    return "\n".join(texts).replace("\r\n", "\n"), attachments
+
+
+def add_part(part, texts, attachments):
+    kind = part.get_content_type()
+    if part.is_multipart():
+        inner = part.get_payload()
+        if kind == "multipart/alternative":
+            inner = [each for each in inner if is_plain_text(each)][:1] or inner[-1:]
+        for each in inner:
+            if kind == "message/rfc822":
+                sender, subject = (decode_words(header(each, name)) for name in ("from", "subject"))
+                texts.append(f"----- Forwarded message -----\nFrom: {sender}\nSubject: {subject}\n")
+            add_part(each, texts, attachments)
+        return
+
+    data = part.get_payload(decode=True) or b""
+    is_attached = part.get_content_disposition() == "attachment"
+    # A multipart only gets here if its boundary is broken, and then it's best shown as it is.
+    if not is_attached and kind.startswith(("text/", "multipart/")):
+        text = to_text(data, part.get_content_charset())
+        texts.append(html_to_text(text) if kind == "text/html" else text)
+    else:
+        name = to_text((part.get_filename() or kind).encode("utf-8", "replace"))
+        attachments.append((decode_words(name), len(data), hashlib.sha256(data).hexdigest()))
+
+
+def is_plain_text(part):
+    return part.get_content_type() == "text/plain" and bool(part.get_payload().strip())
+
+
+def html_to_text(source):
+    parser = HtmlText()
+    parser.feed(source)
+    parser.close()
+    parser.end_line()
+    return "\n".join(parser.lines)
+
+
+class HtmlText(html.parser.HTMLParser):
+    """Keeps the text and its line breaks, and marks a blockquote with > as plain mail does."""
+
+    BREAKS = {"blockquote", "br", "div", "h1", "h2", "h3", "li", "p", "pre", "tr"}
+    MAX_MARKS = 20  # so that deep nesting can't multiply the size of the text
+
+    def __init__(self):
+        super().__init__()
+        self.lines, self.pieces, self.quote_depth, self.pre_depth = [], [], 0, 0
+
+    def handle_starttag(self, tag, attrs):
+        self.handle_tag(tag, 1)
+
+    def handle_endtag(self, tag):
+        self.handle_tag(tag, -1)
+
+    def handle_tag(self, tag, step):
+        if tag in self.BREAKS:
+            self.end_line()
+        elif tag in ("td", "th"):
+            self.pieces.append(" ")
+        if tag == "blockquote":
+            self.quote_depth = max(self.quote_depth + step, 0)
+        elif tag == "pre":
+            self.pre_depth = max(self.pre_depth + step, 0)
+
+    def handle_data(self, data):
+        if self.cdata_elem is None:  # It isn't a script or a style.
+            self.pieces.append(data)
+
+    def end_line(self):
+        text, self.pieces = "".join(self.pieces), []
+        marks = "> " * min(self.quote_depth, self.MAX_MARKS)
+        if text.strip():
+            lines = text.splitlines() if self.pre_depth else [" ".join(text.split())]
+            self.lines += [marks + line for line in lines]

@@ -1,0 +1,4 @@
+Subject: Broken
+Content-Type: multipart/mixed; boundary=a
+
+No boundary here.
