@@ -12,9 +12,11 @@ pub data Caps {
 
 // Where something was found. `position` counts from 1 in each file, and is 0 for a whole file.
 pub data Place { file: Text, position: Size }
+Place is Ordered
 
 // An attachment's contents stay behind. Its digest is enough to tell two of them apart.
 pub data Attachment { name: Text, size: Size, digest: Text }
+Attachment is Ordered
 
 // A message's decoded headers and text. A header that's missing is empty.
 pub data Mail {

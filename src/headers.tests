@@ -1,0 +1,40 @@
+test own_id {
+  "<a@x>"                 => "a@x"
+  "<a @x> (added by mta)" => "a@x"
+  "a@x"                   => "a@x"
+  "<>"                    => ""
+  "unknown"               => ""
+  ""                      => ""
+}
+
+test ancestors {
+  "", ""                                       => []
+  "<a> <b>", ""                                => ["a", "b"]
+  "<a>,<b><b> <cut", "<b>"                     => ["a", "b"]
+  "<a>", "<b>"                                 => ["a", "b"]
+  "<a> <b> <c>", "<b>"                         => ["a", "b"]
+  "", "<b>; from <ann@x> on Monday"            => ["b"]
+  "", "Message from Ann <ann@x> of Monday <b>" => ["b"]
+  "", "Ann <ann@x>'s message of Monday, 10:00:00" => []
+}
+
+test address {
+  "Ann Lee <Ann@Example.org>"    => "ann@example.org"
+  "ann at example.org (Ann Lee)" => "ann@example.org"
+  ""                             => ""
+}
+
+test "a topic has no tags or reply marks" {
+  expect topic("RE: [Bees] Re[2]: AW:  Swarm   SEASON")
+    == Topic { name: "swarm season", is_reply: true }
+  expect topic("[Bees] Help") == Topic { name: "help", is_reply: false }
+  expect topic("Reminder: dues") == Topic { name: "reminder: dues", is_reply: false }
+  expect topic("[urgent]") == Topic { name: "[urgent]", is_reply: false }
+  expect topic("Re:") == Topic { name: "", is_reply: true }
+}
+
+test "no header makes these panic" (header: Text) {
+  expect not own_id(header).has(' ')
+  expect ancestors(header, header).all(id => not id.is_empty())
+  _ = (address(header), topic(header))
+}

@@ -1,0 +1,97 @@
+// A message that has passed the size caps, with its headers understood.
+import time
+import ./headers
+import ./mailboxes { Attachment, Caps, Mail, SkipReason }
+
+// When a message was sent. It isn't an optional, since messages sort by it, with the undated last.
+pub data Sent { is_unknown: Bool = false, unix_seconds: UnixSeconds = 0 }
+type UnixSeconds = Int where time.min_millis / 1000 <= it <= time.max_millis / 1000
+
+// What was posted, without the spellings that differ from one archive's copy to another's.
+pub data Post {
+  sent: Sent,
+  id: Text,  // empty if there's none
+  address: Text,
+  topic: Text,
+  text: Text,
+  attachments: List<Attachment>,
+}
+
+pub data Message {
+  post: Post,
+  ancestors: List<Text>,  // the IDs in its reply headers other than its own, with its parent last
+  names_itself: Bool,     // whether those headers also had its own ID
+  has_reply_subject: Bool,
+  sender: Text,
+  subject: Text,
+}
+
+Sent is Ordered
+Post is Ordered
+Message is Ordered
+
+pub fn Sent.moment(self) -> Moment? {
+  if @is_unknown { none } else { Moment.from_seconds(@unix_seconds) }
+}
+
+// Python applies the same caps, but nothing that it hands over is taken on trust.
+pub fn Message.admit(mail: Mail, caps: Caps) -> Message {
+  claim succeeds == is_within(mail, caps)
+
+  if mail.stored_size > caps.message { fail SkipReason.message_too_large }
+  if longest_header(mail) > caps.header { fail SkipReason.header_too_large }
+  if mail.text.size > caps.text { fail SkipReason.text_too_large }
+
+  understand(mail)
+}
+
+spec fn is_within(mail: Mail, caps: Caps) -> Bool {
+  mail.stored_size <= caps.message
+    and mail.text.size <= caps.text
+    and mail.message_id.size <= caps.header
+    and mail.in_reply_to.size <= caps.header
+    and mail.references.size <= caps.header
+    and mail.sender.size <= caps.header
+    and mail.subject.size <= caps.header
+    and mail.attachments.sum(each => each.name.size + each.digest.size) <= caps.header
+}
+
+fn longest_header(mail: Mail) -> Int {
+  ids = max(mail.message_id.size, max(mail.in_reply_to.size, mail.references.size))
+  attachments = mail.attachments.sum(each => each.name.size + each.digest.size)
+  max(max(ids, attachments), max(mail.sender.size, mail.subject.size))
+}
+
+fn understand(mail: Mail) -> Message {
+  id = headers.own_id(mail.message_id)
+  named = headers.ancestors(mail.references, mail.in_reply_to)
+  topic = headers.topic(mail.subject)
+  Message {
+    post: Post {
+      sent: sent_at(mail.unix_seconds),
+      id,
+      address: headers.address(mail.sender),
+      topic: topic.name,
+      text: tidied(mail.text),
+      attachments: mail.attachments,
+    },
+    ancestors: named.filter(each => each != id),
+    names_itself: named.has(id),
+    has_reply_subject: topic.is_reply,
+    sender: mail.sender,
+    subject: mail.subject,
+  }
+}
+
+fn sent_at(unix_seconds: Int?) -> Sent {
+  if unix_seconds is some(given) and UnixSeconds.of(given) is some(seconds) {
+    Sent { unix_seconds: seconds }
+  } else {
+    Sent { is_unknown: true }
+  }
+}
+
+// Drops the spaces at the ends of lines, and the blank lines at the ends of the text.
+fn tidied(text: Str) -> Text {
+  text.lines().map(line => line.trim_end()).join("\n").trim_chars("\n")
+}

@@ -1,0 +1,21 @@
+const caps = Caps { message: 100, header: 8, text: 10 }
+
+test "each size is checked again, in bytes" {
+  at_caps = Mail { stored_size: 100, subject: "éééé", text: "0123456789" }
+  expect Message.admit(at_caps, caps).subject == "éééé"
+  expect Message.admit(Mail { ..at_caps, stored_size: 101 }, caps) fails :message_too_large
+  expect Message.admit(Mail { ..at_caps, subject: "éééé!" }, caps) fails :header_too_large
+  expect Message.admit(Mail { ..at_caps, text: "0123456789!" }, caps) fails :text_too_large
+}
+
+test "a message isn't its own ancestor" {
+  message = Message.admit(Mail { message_id: "<b>", references: "<a> <b>" }, caps)
+  expect message.ancestors == ["a"] and message.names_itself
+}
+
+test "a date that no calendar has is unknown, and sorts last" {
+  expect sent_at(Int.max_value()).moment() is none
+  expect sent_at(-1) < sent_at(0) and sent_at(2_000_000_000) < sent_at(none)
+}
+
+expect tidied("\n  indented \r\n\nlast\t\n\n") == "  indented\n\nlast"
