@@ -1,0 +1,37 @@
+import ./helpers { archive_of, entries_of, mail }
+import ./mailboxes { Attachment, Mail }
+
+test "copies that differ only in spelling are merged, and the fullest is kept" {
+  archive = archive_of([
+    mail("b", 2, subject: "Re: [Bees] Help", text: "Yes.\r\n\r\n", sender: "bo at x (Bo)"),
+    mail("a", 1),
+    mail("b", 2, references: "a", subject: "Re: Help", text: "Yes.", sender: "Bo <bo@x>"),
+  ])
+  expect archive.messages.map(found => found.place.position) == [2, 3]
+  expect archive.duplicates.map(each => (each.place.position, each.original)) == [(1, 1)]
+}
+
+test "messages that share an ID and differ in anything that was posted are both kept" {
+  first = mail("a", 1, text: "Yes.")
+  others = [
+    Mail { ..first, text: "No." },
+    Mail { ..first, sender: "bo@x" },
+    Mail { ..first, subject: "Dues" },
+    Mail { ..first, unix_seconds: 5 },
+    Mail { ..first, attachments: [Attachment { name: "a.png", size: 1, digest: "0f" }] },
+  ]
+  expect archive_of([first, others[each(0..5)]]).messages.size == 2
+}
+
+test "without an ID, duplicates need a date and the same reply headers" {
+  expect archive_of([mail("", 1, "a"), mail("", 1, "b"), mail("", 1, "a")]).messages.size == 2
+  expect archive_of([mail("", none), mail("", none)]).messages.size == 2
+}
+
+test "what Python should have skipped is skipped here" {
+  entries = entries_of([mail("a", 1, text: "too long"), mail("a".repeat(30), 2), mail("c", 3)])
+  archive = Archive.gather(entries, Caps { header: 20, text: 5 })
+  expect archive.messages.map(found => found.message.post.id) == ["c"]
+  expect archive.skipped.map(each => each.skip)
+    == [Skip { reason: :text_too_large, message_id: "<a>" }, Skip { reason: :header_too_large }]
+}

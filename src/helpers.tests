@@ -1,0 +1,31 @@
+// Builds small archives for the other modules' tests.
+import ./archive { Archive }
+import ./mailboxes { Caps, Entry, Mail, Place }
+
+// `id` and `references` are bare words, as in "a" and "a b". `day` counts from 1970.
+pub fn mail(
+  id: Str,
+  day: Int?,
+  references: Str = "",
+  subject: Str = "Help",
+  text: Str = "",
+  sender: Str = "ann@example.org",
+) -> Mail {
+  Mail {
+    message_id: "<{id}>",
+    references: references.words().map(word => "<{word}>").join(" "),
+    unix_seconds: day.map(number => number * 86_400),
+    subject,
+    text,
+    sender,
+  }
+}
+
+pub fn entries_of(mails: [Mail]) -> List<Entry> {
+  List.filled_by(mails.size, at => Entry {
+    place: Place { file: "list.mbox", position: at + 1 },
+    finding: :mail(mails[at]),
+  })
+}
+
+pub fn archive_of(mails: [Mail]) -> Archive { Archive.gather(entries_of(mails), Caps {}) }
