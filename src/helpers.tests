@@ -1,5 +1,6 @@
 // Builds small archives for the other modules' tests.
 import ./archive { Archive }
+import ./forest { Forest }
 import ./mailboxes { Caps, Entry, Mail, Place }
 
 // `id` and `references` are bare words, as in "a" and "a b". `day` counts from 1970.
@@ -29,3 +30,20 @@ pub fn entries_of(mails: [Mail]) -> List<Entry> {
 }
 
 pub fn archive_of(mails: [Mail]) -> Archive { Archive.gather(entries_of(mails), Caps {}) }
+
+pub fn forest_of(mails: [Mail]) -> Forest { Forest.new(archive_of(mails).messages) }
+
+// Lists each link as "child>parent", by ID, with a ? after a gap's.
+pub fn links_of(forest: Forest) -> Text {
+  var links = List<Text>()
+  for child in 0..forest.links.size {
+    parent = forest.parent(child) else continue
+    links.push("{name_of(forest, child)}>{name_of(forest, parent)}")
+  }
+
+  links.join(" ")
+}
+
+pub fn name_of(forest: Forest, node: Size) -> Text {
+  if forest.gap(node) is none { forest.id(node) } else { "{forest.id(node)}?" }
+}
