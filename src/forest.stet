@@ -40,3 +40,5 @@ pub fn Forest.add_gap(edit self, take gap: Gap) -> Node {
 }
 
 pub fn Forest.attach(edit self, child: Node, link: Link) { @links[child] = link }
+
+pub fn Forest.detach(edit self, child: Node) { @links[child] = none }

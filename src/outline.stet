@@ -1,0 +1,56 @@
+// Lays a forest out as indented rows, and checks that no message was lost or repeated on the way.
+import ./forest { Forest, Node }
+
+// A thread starts at each row whose depth is 0.
+pub data Row { node: Node, depth: Size }
+
+// The forest has to have no loops. A gap with no message below it is left out.
+pub fn rows(forest: Forest) -> List<Row> {
+  claim every message in 0..forest.messages.size { result.count(row => row.node == message) == 1 }
+
+  laid_out = depth_first(forest)
+  if not has_each_once(laid_out, forest.messages.size) { panic("a message was lost or repeated") }
+  laid_out
+}
+
+// Uses a stack of its own, since a thread can be as deep as the archive is long.
+fn depth_first(forest: Forest) -> List<Row> {
+  (roots, replies) = families(forest)
+  var laid_out = List<Row>(), stack = roots.reversed().map(node => Row { node, depth: 0 })
+  while stack.pop() is some(row) {
+    laid_out.push(row)
+    for _, node in reverse replies[row.node] { stack.push(Row { node, depth: row.depth + 1 }) }
+  }
+
+  laid_out
+}
+
+// Returns the roots, and each node's replies, oldest first. A gap has no date, so it takes its turn
+// with the first message that leads up to it.
+fn families(forest: Forest) -> (List<Node>, List<List<Node>>) {
+  var roots = List<Node>(), replies = List.filled(forest.links.size, List<Node>())
+  for message in 0..forest.messages.size {
+    var node = message
+    loop {
+      parent = forest.parent(node) else {
+        roots.push(node)
+        break
+      }
+
+      replies[parent].push(node)
+      if forest.gap(parent) is none or replies[parent].size > 1 { break }
+      node = parent
+    }
+  }
+
+  (roots, replies)
+}
+
+fn has_each_once(laid_out: [Row], message_count: Size) -> Bool {
+  var counts = List.filled(message_count, 0)
+  for row in laid_out {
+    if row.node < message_count { counts[row.node] += 1 }
+  }
+
+  counts.all(count => count == 1)
+}
