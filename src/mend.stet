@@ -1,0 +1,23 @@
+// The whole repair, from what Python read to threads that are ready to print.
+import ./archive { Archive, Duplicate, Found, Skipped }
+import ./cycles { Cut }
+import ./forest { Forest }
+import ./mailboxes { Caps, Entry }
+import ./outline { Row }
+import ./recorded
+
+pub data Threads { forest: Forest, rows: List<Row>, cuts: List<Cut> }
+pub data Mended { threads: Threads, duplicates: List<Duplicate>, skipped: List<Skipped> }
+
+pub fn mend(take entries: List<Entry>, caps: Caps) -> Mended {
+  Archive { messages, duplicates, skipped } = Archive.gather(entries, caps)
+  Mended { threads: thread(messages), duplicates, skipped }
+}
+
+fn thread(take messages: List<Found>) -> Threads {
+  var forest = Forest.new(messages)
+  recorded.link(edit forest)
+  cuts = cycles.break_all(edit forest)
+  rows = outline.rows(forest)
+  Threads { forest, rows, cuts }
+}

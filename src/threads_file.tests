@@ -1,0 +1,47 @@
+import ./helpers { entries_of, mail }
+import ./mailboxes { Attachment, Caps, Mail }
+import ./mend
+
+fn written(mails: [Mail]) -> Text {
+  var bytes = List<u8>()
+  write(mend.mend(entries_of(mails), Caps {}).threads, piece => bytes.extend(piece))
+  bytes.into_text() else panic("the file is UTF-8")
+}
+
+test "a thread is indented, with its gaps and links marked" {
+  picture = Attachment { name: "a.png", size: 3, digest: "0f" }
+  mails = [
+    mail("a", 1, text: "One.\n\nTwo."),
+    Mail { ..mail("c", none, "a b", subject: "Dues", sender: ""), attachments: [picture] },
+  ]
+  expect written(mails) == """
+    {"=".repeat(78)}
+    Help
+
+    #1 ann@example.org, 1970-01-02 00:00 UTC
+    | One.
+    |
+    | Two.
+
+        G1 [MISSING message <b>]
+        Follows #1 (recorded by #2)
+
+            #2 (sender unknown), date unknown
+            Reply to G1 (recorded)
+            Subject: Dues
+            Attachment, not shown: a.png (3 bytes)
+
+
+    """
+}
+
+test "a message can't forge a heading or reach the terminal" {
+  text = written([mail("a", 1, subject: "x\n#2 bo", text: "\u{1b}[2J\r#3 cy\n#4 di")])
+  expect text.lines().count(line => line.starts_with("#")) == 1
+  expect not text.has(0x1b) and not text.has('\r')
+}
+
+test "the indent stops growing, and replies still name their parents" {
+  chain = List.filled_by(20, at => mail("m{at}", at, if at == 0 { "" } else { "m{at - 1}" }))
+  expect written(chain).contains("\n{" ".repeat(48)}Reply to #19 (recorded)\n")
+}

@@ -1,0 +1,23 @@
+// Words that the threads and the report share.
+import printf
+import time
+import ./forest { Forest, Node }
+import ./message { Sent }
+
+// Messages are #1, #2 and so on, and gaps are G1, G2 and so on.
+pub fn label(forest: Forest, node: Node) -> Text {
+  if forest.gap(node) is none { "#{node + 1}" } else { "G{node - forest.messages.size + 1}" }
+}
+
+// Text from a stranger can't start a line of its own, or send commands to a terminal.
+pub fn safe(text: Str) -> Text { printf.replace_control_chars(text.replace("\t", "    ")) }
+
+pub fn safe_or(text: Str, if_empty: Str) -> Text {
+  if text.is_empty() { if_empty } else { safe(text) }
+}
+
+pub fn date(sent: Sent) -> Text {
+  moment = sent.moment() else return "date unknown"
+  clock = time.time_of_day(moment)
+  "{time.date(moment)} {clock.hour.zero_pad(2)}:{clock.minute.zero_pad(2)} UTC"
+}
