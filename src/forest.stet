@@ -33,6 +33,17 @@ pub fn Forest.id(self, node: Node) -> Str {
 
 pub fn Forest.parent(self, node: Node) -> Node? { @links[node]?.parent }
 
+// Returns the messages that use each ID.
+pub fn Forest.holders(self) -> Map<Text, List<Node>> {
+  var holders = Map<Text, List<Node>>()
+  for node, found in @messages {
+    id = found.message.post.id
+    if not id.is_empty() { holders.get_or_insert(id, []).push(node) }
+  }
+
+  holders
+}
+
 pub fn Forest.add_gap(edit self, take gap: Gap) -> Node {
   @gaps.push(gap)
   @links.push(none)

@@ -1,12 +1,13 @@
 // mend-threads ARCHIVES OUT
 //
-// Reads the mail in the folder ARCHIVES, and writes its conversations to the folder OUT.
+// Reads the mail in the folder ARCHIVES, and writes threads.txt and report.txt to the folder OUT.
 import cli
 import grants
 import io
 import system
 import ./mailboxes { Caps }
 import ./mend { Mended }
+import ./report_file
 import ./threads_file
 
 // Rebuilds the conversations in a folder of mailing list archives.
@@ -23,12 +24,14 @@ fn are_apart(archives: Path, out: Path) -> Bool {
   not io.is_within(out, archives) and not io.is_within(archives, out)
 }
 
-fn save(mended: Mended, out: Path) {
+fn save(mended: Mended, caps: Caps, out: Path) {
   io.make_folders(out)
   io.save_with("{out}/threads.txt", add => threads_file.write(mended.threads, add))
+  io.save_with("{out}/report.txt", add => report_file.write(mended, caps, add))
 }
 
-fn run(options: Options) {
+// Returns the exit code, which is 1 if anything was skipped.
+fn run(options: Options) -> u8 {
   is_safe = are_apart(options.archives.path(), options.out.path()) catch e {
     fail Failure.read_failed("{e}")
   }
@@ -41,7 +44,9 @@ fn run(options: Options) {
   }
 
   mended = mend.mend(entries, caps)
-  save(mended, options.out.path()) catch e { fail Failure.write_failed("{e}") }
+  save(mended, caps, options.out.path()) catch e { fail Failure.write_failed("{e}") }
+  Console.print(report_file.summary(mended))
+  if mended.skipped.is_empty() { 0 } else { 1 }
 }
 
 fn report_error(exit_code: u8, message: Str) -> u8 {
@@ -51,12 +56,10 @@ fn report_error(exit_code: u8, message: Str) -> u8 {
 fn main() -> u8 {
   options = cli.read<Options>("mend-threads") catch e { return cli.report(e) }
   run(options) catch failure {
-    return match failure {
+    match failure {
       :overlapping_folders => report_error(2, "neither ARCHIVES nor OUT may be inside the other")
       :read_failed(message) => report_error(2, message)
       :write_failed(message) => report_error(3, message)
     }
   }
-
-  0
 }

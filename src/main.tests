@@ -2,12 +2,14 @@
 import server/scenarios { CommandResult, read_file, run_command }
 
 fn with_tool(scene: fn()) {
-  scenarios.run(main, autostart: false, files: [("testdata/caps/keep", ""), ("taken", "")], scene)
+  scenarios.run(main, autostart: false, files: [("testdata/caps/keep", "")], scene)
 }
 
-test "the threads are saved" with scenarios {
+test "the threads and the report are saved" with scenarios {
   with_tool(() => {
-    expect run_command("testdata/caps out").exit_code == 0
+    expect run_command("testdata/caps out")
+      == CommandResult { stdout: "4 messages in 4 threads, 0 duplicates merged, 0 skipped.\n" }
+    expect read_file("out/report.txt") is some(report) and report.contains("sizes.mbox, message 4")
     expect read_file("out/threads.txt") is some(threads) and threads.contains("#4 ")
   })
 }

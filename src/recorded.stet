@@ -2,7 +2,7 @@
 import ./forest { Forest, Gap, Link, Node }
 
 pub fn link(edit forest: Forest) {
-  var nodes = Nodes.of(forest)
+  var nodes = Nodes { holders: forest.holders(), gaps: Map() }
 
   // A message's own headers come first, since it knows its parent better than its replies do.
   for child in 0..forest.messages.size {
@@ -35,12 +35,6 @@ fn link_ancestors(edit forest: Forest, edit nodes: Nodes, witness: Node) {
 
 // Finds the node that an ID leads to.
 type Nodes { holders: Map<Text, List<Node>>, gaps: Map<Text, Node> }
-
-fn Nodes.of(forest: Forest) -> Nodes {
-  var holders = Map<Text, List<Node>>()
-  for node, found in forest.messages { holders.get_or_insert(found.message.post.id, []).push(node) }
-  Nodes { holders, gaps: Map() }
-}
 
 // Adds a gap the first time that an ID doesn't lead to exactly one message.
 fn Nodes.find(edit self, edit forest: Forest, id: Str) -> Node {

@@ -23,6 +23,12 @@ printf 'From a Mon Mar  1 10:00:00 2004\nSubject: Hello\n\nText.\n' > archives/l
 expect_exit 0 "$PROGRAM" archives results
 expect_text results/threads.txt '| Text.'
 
+ln -s list.mbox archives/link
+mkfifo archives/pipe
+expect_exit 1 "$PROGRAM" archives results
+expect_text out '1 message in 1 thread, 0 duplicates merged, 2 skipped.'
+expect_text results/report.txt "pipe: it's a link or a special file"
+
 expect_exit 2 "$PROGRAM" missing results
 expect_exit 2 "$PROGRAM" archives/list.mbox results
 

@@ -1,0 +1,127 @@
+// Writes report.txt, which explains each repair and says where each message came from.
+import ./archive { Skipped }
+import ./cycles { Cut }
+import ./forest { Forest, Node }
+import ./headers
+import ./mailboxes { Caps, Place, SkipReason }
+import ./mend { Mended }
+import ./wording { label, safe }
+
+data Section { title: Str, lines: List<Text> }
+
+pub fn write<E>(mended: Mended, caps: Caps, add: fn([u8]) fails E) {
+  add("{summary(mended)}\nThe labels are those in threads.txt. Dates are in UTC.\n")
+  for section in sections(mended, caps) {
+    add("\n{section.title} ({section.lines.size.with_commas()})\n")
+    for line in section.lines { add("  {line}\n") }
+  }
+}
+
+pub fn summary(mended: Mended) -> Text {
+  messages = mended.threads.forest.messages.size.with_noun("message")
+  threads = mended.threads.rows.count(row => row.depth == 0).with_noun("thread")
+  duplicates = mended.duplicates.size.with_noun("duplicate")
+  "{messages} in {threads}, {duplicates} merged, {mended.skipped.size.with_commas()} skipped."
+}
+
+fn sections(mended: Mended, caps: Caps) -> List<Section> {
+  forest = mended.threads.forest
+  duplicates = mended.duplicates.map(each => {
+    "{place(each.place)} is a copy of {label(forest, each.original)}"
+  })
+
+  [
+    Section { title: "Skipped", lines: mended.skipped.map(each => skip_line(each, caps)) },
+    Section { title: "Duplicates merged", lines: duplicates },
+    Section { title: "Different messages with one ID, all kept", lines: shared_ids(forest) },
+    Section { title: "Gaps", lines: gaps(mended) },
+    Section { title: "Links recorded by another message", lines: borrowed_links(forest) },
+    Section { title: "Loops broken", lines: loops(forest, mended.threads.cuts) },
+    Section { title: "Where each message came from", lines: sources(forest) },
+  ]
+}
+
+fn place(found: Place) -> Text {
+  if found.position == 0 { return safe(found.file) }
+  "{safe(found.file)}, message {found.position}"
+}
+
+fn labels(forest: Forest, nodes: [Node], separator: Str) -> Text {
+  nodes.map(node => label(forest, node)).join(separator)
+}
+
+fn skip_line(skipped: Skipped, caps: Caps) -> Text {
+  id = headers.own_id(skipped.skip.message_id)
+  named = if id.is_empty() { "" } else { " <{safe(id)}>" }
+  "{place(skipped.place)}{named}: {why_skipped(skipped.skip.reason, caps)}"
+}
+
+fn why_skipped(reason: SkipReason, caps: Caps) -> Text {
+  match reason {
+    :message_too_large => "it's over the cap of {caps.message.with_commas()} bytes"
+    :header_too_large => "a header is over the cap of {caps.header.with_commas()} bytes"
+    :text_too_large => "its text is over the cap of {caps.text.with_commas()} bytes"
+    :not_mail => "this isn't mail (any messages further down the file were read)"
+    :compressed => "it's compressed, so put an unpacked copy in the folder"
+    :not_a_file => "it's a link or a special file, which is never opened"
+    :unreadable(why) => "it couldn't be read ({safe(why)})"
+  }
+}
+
+fn shared_ids(forest: Forest) -> List<Text> {
+  forest.holders().filter_map((id, nodes) => {
+    if nodes.size > 1 { "<{safe(id)}> is used by {labels(forest, nodes, ", ")}" } else { none }
+  })
+}
+
+fn gaps(mended: Mended) -> List<Text> {
+  forest = mended.threads.forest
+  skipped_ids = Set.of(mended.skipped.map(each => headers.own_id(each.skip.message_id)))
+  mended.threads.rows.filter_map(row => {
+    gap = try forest.gap(row.node)
+    why = if not gap.holders.is_empty() {
+      "could be any of {labels(forest, gap.holders, ", ")}"
+    } else if skipped_ids.has(gap.id) {
+      "was skipped"
+    } else {
+      "isn't in the archives"
+    }
+
+    "{label(forest, row.node)} stands for <{safe(gap.id)}>, which {why}"
+  })
+}
+
+fn borrowed_links(forest: Forest) -> List<Text> {
+  var lines = List<Text>()
+  for child, link in forest.links {
+    if link is some(made) and made.basis is :references_of(witness, _) {
+      pair = labels(forest, [child, made.parent], " follows ")
+      lines.push("{pair} in the References of {label(forest, witness)}")
+    }
+  }
+
+  lines
+}
+
+fn loops(forest: Forest, cuts: [Cut]) -> List<Text> {
+  var lines = cuts.map(cut => {
+    (child, parent) = (label(forest, cut.members[0]), label(forest, cut.link.parent))
+    circle = "{labels(forest, cut.members, " -> ")} -> {child}"
+    "{circle} was a loop of replies, so {child} no longer follows {parent}"
+  })
+
+  for node, found in forest.messages {
+    if found.message.names_itself {
+      lines.push("{label(forest, node)} named its own ID as an ancestor, which was ignored")
+    }
+  }
+
+  lines
+}
+
+fn sources(forest: Forest) -> List<Text> {
+  List.filled_by(forest.messages.size, node => {
+    id = if forest.id(node).is_empty() { "(no ID)" } else { "<{safe(forest.id(node))}>" }
+    "{label(forest, node)} {id} is {place(forest.messages[node].place)}"
+  })
+}

@@ -1,0 +1,34 @@
+import ./helpers { entries_of, mail }
+import ./mailboxes { Mail }
+import ./mend
+
+fn written(mails: [Mail]) -> Text {
+  caps = Caps { text: 100 }
+  var bytes = List<u8>()
+  write(mend.mend(entries_of(mails), caps), caps, piece => bytes.extend(piece))
+  bytes.into_text() else panic("the file is UTF-8")
+}
+
+test "skips, duplicates and the gaps that they leave are explained" {
+  big = mail("big", 2, text: "x".repeat(101))
+  report = written([mail("a", 1), mail("a", 1), big, mail("c", 3, "a lost big")])
+  expect report.starts_with("2 messages in 1 thread, 1 duplicate merged, 1 skipped.\n")
+  expect report.contains("list.mbox, message 3 <big>: its text is over the cap of 100 bytes\n")
+  expect report.contains("list.mbox, message 2 is a copy of #1\n")
+  expect report.contains("G1 stands for <big>, which was skipped\n")
+  expect report.contains("G2 stands for <lost>, which isn't in the archives\n")
+  expect report.contains("G2 follows #1 in the References of #2\n")
+  expect report.contains("#2 <c> is list.mbox, message 4\n")
+}
+
+test "loops are explained" {
+  report = written([mail("a", 1, "b"), mail("b", 2, "a"), mail("c", 3, "c")])
+  expect report.contains("#1 -> #2 -> #1 was a loop of replies, so #1 no longer follows #2\n")
+  expect report.contains("#3 named its own ID as an ancestor")
+}
+
+test "a shared ID is listed, and messages with no ID don't share one" {
+  report = written([mail("a", 1), mail("a", 2), mail("", 3), mail("", 4, "a")])
+  expect report.contains("all kept (1)\n  <a> is used by #1, #2\n")
+  expect report.contains("G1 stands for <a>, which could be any of #1, #2\n")
+}
