@@ -4,7 +4,7 @@ import ./forest { Forest, Node }
 // A thread starts at each row whose depth is 0.
 pub data Row { node: Node, depth: Size }
 
-// The forest has to have no loops. A gap with no message below it is left out.
+// The forest has to have no loops. A gap with no parent and no replies is left out.
 pub fn rows(forest: Forest) -> List<Row> {
   claim every message in 0..forest.messages.size { result.count(row => row.node == message) == 1 }
 
@@ -29,17 +29,20 @@ fn depth_first(forest: Forest) -> List<Row> {
 // with the first message that leads up to it.
 fn families(forest: Forest) -> (List<Node>, List<List<Node>>) {
   var roots = List<Node>(), replies = List.filled(forest.links.size, List<Node>())
-  for message in 0..forest.messages.size {
-    var node = message
-    loop {
+  var is_placed = List.filled(forest.links.size, false)
+  for start in 0..forest.links.size {
+    if forest.gap(start) is not none and forest.parent(start) is none { continue }
+
+    var node = start
+    while not is_placed[node] {
+      is_placed[node] = true
       parent = forest.parent(node) else {
         roots.push(node)
         break
       }
 
       replies[parent].push(node)
-      if forest.gap(parent) is none or replies[parent].size > 1 { break }
-      node = parent
+      if forest.gap(parent) is not none { node = parent }
     }
   }
 

@@ -25,7 +25,7 @@ pub fn write<E>(threads: Threads, add: fn([u8]) fails E) {
 
 fn first_message(forest: Forest, thread: [Row]) -> read Message {
   row = thread.first_where(row => forest.gap(row.node) is none)
-    else panic("a gap is only laid out above a message")
+    else panic("every thread has a message")
   forest.messages[row.node].message
 }
 
