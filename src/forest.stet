@@ -44,6 +44,18 @@ pub fn Forest.holders(self) -> Map<Text, List<Node>> {
   holders
 }
 
+// Whether two messages are one, or versions of one post, as when a list added a footer to a copy.
+pub fn Forest.is_same_post(self, a: Node, b: Node) -> Bool {
+  first = @messages[a].message.post
+  second = @messages[b].message.post
+  has_identity = not first.id.is_empty() and not first.sent.is_unknown
+  a == b
+    or (has_identity
+      and first.id == second.id
+      and first.sent == second.sent
+      and first.address == second.address)
+}
+
 pub fn Forest.add_gap(edit self, take gap: Gap) -> Node {
   @gaps.push(gap)
   @links.push(none)

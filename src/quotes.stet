@@ -1,0 +1,141 @@
+// Tells a message's own words from those that it quotes, and finds who wrote the quoted ones.
+import xxh
+import ./forest { Forest, Node }
+
+// Quotes are matched by runs of this many words, so it doesn't matter how they were wrapped.
+pub const passage_words = 6
+
+// `quoted` is the first level of quoting, since deeper levels come from earlier ancestors. Neither
+// list has signatures, list footers or forwarded mail.
+data Parts { own: Words, quoted: Words, has_attribution: Bool }
+
+// Words with a space after each, and the offset at which each starts.
+data Words { text: Text = "", starts: List<Size> = [] }
+
+fn Words.add_line(edit self, line: Str) {
+  for word in line.words() {
+    if word.bytes.any(byte => byte.is_letter() or byte.is_digit() or byte >= 0x80) {
+      @starts.push(@text.size)
+      @text.add(word)
+      @text.push(' ')
+    }
+  }
+}
+
+// Returns a hash for each passage, in the order of their first words.
+fn Words.passages(self) -> List<u64> {
+  List.filled_by(max(@starts.size - passage_words + 1, 0), first => {
+    end = @starts.get(first + passage_words) else @text.size
+    xxh.xxh64(@text.bytes[@starts[first]..end])
+  })
+}
+
+fn parts_of(text: Str) -> Parts {
+  var own = Words {}, quoted = Words {}, has_attribution = false
+
+  // Outlook marks no lines, and puts each earlier message below a divider.
+  var dividers = 0, has_own_ended = false, has_quote_ended = false
+  lines = text.lines()
+  for at, line in lines {
+    (marks, rest) = without_marks(line)
+    if marks == 0 and is_divider(rest, lines.get(at + 1) else "") {
+      dividers += 1
+      has_attribution = true
+    } else if marks == 0 and is_forward(rest) {
+      break
+    } else if marks + dividers == 0 {
+      if is_footer(rest) { has_own_ended = true }
+      if is_attribution(rest) {
+        has_attribution = true
+      } else if not has_own_ended {
+        own.add_line(rest)
+      }
+    } else if marks + dividers == 1 {
+      if is_footer(rest) or is_forward(rest) or is_divider(rest, "") { has_quote_ended = true }
+      is_heading = is_attribution(rest) or (dividers == 1 and is_copied_header(rest))
+      if not has_quote_ended and not is_heading { quoted.add_line(rest) }
+    }
+  }
+
+  Parts { own, quoted, has_attribution }
+}
+
+const quote_marks = ascii_set("> \t")
+
+fn without_marks(line: Str) -> (Size, Str) {
+  end = line.bytes.skip(0, quote_marks)
+  (line[..end].count(">"), line[end..])
+}
+
+fn is_divider(line: Str, next_line: Str) -> Bool {
+  is_banner(line, "original message")
+    or (line.starts_with("____") and next_line.starts_with("From:"))
+}
+
+fn is_forward(line: Str) -> Bool { is_banner(line, "forwarded message") }
+
+fn is_banner(line: Str, words: Str) -> Bool {
+  line.starts_with("--") and line.lower_ascii().contains(words)
+}
+
+fn is_footer(line: Str) -> Bool { line == "--" or line.starts_with("________") }
+
+fn is_attribution(line: Str) -> Bool {
+  line.ends_with(":") and ["wrote", "writes", "schrieb", "écrit"].any(verb => line.contains(verb))
+}
+
+fn is_copied_header(line: Str) -> Bool {
+  ["From:", "Sent:", "Date:", "To:", "Cc:", "Subject:"].any(name => line.starts_with(name))
+}
+
+// What a message quotes. Each source is the only post in the archive that wrote some of it.
+pub data Quotation { has_attribution: Bool = false, words: Size = 0, sources: List<Source> = [] }
+pub data Source { writer: Node, words: Size }
+
+type Writer = nobody | one(Node) | several
+
+// Returns a Quotation for each of these messages. A passage that several posts wrote, such as a
+// common error message, points to none of them.
+pub fn trace_all(forest: Forest, quoters: [Node]) -> List<Quotation> {
+  // Only the passages that these messages quote are indexed, which is far fewer than all.
+  var writers = Map<u64, Writer>()
+  for node in quoters {
+    for passage in parts_at(forest, node).quoted.passages() { writers[passage] = :nobody }
+  }
+
+  for node in 0..forest.messages.size {
+    for passage in parts_at(forest, node).own.passages() {
+      edit writer = writers.get(passage) else continue
+      writer = match writer {
+        :nobody => :one(node)
+        :one(first) if forest.is_same_post(first, node) => :one(first)
+        :one(_) | :several => :several
+      }
+    }
+  }
+
+  quoters.map(node => quotation(parts_at(forest, node), node, writers))
+}
+
+fn parts_at(forest: Forest, node: Node) -> Parts {
+  parts_of(forest.messages[node].message.post.text)
+}
+
+fn quotation(parts: Parts, quoter: Node, writers: Map<u64, Writer>) -> Quotation {
+  // Passages overlap, so this keeps where each writer's last one ended, and counts a word once.
+  var tallies = Map<Node, (Size, Size)>()
+  for first, passage in parts.quoted.passages() {
+    if writers[passage] is :one(writer) and writer != quoter {
+      edit tally = tallies.get_or_insert(writer, (0, 0))
+      (words, counted_to) = tally
+      end = first + passage_words
+      tally = (words + end - max(first, counted_to), end)
+    }
+  }
+
+  Quotation {
+    has_attribution: parts.has_attribution,
+    words: parts.quoted.starts.size,
+    sources: tallies.map((writer, tally) => Source { writer, words: tally.0 }),
+  }
+}
