@@ -21,6 +21,7 @@ pub fn break_all(edit forest: Forest) -> List<Cut> {
 }
 
 table trust(basis: Basis) -> Int {
+  :guessed(_)          => 0
   :references_of(_, _) => 1
   :own_headers         => 2
 }

@@ -1,5 +1,6 @@
 // The messages, the gaps that stand in for absent ones, and who replies to whom.
 import ./archive { Found }
+import ./evidence { Evidence }
 
 // The messages come first, in the archive's order, and then the gaps.
 pub type Node = Size
@@ -11,6 +12,9 @@ pub data Gap { id: Text, holders: List<Node> }
 pub type Basis =
   | own_headers
   | references_of(witness: Node, at: Size)  // the child is this message's ancestor number `at`
+  | guessed(Guess)
+
+pub type Guess = quotation(Evidence)
 
 pub data Link { parent: Node, basis: Basis }
 

@@ -2,11 +2,12 @@
 import ./archive { Archive, Duplicate, Found, Skipped }
 import ./cycles { Cut }
 import ./forest { Forest }
+import ./guesses { Loose }
 import ./mailboxes { Caps, Entry }
 import ./outline { Row }
 import ./recorded
 
-pub data Threads { forest: Forest, rows: List<Row>, cuts: List<Cut> }
+pub data Threads { forest: Forest, rows: List<Row>, cuts: List<Cut>, loose: List<Loose> }
 pub data Mended { threads: Threads, duplicates: List<Duplicate>, skipped: List<Skipped> }
 
 pub fn mend(take entries: List<Entry>, caps: Caps) -> Mended {
@@ -17,7 +18,8 @@ pub fn mend(take entries: List<Entry>, caps: Caps) -> Mended {
 fn thread(take messages: List<Found>) -> Threads {
   var forest = Forest.new(messages)
   recorded.link(edit forest)
+  loose = guesses.link(edit forest)
   cuts = cycles.break_all(edit forest)
   rows = outline.rows(forest)
-  Threads { forest, rows, cuts }
+  Threads { forest, rows, cuts, loose }
 }

@@ -1,7 +1,9 @@
 // Writes report.txt, which explains each repair and says where each message came from.
 import ./archive { Skipped }
 import ./cycles { Cut }
-import ./forest { Forest, Node }
+import ./evidence { Doubt, Evidence, Timing }
+import ./forest { Forest, Guess, Node }
+import ./guesses { Loose }
 import ./headers
 import ./mailboxes { Caps, Place, SkipReason }
 import ./mend { Mended }
@@ -30,12 +32,15 @@ fn sections(mended: Mended, caps: Caps) -> List<Section> {
     "{place(each.place)} is a copy of {label(forest, each.original)}"
   })
 
+  loose = mended.threads.loose.map(each => loose_line(forest, each))
   [
     Section { title: "Skipped", lines: mended.skipped.map(each => skip_line(each, caps)) },
     Section { title: "Duplicates merged", lines: duplicates },
     Section { title: "Different messages with one ID, all kept", lines: shared_ids(forest) },
     Section { title: "Gaps", lines: gaps(mended) },
     Section { title: "Links recorded by another message", lines: borrowed_links(forest) },
+    Section { title: "Links guessed", lines: guessed_links(forest) },
+    Section { title: "Likely replies left unlinked", lines: loose },
     Section { title: "Loops broken", lines: loops(forest, mended.threads.cuts) },
     Section { title: "Where each message came from", lines: sources(forest) },
   ]
@@ -101,6 +106,56 @@ fn borrowed_links(forest: Forest) -> List<Text> {
   }
 
   lines
+}
+
+fn guessed_links(forest: Forest) -> List<Text> {
+  var lines = List<Text>()
+  for child, link in forest.links {
+    if link is some(made) and made.basis is :guessed(guess) {
+      pair = labels(forest, [child, made.parent], " probably replies to ")
+      lines.push("{pair}: {why_guessed(guess)}")
+    }
+  }
+
+  lines
+}
+
+fn why_guessed(guess: Guess) -> Text {
+  match guess {
+    :quotation(found) => describe(found)
+  }
+}
+
+fn describe(found: Evidence) -> Text {
+  subject = if found.is_same_topic { "the subjects match" } else { "the subjects don't match" }
+  words = "{found.matched_words} of its {found.quoted_words} quoted words are that post's alone"
+  "{words}, {subject}, and {describe_timing(found.timing)}"
+}
+
+table describe_timing(timing: Timing) -> Text {
+  :soon_after => "it came within {evidence.window_days} days"
+  :long_after => "it came over {evidence.window_days} days later"
+  :before     => "it came first"
+  :unknown    => "a date is unknown"
+}
+
+fn loose_line(forest: Forest, loose: Loose) -> Text {
+  why: Text = match loose.why {
+    :quotes_nothing => "quotes nothing, and a subject is never enough"
+    :no_source => "quotes no passage that just one other post wrote"
+    :tied_sources => "quotes several posts equally"
+    :doubted(source, found, doubt) =>
+      "quotes {label(forest, source)}, but {describe_doubt(doubt)}: {describe(found)}"
+  }
+
+  "{label(forest, loose.node)} {why}"
+}
+
+table describe_doubt(doubt: Doubt) -> Str {
+  :not_a_reply                     => "nothing marks it as a reply"
+  :sent_before or :sent_long_after => "the dates don't fit"
+  :too_few_words                   => "the quote is too short"
+  :mostly_other_words              => "most of the quote is from elsewhere"
 }
 
 fn loops(forest: Forest, cuts: [Cut]) -> List<Text> {

@@ -32,3 +32,15 @@ test "a shared ID is listed, and messages with no ID don't share one" {
   expect report.contains("all kept (1)\n  <a> is used by #1, #2\n")
   expect report.contains("G1 stands for <a>, which could be any of #1, #2\n")
 }
+
+test "guesses are explained, and so are replies that were left alone" {
+  report = written([
+    mail("a", 1, text: "My bees are hanging in a tree."),
+    mail("b", 2, subject: "Re: Help", text: "> Oh. My bees are hanging in a tree."),
+    mail("c", 3, subject: "Re: Help"),
+    mail("d", 4, subject: "Re: Dues", text: "> My bees are hanging in a tree."),
+  ])
+  expect report.contains("#2 probably replies to #1: 7 of its 8 quoted words are that post's alone")
+  expect report.contains("#3 quotes nothing, and a subject is never enough\n")
+  expect report.contains("#4 quotes #1, but the quote is too short: 7 of its 7 quoted words")
+}

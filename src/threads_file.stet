@@ -66,5 +66,6 @@ fn link_line(forest: Forest, link: Link) -> Text {
   match link.basis {
     :own_headers => "Reply to {parent} (recorded)"
     :references_of(witness, _) => "Follows {parent} (recorded by {label(forest, witness)})"
+    :guessed(_) => "Probably a reply to {parent} (GUESS)"
   }
 }

@@ -45,3 +45,9 @@ test "the indent stops growing, and replies still name their parents" {
   chain = List.filled_by(20, at => mail("m{at}", at, if at == 0 { "" } else { "m{at - 1}" }))
   expect written(chain).contains("\n{" ".repeat(48)}Reply to #19 (recorded)\n")
 }
+
+test "a guess is marked" {
+  asked = "My bees are hanging in a tree."
+  text = written([mail("a", 1, text: asked), mail("b", 2, subject: "Re: Help", text: "> {asked}")])
+  expect text.contains("\n    Probably a reply to #1 (GUESS)\n") and not text.contains("recorded")
+}

@@ -1,0 +1,43 @@
+// How much it takes to guess that one message replies to another.
+
+pub const window_days = 90
+
+// When the reply was sent, compared with the likely parent.
+pub type Timing = soon_after | long_after | before | unknown
+
+pub data Evidence {
+  looks_like_reply: Bool,  // its subject has "Re:", or its text has a line such as "Ann wrote:"
+  is_same_topic: Bool,
+  timing: Timing,
+  quoted_words: Size,
+  matched_words: Size,  // those of them that the likely parent wrote, and no other post did
+}
+
+pub type Doubt = not_a_reply | sent_before | sent_long_after | too_few_words | mostly_other_words
+
+pub fn timing(parent: Moment?, reply: Moment?) -> Timing {
+  (some(asked), some(answered)) = (parent, reply) else return :unknown
+  if answered < asked { return :before }
+  if answered - asked <= 24h * window_days { :soon_after } else { :long_after }
+}
+
+// A longer quote makes up for a changed subject or an unknown date.
+table words_needed(is_same_topic: Bool, when: Timing) -> Int {
+  true  | :soon_after => 6
+  true  | _           => 20
+  false | :soon_after => 20
+  false | _           => 40
+}
+
+// Returns why this isn't enough for a guess, or none if it is.
+pub fn Evidence.doubt(self) -> Doubt? {
+  if not @looks_like_reply { return :not_a_reply }
+  if @timing is :before { return :sent_before }
+  if @timing is :long_after { return :sent_long_after }
+  if @matched_words < words_needed(@is_same_topic, @timing) { return :too_few_words }
+
+  // Otherwise the real parent is probably missing, and this post only has a phrase in common with
+  // it.
+  if @matched_words * 3 < @quoted_words { return :mostly_other_words }
+  none
+}

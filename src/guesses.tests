@@ -1,0 +1,54 @@
+import ./helpers { forest_of, links_of, mail }
+import ./mailboxes { Mail }
+import ./recorded
+
+fn guessed(mails: [Mail]) -> (Text, List<NoGuess>) {
+  var forest = forest_of(mails)
+  recorded.link(edit forest)
+  loose = link(edit forest)
+  (links_of(forest), loose.map(each => each.why))
+}
+
+const swarm = "My bees are hanging in a tree."
+const honey = "My honey has set in the jars."
+
+fn reply(day: Int, text: Str) -> Mail { mail("r", day, subject: "Re: Help", text: text) }
+
+test "a reply joins the Help that it quotes, and not the latest one" {
+  mails = [mail("a", 1, text: swarm), mail("b", 2, text: honey), reply(3, "> {swarm}")]
+  expect guessed(mails) == ("r>a", [])
+}
+
+test "a title and a date alone join nothing" {
+  mails = [mail("a", 1, text: swarm), mail("b", 1, text: honey), reply(1, "Try a box.")]
+  expect guessed(mails) == ("", [:quotes_nothing])
+}
+
+test "a reply to a lost Help doesn't join another" {
+  expect guessed([mail("b", 1, text: honey), reply(2, "> {swarm}")]) == ("", [:no_source])
+}
+
+test "a pasted prompt isn't a quote" {
+  expect guessed([mail("a", 1, text: swarm), mail("b", 2, text: "I typed\n> {swarm}")]) == ("", [])
+}
+
+test "an attribution stands in for Re:" {
+  mails = [mail("a", 1, text: swarm), mail("b", 2, text: "Ann wrote:\n> {swarm}")]
+  expect guessed(mails) == ("b>a", [])
+}
+
+test "a tie is left alone" {
+  mails = [mail("a", 1, text: swarm), mail("b", 2, text: honey), reply(3, "> {swarm}\n> {honey}")]
+  expect guessed(mails) == ("", [:tied_sources])
+}
+
+test "a quote from the future or from long ago is doubted" {
+  (day, doubt) = each((99, Doubt.sent_before), (191, Doubt.sent_long_after))
+  (links, loose) = guessed([mail("a", 100, text: swarm), reply(day, "> {swarm}")])
+  expect links == "" and loose is [:doubted(_, _, given)] and given == doubt
+}
+
+test "a guess never replaces a recorded link" {
+  mails = [mail("a", 1, text: swarm), Mail { ..reply(2, "> {swarm}"), in_reply_to: "<lost>" }]
+  expect guessed(mails) == ("r>lost?", [])
+}
