@@ -14,7 +14,8 @@ pub type Basis =
   | references_of(witness: Node, at: Size)  // the child is this message's ancestor number `at`
   | guessed(Guess)
 
-pub type Guess = quotation(Evidence)
+// In the last two, a header names an ID that the parent shares with other messages.
+pub type Guess = quotation(Evidence) | quoted_holder | first_version
 
 pub data Link { parent: Node, basis: Basis }
 

@@ -1,4 +1,4 @@
-// Guesses a parent for each message that no header places.
+// Guesses a parent where the headers name none, or name an ID that several messages use.
 import ./evidence { Doubt, Evidence }
 import ./forest { Forest, Link, Node }
 import ./quotes { Quotation, Source }
@@ -8,23 +8,57 @@ pub data Loose { node: Node, why: NoGuess }
 pub type NoGuess = quotes_nothing | no_source | tied_sources | doubted(Node, Evidence, Doubt)
 
 pub fn link(edit forest: Forest) -> List<Loose> {
-  var orphans = List<Node>(), loose = List<Loose>()
+  var unplaced = List<Node>(), loose = List<Loose>()
   for node in 0..forest.messages.size {
-    if forest.parent(node) is none { orphans.push(node) }
-  }
-
-  for at, quotation in quotes.trace_all(forest, orphans) {
-    node = orphans[at]
-    if not looks_like_reply(forest, node, quotation) { continue }
-    guess = by_quotation(forest, node, quotation) catch why {
-      loose.push(Loose { node, why })
-      continue
+    if forest.parent(node) is none or not possible_parents(forest, node).is_empty() {
+      unplaced.push(node)
     }
-
-    forest.attach(node, guess)
   }
 
+  for at, quotation in quotes.trace_all(forest, unplaced) {
+    node = unplaced[at]
+    if forest.parent(node) is some(gap) {
+      holders = quotation.sources.filter(source => forest.id(source.writer) == forest.id(gap))
+      source = most_quoted(holders) else continue
+      forest.attach(node, Link { parent: source.writer, basis: :guessed(:quoted_holder) })
+    } else if looks_like_reply(forest, node, quotation) {
+      guess = by_quotation(forest, node, quotation) catch why {
+        loose.push(Loose { node, why })
+        continue
+      }
+
+      forest.attach(node, guess)
+    }
+  }
+
+  link_to_versions(edit forest)
   loose
+}
+
+// Returns the messages that share the ID of this node's parent, or nothing if it isn't shared.
+fn possible_parents(forest: Forest, node: Node) -> [Node] {
+  if forest.parent(node) is some(parent) and forest.gap(parent) is some(gap) {
+    gap.holders
+  } else {
+    []
+  }
+}
+
+// If all that share an ID are versions of one post, its replies go under the first of them.
+fn link_to_versions(edit forest: Forest) {
+  var first_versions = Map<Node, Node>()
+  for at, gap in forest.gaps {
+    first = gap.holders.first() else continue
+    if gap.holders.all(holder => forest.is_same_post(first, holder)) {
+      first_versions[forest.messages.size + at] = first
+    }
+  }
+
+  for node in 0..forest.links.size {
+    if forest.parent(node) is some(gap) and first_versions.get(gap) is some(parent) {
+      forest.attach(node, Link { parent, basis: :guessed(:first_version) })
+    }
+  }
 }
 
 fn looks_like_reply(forest: Forest, node: Node, quotation: Quotation) -> Bool {

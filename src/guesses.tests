@@ -52,3 +52,22 @@ test "a guess never replaces a recorded link" {
   mails = [mail("a", 1, text: swarm), Mail { ..reply(2, "> {swarm}"), in_reply_to: "<lost>" }]
   expect guessed(mails) == ("r>lost?", [])
 }
+
+test "a quote chooses among messages that share an ID, and otherwise the gap stays" {
+  mails = [
+    mail("a", 1, text: swarm),
+    mail("a", 2, text: honey),
+    mail("b", 3, "a", text: "> {honey}"),
+    mail("c", 4, "a"),
+  ]
+  var forest = forest_of(mails)
+  recorded.link(edit forest)
+  _ = link(edit forest)
+  expect forest.links[2] == Link { parent: 1, basis: :guessed(:quoted_holder) }
+  expect links_of(forest) == "b>a c>a?"
+}
+
+test "replies to two versions of one post go under the first" {
+  mails = [mail("a", 1, text: swarm), mail("a", 1, text: "{swarm}\nAn advert"), mail("c", 3, "a b")]
+  expect guessed(mails) == ("c>b? b?>a", [])
+}

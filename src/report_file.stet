@@ -123,6 +123,8 @@ fn guessed_links(forest: Forest) -> List<Text> {
 fn why_guessed(guess: Guess) -> Text {
   match guess {
     :quotation(found) => describe(found)
+    :quoted_holder => "several messages have its parent's ID, and it quotes this one most"
+    :first_version => "several versions of one post have its parent's ID, and this is the first"
   }
 }
 
