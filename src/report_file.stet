@@ -66,7 +66,7 @@ fn why_skipped(reason: SkipReason, caps: Caps) -> Text {
     :message_too_large => "it's over the cap of {caps.message.with_commas()} bytes"
     :header_too_large => "a header is over the cap of {caps.header.with_commas()} bytes"
     :text_too_large => "its text is over the cap of {caps.text.with_commas()} bytes"
-    :not_mail => "this isn't mail (any messages further down the file were read)"
+    :not_mail => "it doesn't begin with mail (any messages further down were read)"
     :compressed => "it's compressed, so put an unpacked copy in the folder"
     :not_a_file => "it's a link or a special file, which is never opened"
     :unreadable(why) => "it couldn't be read ({safe(why)})"
