@@ -1,0 +1,107 @@
+// Tries the rules in NOTES.md on generated archives, which have so few IDs, dates and texts that
+// duplicates, shared IDs, ties and loops are common.
+import random
+import ./helpers { entries_of, mail }
+import ./mailboxes { Mail }
+import ./threads_file
+
+table Id | word: Str {
+  absent | ""
+  a      | "a"
+  b      | "b"
+  c      | "c"
+  d      | "d"
+}
+
+table Body      | text: Str {
+  swarm         | "My bees are hanging in a tree."
+  honey         | "My honey has set in the jars."
+  quoting_swarm | "> My bees are hanging in a tree.\nFetch a box."
+  quoting_honey | "> My honey has set in the jars.\nWarm it."
+  too_long      | "This text is longer than the cap that these tests set, so it's always skipped."
+}
+
+type Day = Int where 0 <= it <= 2
+data Draft { id: Id, day: Day?, references: [Id; 3], is_reply: Bool, body: Body }
+
+const caps = Caps { text: 60 }
+
+fn mails_of(drafts: [Draft]) -> List<Mail> {
+  drafts.map(draft => {
+    references = draft.references.map(id => id.word).join(" ")
+    subject = if draft.is_reply { "Re: Help" } else { "Help" }
+    mail(draft.id.word, draft.day, references, subject, draft.body.text)
+  })
+}
+
+fn threads_text(mails: [Mail]) -> Text {
+  var bytes = List<u8>()
+  threads_file.write(mend(entries_of(mails), caps).threads, piece => bytes.extend(piece))
+  bytes.into_text() else panic("the file is UTF-8")
+}
+
+test "every message is shown once, or listed as a duplicate or a skip" (drafts: List<Draft>) {
+  mended = mend(entries_of(mails_of(drafts + drafts.first_items(2))), caps)
+  shown = mended.threads.rows.filter_map(row => mended.threads.forest.messages.get(row.node)?.place)
+  places =
+    shown + mended.duplicates.map(each => each.place) + mended.skipped.map(each => each.place)
+  expect places.map(place => place.position).sorted()
+    == List.filled_by(drafts.size + min(drafts.size, 2), at => at + 1)
+}
+
+test "a merged copy says what its original says" (drafts: List<Draft>) {
+  mails = mails_of(drafts + drafts)
+  mended = mend(entries_of(mails), caps)
+  for duplicate in mended.duplicates {
+    merged = mails[duplicate.place.position - 1]
+    kept = mails[mended.threads.forest.messages[duplicate.original].place.position - 1]
+    expect merged.text == kept.text and merged.message_id == kept.message_id
+    expect merged.unix_seconds == kept.unix_seconds
+  }
+}
+
+test "any order of reading gives the same threads" (drafts: List<Draft>, seed: u32) {
+  var shuffled = mails_of(drafts), rng = random.new(seed)
+  rng.shuffle(edit shuffled)
+  expect threads_text(shuffled) == threads_text(mails_of(drafts))
+}
+
+test "each row is indented under its parent" (drafts: List<Draft>) {
+  threads = mend(entries_of(mails_of(drafts)), caps).threads
+  for at, row in threads.rows {
+    above = threads.rows[..at].last_where(each => each.depth < row.depth)
+    expect above?.node == threads.forest.parent(row.node)
+  }
+
+  _ = threads_text(mails_of(drafts))
+}
+
+test "a message's own header is followed, unless its link was cut from a loop" (
+  drafts: List<Draft>,
+) {
+  threads = mend(entries_of(mails_of(drafts)), caps).threads
+  forest = threads.forest
+  for node, found in forest.messages {
+    draft = drafts[found.place.position - 1]
+    named = draft.references.last_where(id => id != :absent and id != draft.id) else continue
+    link = forest.links[node] else {
+      expect threads.cuts.any(cut => cut.members[0] == node)
+      continue
+    }
+
+    expect forest.id(link.parent) == named.word
+    holders = forest.messages.count(each => each.message.post.id == named.word)
+    is_chosen = holders > 1 and forest.gap(link.parent) is none
+    expect (link.basis is :guessed(_)) == is_chosen
+  }
+}
+
+test "with no reply headers, a message is only joined to one that it quotes" (drafts: List<Draft>) {
+  bare = drafts.map(draft => Draft { ..draft, references: [:absent; 3] })
+  forest = mend(entries_of(mails_of(bare)), caps).threads.forest
+  for node, found in forest.messages {
+    link = forest.links[node] else continue
+    expect link.basis is :guessed(_)
+    expect found.message.post.text.contains("> {forest.messages[link.parent].message.post.text}")
+  }
+}
