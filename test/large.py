@@ -1,0 +1,85 @@
+#!/usr/bin/env python3
+"""Runs the built program on a long archive whose true threads are known, and on the extremes.
+
+An argument sets the number of messages in the long archive.
+"""
+import os
+import pathlib
+import random
+import re
+import subprocess
+import sys
+import textwrap
+import time
+
+COUNT = int(sys.argv[1]) if len(sys.argv) > 1 else 20_000
+
+
+def mail(headers, text):
+    return f"From a@example.org Mon Mar  1 10:00:00 2004\n{headers}\n\n{text}\n"
+
+
+def mend(name, files, expected_code):
+    folder = pathlib.Path(name)
+    folder.mkdir()
+    for file, mails in files.items():
+        (folder / file).write_text("".join(mails))
+    started = time.monotonic()
+    code = subprocess.run([os.environ["PROGRAM"], name, f"{name}-out"]).returncode
+    print(f"{name}: {time.monotonic() - started:.1f} s")
+    assert code == expected_code, code
+    return [pathlib.Path(f"{name}-out/{file}.txt").read_text() for file in ("threads", "report")]
+
+
+def long_archive():
+    """Every post is titled Help, and one reply in five has lost its reply headers."""
+    rng = random.Random(1)
+    words = [f"word{number}" for number in range(5000)]
+    files, texts, expected = {}, [], {}
+    for number in range(1, COUNT + 1):
+        texts.append(textwrap.fill(" ".join(rng.choices(words, k=150))))
+        sent = time.gmtime(1_078_000_000 + number * 3000)
+        headers = f"Message-ID: <{number}@x>\nDate: {time.strftime('%d %b %Y %H:%M:%S', sent)}\n"
+        text = texts[-1] + "\n\nYou get this because you subscribed to the list."
+        if number > 50 and rng.random() < 0.7:
+            parent, is_guess = number - rng.randint(1, 50), rng.random() < 0.2
+            expected[number] = (parent, "GUESS" if is_guess else "recorded")
+            headers += "Subject: Re: Help" + ("" if is_guess else f"\nIn-Reply-To: <{parent}@x>")
+            text = textwrap.indent(textwrap.fill(texts[parent - 1][:500], 50), "> ") + "\n" + text
+        else:
+            headers += "Subject: Help"
+        files.setdefault(time.strftime("%Y.mbox", sent), []).append(mail(headers, text))
+
+    threads, _ = mend("long", files, 0)
+    shown = re.findall(r"^ *#(\d+) .*\n(?:.*eply to #(\d+) \((\w+)\))?", threads, re.MULTILINE)
+    assert sorted(int(number) for number, _, _ in shown) == list(range(1, COUNT + 1))
+    assert {int(n): (int(parent), mark) for n, parent, mark in shown if parent} == expected
+
+
+def extremes():
+    ring = [mail(f"Message-ID: <{n}>\nReferences: <{(n + 1) % COUNT}>", "") for n in range(COUNT)]
+    one_id = [mail("Message-ID: <same>", f"post {n}") for n in range(COUNT)]
+    one_id += [mail("Subject: Re:\nIn-Reply-To: <same>", f"reply {n}") for n in range(COUNT)]
+    attachment = "Subject: Big\nContent-Type: image/png"
+    room = (16 << 20) - len(mail(attachment, ""))
+    nested = "".join(f"Content-Type: multipart/mixed; boundary={n}x\n\n--{n}x\n" for n in range(2000))
+    files = {
+        "ring": ring,
+        "one-id": one_id,
+        "message-at-cap": [mail(attachment, "x" * room)],
+        "message-over-cap": [mail(attachment, "x" * (room + 1))],
+        "text-at-cap": [mail("Subject: Re: Big", ("> a b c\n" * (1 << 17))[:-1])],
+        "text-over-cap": [mail("Subject: Big", "x" * (1 << 20))],
+        "header-at-cap": [mail("References: " + "".join(f"<g{n:05}>" for n in range(8192)), "")],
+        "header-over-cap": [mail("Subject: " + "x" * ((64 << 10) + 1), "")],
+        "nested": [mail("Subject: Nested\n" + nested, "")],
+    }
+    threads, report = mend("extremes", files, 1)
+    skipped = re.findall(r"^  ([a-z-]+), message 1: ", report, re.MULTILINE)
+    assert skipped == ["header-over-cap", "message-over-cap", "nested", "text-over-cap"], skipped
+    assert len(re.findall(r"^ *#\d+ ", threads, re.MULTILINE)) == 3 * COUNT + 3
+    assert threads.count("[MISSING") == 8192 and "Loops broken (1)" in report
+
+
+long_archive()
+extremes()
