@@ -15,18 +15,42 @@ pub data Skipped { place: Place, skip: Skip }
 pub data Archive { messages: List<Found>, duplicates: List<Duplicate>, skipped: List<Skipped> }
 
 pub fn Archive.gather(take entries: List<Entry>, caps: Caps) -> Archive {
+  // Whatever was read is kept, merged or skipped, and just one of those.
+  claim every place: Place {
+    (old entries).count(each => each.place == place)
+      == result.messages.count(each => each.place == place)
+        + result.duplicates.count(each => each.place == place)
+        + result.skipped.count(each => each.place == place)
+  }
+
+  var (found, skipped) = screen(entries, caps)
+  found.sort()
+  skipped.sort_by(each => each.place)
+  (messages, duplicates) = merge(found)
+  Archive { messages, duplicates, skipped }
+}
+
+// Takes the entries, so that each one's text is freed as soon as its message has been made.
+fn screen(take entries: List<Entry>, caps: Caps) -> (List<Found>, List<Skipped>) {
+  claim every place: Place {
+    (old entries).count(each => each.place == place)
+      == result.0.count(each => each.place == place) + result.1.count(each => each.place == place)
+  }
+
   var found = List<Found>(), skipped = List<Skipped>()
-  for entry in take entries {
+  for at, entry in take entries {
+    invariant every place: Place {
+      (old entries)[..at].count(each => each.place == place)
+        == found.count(each => each.place == place) + skipped.count(each => each.place == place)
+    }
+
     match admit(entry, caps) {
       :admitted(message) => found.push(Found { message, place: entry.place })
       :refused(skip) => skipped.push(Skipped { place: entry.place, skip })
     }
   }
 
-  found.sort()
-  skipped.sort_by(each => each.place)
-  (messages, duplicates) = merge(found)
-  Archive { messages, duplicates, skipped }
+  (found, skipped)
 }
 
 type Admission = admitted(Message) | refused(Skip)
@@ -54,8 +78,26 @@ fn is_duplicate(a: Message, b: Message) -> Bool {
 // Sorting has put duplicates side by side. Of each run, this keeps the copy with the most
 // ancestors, since some archivers drop the References header.
 fn merge(take sorted: List<Found>) -> (List<Found>, List<Duplicate>) {
+  claim every place: Place {
+    (old sorted).count(each => each.place == place)
+      == result.0.count(each => each.place == place) + result.1.count(each => each.place == place)
+  }
+
+  // A duplicate was posted with the same ID, date, address, topic, text and attachments as its
+  // original.
+  claim every duplicate in result.1 { is_copy(duplicate, old sorted, result.0) }
+
   var messages = List<Found>(), duplicates = List<Duplicate>()
-  for found in take sorted {
+  for at, found in take sorted {
+    invariant every place: Place {
+      (old sorted)[..at].count(each => each.place == place)
+        == messages.count(each => each.place == place)
+          + duplicates.count(each => each.place == place)
+    }
+
+    invariant every kept in messages { (old sorted).has(kept) }
+    invariant every duplicate in duplicates { is_copy(duplicate, old sorted, messages) }
+
     last = messages.size - 1
     if last < 0 or not is_duplicate(messages[last].message, found.message) {
       messages.push(found)
@@ -68,4 +110,10 @@ fn merge(take sorted: List<Found>) -> (List<Found>, List<Duplicate>) {
   }
 
   (messages, duplicates)
+}
+
+spec fn is_copy(duplicate: Duplicate, all: [Found], kept: [Found]) -> Bool {
+  duplicate.original < kept.size and any found in all {
+    found.place == duplicate.place and found.message.post == kept[duplicate.original].message.post
+  }
 }

@@ -50,8 +50,16 @@ fn families(forest: Forest) -> (List<Node>, List<List<Node>>) {
 }
 
 fn has_each_once(laid_out: [Row], message_count: Size) -> Bool {
+  claim result
+    == every message in 0..message_count { laid_out.count(row => row.node == message) == 1 }
+
   var counts = List.filled(message_count, 0)
-  for row in laid_out {
+  for at, row in laid_out {
+    invariant counts.size == message_count
+    invariant every message in 0..message_count {
+      counts[message] == laid_out[..at].count(each => each.node == message)
+    }
+
     if row.node < message_count { counts[row.node] += 1 }
   }
 
