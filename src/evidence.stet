@@ -31,6 +31,19 @@ table words_needed(is_same_topic: Bool, when: Timing) -> Int {
 
 // Returns why this isn't enough for a guess, or none if it is.
 pub fn Evidence.doubt(self) -> Doubt? {
+  // No subject and no date is ever enough without a real quote, in a message that reads as a reply.
+  claim if result is none {
+    @looks_like_reply and @matched_words >= 6 and @timing != :before
+  }
+
+  // A prompt reply that keeps the subject, and quotes a sentence of one post, is always accepted.
+  claim if @looks_like_reply
+      and @is_same_topic
+      and @timing == :soon_after
+      and 6 <= @quoted_words <= @matched_words {
+    result is none
+  }
+
   if not @looks_like_reply { return :not_a_reply }
   if @timing is :before { return :sent_before }
   if @timing is :long_after { return :sent_long_after }

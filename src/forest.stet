@@ -22,12 +22,69 @@ pub data Link { parent: Node, basis: Basis }
 pub type Forest {
   pub readonly messages: List<Found>,
   pub readonly gaps: List<Gap>,
-  pub readonly links: List<Link?>,  // each node's link to its parent
+  pub readonly links: List<Link?>,              // each node's link to its parent
+  pub readonly holders: Map<Text, List<Node>>,  // the messages that use each ID
+  gap_nodes: Map<Text, Node>,
+}
+  claim are_holders(@messages, @holders)
+  claim every id, node in @gap_nodes { has_id(@messages, @gaps, node, id) }
+  claim @links.size == @messages.size + @gaps.size
+  claim every child in 0..@links.size {
+    if @links[child] is some(link) { is_justified(@messages, @gaps, child, link) }
+  }
+
+// A link is only called recorded if a header says so, and a quote has to be evidence enough.
+pub spec fn is_justified(messages: [Found], gaps: [Gap], child: Int, link: Link) -> Bool {
+  match link.basis {
+    :own_headers => {
+      ancestors_of(messages, child).last() is some(id) and has_id(messages, gaps, link.parent, id)
+    }
+    :references_of(witness, at) => {
+      ancestors = ancestors_of(messages, witness)
+      0 < at < ancestors.size
+        and has_id(messages, gaps, link.parent, ancestors[at - 1])
+        and has_id(messages, gaps, child, ancestors[at])
+    }
+    :guessed(:quotation(found)) => found.doubt() is none
+    :guessed(:quoted_holder) | :guessed(:first_version) => true
+  }
+}
+
+pub spec fn has_id(messages: [Found], gaps: [Gap], node: Int, id: Str) -> Bool {
+  if 0 <= node < messages.size { return messages[node].message.post.id == id }
+  0 <= node - messages.size < gaps.size and gaps[node - messages.size].id == id
+}
+
+spec fn ancestors_of(messages: [Found], node: Int) -> [Text] {
+  if 0 <= node < messages.size { messages[node].message.ancestors } else { [] }
 }
 
 pub fn Forest.new(take messages: List<Found>) -> Forest {
   links: List<Link?> = List.filled(messages.size, none)
-  Forest { messages, gaps: [], links }
+  holders = holders_by_id(messages)
+  Forest { messages, gaps: [], links, holders, gap_nodes: Map() }
+}
+
+fn holders_by_id(messages: [Found]) -> Map<Text, List<Node>> {
+  claim are_holders(messages, result)
+
+  var holders = Map<Text, List<Node>>()
+  for node, found in messages {
+    invariant are_holders(messages, holders)
+
+    id = found.message.post.id
+    if not id.is_empty() { holders.get_or_insert(id, []).push(node) }
+  }
+
+  holders
+}
+
+spec fn are_holders(messages: [Found], holders: Map<Text, List<Node>>) -> Bool {
+  every id, nodes in holders {
+    every node in nodes {
+      node < messages.size and messages[node].message.post.id == id
+    }
+  }
 }
 
 pub fn Forest.gap(self, node: Node) -> read Gap? { @gaps.get(node - @messages.size) }
@@ -37,17 +94,6 @@ pub fn Forest.id(self, node: Node) -> Str {
 }
 
 pub fn Forest.parent(self, node: Node) -> Node? { @links[node]?.parent }
-
-// Returns the messages that use each ID.
-pub fn Forest.holders(self) -> Map<Text, List<Node>> {
-  var holders = Map<Text, List<Node>>()
-  for node, found in @messages {
-    id = found.message.post.id
-    if not id.is_empty() { holders.get_or_insert(id, []).push(node) }
-  }
-
-  holders
-}
 
 // Whether two messages are one, or versions of one post, as when a list added a footer to a copy.
 pub fn Forest.is_same_post(self, a: Node, b: Node) -> Bool {
@@ -61,12 +107,27 @@ pub fn Forest.is_same_post(self, a: Node, b: Node) -> Bool {
       and first.address == second.address)
 }
 
-pub fn Forest.add_gap(edit self, take gap: Gap) -> Node {
-  @gaps.push(gap)
+// Returns the node that an ID leads to. If it doesn't lead to exactly one message, that's a gap,
+// which is added the first time.
+pub fn Forest.node_for(edit self, id: Str) -> Node {
+  claim has_id(@messages, @gaps, result, id)
+  claim @gaps == old @gaps or @gaps[..@gaps.size - 1] == old @gaps
+
+  if @gap_nodes.get(id) is some(gap) { return gap }
+  holders: List<Node> = if @holders.get(id) is some(known) { known } else { [] }
+  if holders is [only] { return only }
+
+  gap = @links.size
+  @gaps.push(Gap { id, holders })
   @links.push(none)
-  @links.size - 1
+  @gap_nodes[id] = gap
+  gap
 }
 
-pub fn Forest.attach(edit self, child: Node, link: Link) { @links[child] = link }
+pub fn Forest.attach(edit self, child: Node, link: Link) {
+  proved require is_justified(@messages, @gaps, child, link)
+
+  @links[child] = link
+}
 
 pub fn Forest.detach(edit self, child: Node) { @links[child] = none }

@@ -1,3 +1,4 @@
+import ./forest { Gap }
 import ./helpers { forest_of, links_of, mail }
 import ./mailboxes { Mail }
 

@@ -74,7 +74,7 @@ fn why_skipped(reason: SkipReason, caps: Caps) -> Text {
 }
 
 fn shared_ids(forest: Forest) -> List<Text> {
-  forest.holders().filter_map((id, nodes) => {
+  forest.holders.filter_map((id, nodes) => {
     if nodes.size > 1 { "<{safe(id)}> is used by {labels(forest, nodes, ", ")}" } else { none }
   })
 }
