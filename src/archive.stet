@@ -1,6 +1,7 @@
 // Sorts what was read into messages to show, true duplicates and skips.
 import ./mailboxes { Caps, Entry, Place, Skip }
 import ./message { Message }
+import ./order_lemmas { one_sorted_order, permutation_filter_map }
 
 // A message and where it was found.
 pub data Found { message: Message, place: Place }
@@ -23,6 +24,8 @@ pub fn Archive.gather(take entries: List<Entry>, caps: Caps) -> Archive {
         + result.skipped.count(each => each.place == place)
   }
 
+  claim result.messages == merge(admitted(old entries, caps).sorted()).0
+
   var (found, skipped) = screen(entries, caps)
   found.sort()
   skipped.sort_by(each => each.place)
@@ -37,8 +40,11 @@ fn screen(take entries: List<Entry>, caps: Caps) -> (List<Found>, List<Skipped>)
       == result.0.count(each => each.place == place) + result.1.count(each => each.place == place)
   }
 
+  claim result.0 == admitted(old entries, caps)
+
   var found = List<Found>(), skipped = List<Skipped>()
   for at, entry in take entries {
+    invariant found == admitted((old entries)[..at], caps)
     invariant every place: Place {
       (old entries)[..at].count(each => each.place == place)
         == found.count(each => each.place == place) + skipped.count(each => each.place == place)
@@ -116,4 +122,24 @@ spec fn is_copy(duplicate: Duplicate, all: [Found], kept: [Found]) -> Bool {
   duplicate.original < kept.size and any found in all {
     found.place == duplicate.place and found.message.post == kept[duplicate.original].message.post
   }
+}
+
+spec fn admitted(entries: [Entry], caps: Caps) -> [Found] {
+  entries.filter_map(entry => as_found(entry, caps))
+}
+
+fn as_found(entry: Entry, caps: Caps) -> Found? {
+  if admit(entry, caps) is :admitted(message) {
+    Found { message, place: entry.place }
+  } else {
+    none
+  }
+}
+
+pub proof fn order_is_ignored(a: List<Entry>, b: List<Entry>, caps: Caps) {
+  require is_permutation(a, b)
+  claim Archive.gather(a, caps).messages == Archive.gather(b, caps).messages
+
+  permutation_filter_map(a, b, entry => as_found(entry, caps))
+  one_sorted_order(admitted(a, caps), admitted(b, caps))
 }

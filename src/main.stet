@@ -18,13 +18,21 @@ data Options {
 
 Options is cli.Cli { archives as "ARCHIVES", out as "OUT" }
 
+// The program writes nothing but its two files, and only once it has found that the folder they go
+// in is apart from the archives. Python is only ever granted a folder to read.
+claim never uses files except [are_apart, save, grants.readable, mailboxes.read_all]
+
 type Failure = overlapping_folders | read_failed(Text) | write_failed(Text)
 
 fn are_apart(archives: Path, out: Path) -> Bool {
+  claim never uses files except [io.is_within]
+
   not io.is_within(out, archives) and not io.is_within(archives, out)
 }
 
 fn save(mended: Mended, caps: Caps, out: Path) {
+  claim never uses files except [io.make_folders, io.save_with]
+
   io.make_folders(out)
   io.save_with("{out}/threads.txt", add => threads_file.write(mended.threads, add))
   io.save_with("{out}/report.txt", add => report_file.write(mended, caps, add))
@@ -32,6 +40,8 @@ fn save(mended: Mended, caps: Caps, out: Path) {
 
 // Returns the exit code, which is 1 if anything was skipped.
 fn run(options: Options) -> u8 {
+  claim before save(_, _, out) { are_apart(options.archives.path(), out) returned true }
+
   is_safe = are_apart(options.archives.path(), options.out.path()) catch e {
     fail Failure.read_failed("{e}")
   }

@@ -62,6 +62,8 @@ fn gap_heading(gap: Gap) -> Text {
 }
 
 fn link_line(forest: Forest, link: Link) -> Text {
+  claim result.ends_with("(GUESS)") == (link.basis is :guessed(_))
+
   parent = label(forest, link.parent)
   match link.basis {
     :own_headers => "Reply to {parent} (recorded)"
