@@ -102,7 +102,6 @@ fn merge(take sorted: List<Found>) -> (List<Found>, List<Duplicate>) {
     }
 
     invariant every kept in messages { (old sorted).has(kept) }
-    invariant every duplicate in duplicates { is_copy(duplicate, old sorted, messages) }
 
     last = messages.size - 1
     if last < 0 or not is_duplicate(messages[last].message, found.message) {

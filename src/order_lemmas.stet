@@ -15,6 +15,7 @@ pub proof fn permutation_filter_map<T: Exact, U: Exact>(a: [T], b: [T], f: fn(T)
   prove every wanted in a.filter_map(f) + b.filter_map(f) {
     a.filter_map(f).count_of(wanted) == b.filter_map(f).count_of(wanted)
   } by {
+    // Each count is a sum over the items, and reordering doesn't change a sum.
     count_in_filter_map(a, f, wanted)
     count_in_filter_map(b, f, wanted)
     permutation_sum(a, b, item => if identical(f(item), some(wanted)) { 1 } else { 0 })
@@ -41,6 +42,7 @@ proof fn in_order_once(a: [Found], b: [Found]) {
     never_tie(b[i - 1], b[i])
   }
 
+  // With no ties, a list has just one sorted order.
   permutation_sorted(a, b, (x, y) => x < y)
 }
 

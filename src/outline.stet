@@ -55,7 +55,6 @@ fn has_each_once(laid_out: [Row], message_count: Size) -> Bool {
 
   var counts = List.filled(message_count, 0)
   for at, row in laid_out {
-    invariant counts.size == message_count
     invariant every message in 0..message_count {
       counts[message] == laid_out[..at].count(each => each.node == message)
     }

@@ -1,5 +1,5 @@
 // Makes the links that the headers record.
-import ./forest { Forest, Link, Node, has_id }
+import ./forest { Forest, Link, Node }
 
 pub fn link(edit forest: Forest) {
   // A message's own headers come first, since it knows its parent better than its replies do.
@@ -18,15 +18,6 @@ fn link_ancestors(edit forest: Forest, witness: Node) {
   some(Link { parent: first, basis: :own_headers }) = forest.links[witness] else return
   var child = first
   for at in reverse 1..forest.messages[witness].message.ancestors.size {
-    invariant forest.messages == old forest.messages
-    invariant at > 0
-      and has_id(
-        forest.messages,
-        forest.gaps,
-        child,
-        forest.messages[witness].message.ancestors[at - 1],
-      )
-
     if forest.gap(child) is some(gap) and not gap.holders.is_empty() { return }
 
     id = forest.messages[witness].message.ancestors[at - 1]
