@@ -97,3 +97,13 @@ test "the plain alternative and forwarded mail are text, and other parts are att
 test "a multipart with no boundary keeps its text" {
   expect encoded("boundary.eml").text == "No boundary here.\n"
 }
+
+test "the text's charset only applies to a header that needs one" {
+  mail = encoded("wide.eml")
+  expect mail.message_id == "<ab@x>" and mail.subject == "Wide" and mail.text == "Hi"
+  expect encoded("raw.eml").subject == "пчела"
+}
+
+test "Windows quotes survive in text that claims to be Latin-1" {
+  expect encoded("curly.eml").text == "it’s\n"
+}

@@ -11,6 +11,8 @@ ENCODED_WORDS = re.compile(rf"{ENCODED_WORD}(?:\s+{ENCODED_WORD})*")
 
 def to_text(data, charset=None):
     """Tries the declared charset and then UTF-8. Windows-1252 reads whatever is left."""
+    if charset == "iso-8859-1":  # Windows mailers gave this name to their own superset of it.
+        charset = "cp1252"
     for name in (charset or "utf-8", "utf-8"):
         try:
             text = data.decode(name)
@@ -26,7 +28,10 @@ def header(message, name):
     for key, value in message.raw_items():
         if key.lower() == name:
             data = value.encode("utf-8", "surrogateescape")
-            return " ".join(to_text(data, message.get_content_charset()).split())
+            # Some mailers wrote headers in the text's charset. ISO 2022 is ASCII with escapes.
+            is_plain = data.isascii() and b"\x1b" not in data
+            charset = None if is_plain else message.get_content_charset()
+            return " ".join(to_text(data, charset).split())
     return ""
 
 

@@ -1,0 +1,3 @@
+Subject: пчела
+Content-Type: text/plain; charset=koi8-r
+
