@@ -15,6 +15,7 @@ from stet import Attachment, Caps, Entry, Finding, Mail, Place, Skip, SkipReason
 PEEK_BYTES = 64 << 10  # how much is read to tell whether something is mail
 COMPRESSED = (b"\x1f\x8b", b"BZh", b"\xfd7zXZ", b"PK\x03\x04", b"\x28\xb5\x2f\xfd")
 ENVELOPE = re.compile(rb"From [^\n]*(Mon|Tue|Wed|Thu|Fri|Sat|Sun) [A-Z][a-z]{2} +\d+ +\d+:\d\d")
+ONE_MESSAGE = re.compile(r"(/(cur|new)/[^/]+|\.eml)$")  # a path in a Maildir, or of a saved message
 HEADER_LINE = re.compile(rb"[!-9;-~]+:|[ \t]")
 MAIL_HEADER = re.compile(rb"(from|date|subject|message-id|received|return-path):", re.IGNORECASE)
 
@@ -71,7 +72,7 @@ def read_file(path, caps):
             return
 
         start = len(codecs.BOM_UTF8) if head.startswith(codecs.BOM_UTF8) else 0
-        if has_mail_headers(head[start:]):
+        if ONE_MESSAGE.search(path) and has_mail_headers(head[start:]):
             yield 1, read_message(file, start, size, caps, is_mbox=False)
             return
 

@@ -42,7 +42,11 @@ test "a byte-order mark and CR LF hide no message" {
   expect mails(layout("windows.mbox")).map(mail => mail.subject) == ["First", "Second"]
 }
 
-test "a file that begins with headers is one message" {
+test "an mbox that has lost its first line still gives every message" {
+  expect mails(layout("headless.mbox")).map(mail => mail.subject) == ["Lost its envelope", "Next"]
+}
+
+test "a Maildir's file is one message, even if another is pasted into it" {
   expect mails(layout("Maildir/cur/1.host")).map(mail => mail.subject) == ["Alone"]
 }
 
