@@ -16,3 +16,30 @@
 5. Reading the files in a different order gives me the same threads.
 6. Messages that say different things are never merged, even if they have the same ID.
 7. Nothing over the size caps gets in, whatever Python hands over.
+
+## Other rules
+- A file that begins with headers is one message if it's in a folder named cur or new, or ends in
+  .eml. Any other file is read as an mbox.
+- In an mbox, a line that begins with "From " only starts a message if it has an envelope's date, or
+  mail headers follow it. ">From " at the start of a line is shown as "From ".
+- Links and special files in the archives are never opened, and are listed as skipped.
+- A date with no zone is UTC, and one that can't be read is unknown. Undated messages come last.
+- Threads and replies are oldest first. The indent stops growing after 12 levels.
+- Where In-Reply-To and References disagree about the parent, In-Reply-To wins.
+- A message's own headers outrank another's References, and an earlier message's References outrank
+  a later one's. "Follows" means that References put the two side by side, and a mailer may have
+  left out messages between them.
+- Of true duplicates, the copy that names the most ancestors is shown, and only its reply headers
+  count. Copies with no ID also need a known date and the same reply headers.
+- A reply to an ID that different messages share is guessed to be to the one that it quotes most, or
+  to the first if they all have one sender and date. Otherwise it goes under an UNCERTAIN gap.
+- A loop loses its least trusted link: a guess, then one from another message's References, and then
+  the earliest message's own.
+- Subjects are compared without case, spacing, leading [tags] or "Re:" in several languages. Empty
+  subjects never match.
+- Signatures, list footers, forwarded mail and quotes within quotes are never evidence for a guess.
+  Words are split at spaces, so languages that are written without them seldom get one.
+- HTML is only used where there's no plain text, and loses its links' addresses. Attachments are
+  named and not copied. A tab becomes four spaces, and other control characters become U+FFFD.
+- Each result replaces the old file whole, but they're saved one after the other. After a failure or
+  a kill, run the command again, or the two may be from different runs.
