@@ -111,3 +111,7 @@ test "the text's charset only applies to a header that needs one" {
 test "Windows quotes survive in text that claims to be Latin-1" {
   expect encoded("curly.eml").text == "it’s\n"
 }
+
+test "a strange section in HTML doesn't lose the message" {
+  expect encoded("marked.eml").text == "Still here"
+}

@@ -85,7 +85,8 @@ def is_plain_text(part):
 
 def html_to_text(source):
     parser = HtmlText()
-    parser.feed(source)
+    # The parser raises on a <![section]> that it doesn't know, so each is made a comment.
+    parser.feed(source.replace("<![", "<!-["))
     parser.close()
     parser.end_line()
     return "\n".join(parser.lines)

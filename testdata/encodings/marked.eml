@@ -1,0 +1,4 @@
+Subject: Marked
+Content-Type: text/html
+
+<![x]>Still <![endif]>here
