@@ -1,6 +1,6 @@
 // Sorts what was read into messages to show, true duplicates and skips.
 import ./mailboxes { Caps, Entry, Place, Skip }
-import ./message { Message }
+import ./message { Message, is_within }
 import ./order_lemmas { one_sorted_order, permutation_filter_map }
 
 // A message and where it was found.
@@ -16,14 +16,8 @@ pub data Skipped { place: Place, skip: Skip }
 pub data Archive { messages: List<Found>, duplicates: List<Duplicate>, skipped: List<Skipped> }
 
 pub fn Archive.gather(take entries: List<Entry>, caps: Caps) -> Archive {
-  // Whatever was read is kept, merged or skipped, and just one of those.
-  claim every place: Place {
-    (old entries).count(each => each.place == place)
-      == result.messages.count(each => each.place == place)
-        + result.duplicates.count(each => each.place == place)
-        + result.skipped.count(each => each.place == place)
-  }
-
+  claim accounts_for(old entries, result.messages, result.duplicates, result.skipped)
+  claim obeys_caps(old entries, caps, result.messages, result.skipped)
   claim result.messages == merge(admitted(old entries, caps).sorted()).0
 
   var (found, skipped) = screen(entries, caps)
@@ -31,6 +25,36 @@ pub fn Archive.gather(take entries: List<Entry>, caps: Caps) -> Archive {
   skipped.sort_by(each => each.place)
   (messages, duplicates) = merge(found)
   Archive { messages, duplicates, skipped }
+}
+
+// Whatever was read is kept, merged or skipped, and just one of those.
+pub spec fn accounts_for(
+  entries: [Entry],
+  kept: [Found],
+  duplicates: [Duplicate],
+  skipped: [Skipped],
+) -> Bool {
+  every place: Place {
+    entries.count(each => each.place == place)
+      == kept.count(each => each.place == place)
+        + duplicates.count(each => each.place == place)
+        + skipped.count(each => each.place == place)
+  }
+}
+
+// Only mail within the caps is kept, and such mail is never skipped. This mustn't call `admit`,
+// which is the code that it judges.
+pub spec fn obeys_caps(entries: [Entry], caps: Caps, kept: [Found], skipped: [Skipped]) -> Bool {
+  (every found in kept {
+    any entry in entries { entry.place == found.place and fits(entry, caps) }
+  })
+    and every skip in skipped {
+      any entry in entries { entry.place == skip.place and not fits(entry, caps) }
+    }
+}
+
+spec fn fits(entry: Entry, caps: Caps) -> Bool {
+  entry.finding is :mail(mail) and is_within(mail, caps)
 }
 
 // Takes the entries, so that each one's text is freed as soon as its message has been made.
@@ -41,10 +65,12 @@ fn screen(take entries: List<Entry>, caps: Caps) -> (List<Found>, List<Skipped>)
   }
 
   claim result.0 == admitted(old entries, caps)
+  claim obeys_caps(old entries, caps, result.0, result.1)
 
   var found = List<Found>(), skipped = List<Skipped>()
   for at, entry in take entries {
     invariant found == admitted((old entries)[..at], caps)
+    invariant obeys_caps(old entries, caps, found, skipped)
     invariant every place: Place {
       (old entries)[..at].count(each => each.place == place)
         == found.count(each => each.place == place) + skipped.count(each => each.place == place)
@@ -62,6 +88,8 @@ fn screen(take entries: List<Entry>, caps: Caps) -> (List<Found>, List<Skipped>)
 type Admission = admitted(Message) | refused(Skip)
 
 fn admit(entry: Entry, caps: Caps) -> Admission {
+  claim (result is :admitted(_)) == fits(entry, caps)
+
   match entry.finding {
     :skipped(skip) => refuse(skip, caps)
     :mail(mail) => :admitted(Message.admit(mail, caps) catch reason {
@@ -92,6 +120,7 @@ fn merge(take sorted: List<Found>) -> (List<Found>, List<Duplicate>) {
   // A duplicate was posted with the same ID, date, address, topic, text and attachments as its
   // original.
   claim every duplicate in result.1 { is_copy(duplicate, old sorted, result.0) }
+  claim every kept in result.0 { (old sorted).has(kept) }
 
   var messages = List<Found>(), duplicates = List<Duplicate>()
   for at, found in take sorted {

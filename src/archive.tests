@@ -28,6 +28,14 @@ test "without an ID, duplicates need a date and the same reply headers" {
   expect archive_of([mail("", none), mail("", none)]).messages.size == 2
 }
 
+test "a message that was stored over the cap is skipped here, however little text it has" {
+  at_cap = Mail { ..mail("a", 1), stored_size: 16 << 20 }
+  archive = archive_of([at_cap, Mail { ..mail("b", 2), stored_size: at_cap.stored_size + 1 }])
+  expect archive.messages.map(found => found.message.post.id) == ["a"]
+  expect archive.skipped.map(each => each.skip)
+    == [Skip { reason: :message_too_large, message_id: "<b>" }]
+}
+
 test "what Python should have skipped is skipped here" {
   entries = entries_of([mail("a", 1, text: "too long"), mail("a".repeat(30), 2), mail("c", 3)])
   archive = Archive.gather(entries, Caps { header: 20, text: 5 })

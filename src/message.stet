@@ -45,7 +45,7 @@ pub fn Message.admit(mail: Mail, caps: Caps) -> Message {
   understand(mail)
 }
 
-spec fn is_within(mail: Mail, caps: Caps) -> Bool {
+pub spec fn is_within(mail: Mail, caps: Caps) -> Bool {
   mail.stored_size <= caps.message
     and mail.text.size <= caps.text
     and mail.message_id.size <= caps.header
