@@ -18,6 +18,7 @@ pub data Archive { messages: List<Found>, duplicates: List<Duplicate>, skipped: 
 pub fn Archive.gather(take entries: List<Entry>, caps: Caps) -> Archive {
   claim accounts_for(old entries, result.messages, result.duplicates, result.skipped)
   claim obeys_caps(old entries, caps, result.messages, result.skipped)
+  claim are_copies(result.duplicates, old entries, caps, result.messages)
   claim result.messages == merge(admitted(old entries, caps).sorted()).0
 
   var (found, skipped) = screen(entries, caps)
@@ -144,6 +145,15 @@ fn merge(take sorted: List<Found>) -> (List<Found>, List<Duplicate>) {
   }
 
   (messages, duplicates)
+}
+
+pub spec fn are_copies(
+  duplicates: [Duplicate],
+  entries: [Entry],
+  caps: Caps,
+  kept: [Found],
+) -> Bool {
+  every duplicate in duplicates { is_copy(duplicate, admitted(entries, caps), kept) }
 }
 
 spec fn is_copy(duplicate: Duplicate, all: [Found], kept: [Found]) -> Bool {

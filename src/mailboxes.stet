@@ -55,6 +55,12 @@ pub port Mailboxes {
 
 // Returns an entry for each message in the folder or below it, and for each file that isn't mail.
 pub fn read_all(folder: grants.Readable, caps: Caps) -> List<Entry> {
+  // All that Python hands over is returned, and it's asked until it has no more.
+  claim if succeeds { last Reader.next returned none }
+  claim if succeeds {
+    result == Reader.next.calls.filter_map(call => call.result else none)
+  }
+
   var reader = Reader.open(folder, caps), entries = List<Entry>()
   while reader.next() is some(entry) { entries.push(entry) }
   entries

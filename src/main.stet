@@ -42,6 +42,16 @@ fn save(mended: Mended, caps: Caps, out: Path) {
 fn run(options: Options) -> u8 {
   claim before save(_, _, out) { are_apart(options.archives.path(), out) returned true }
 
+  // What's saved accounts for all that was read, under the caps that README.md gives.
+  claim before save(mended, caps, _) {
+    caps == Caps { message: 16 << 20, header: 64 << 10, text: 1 << 20 }
+      and any mailboxes.read_all(_, given) returned entries {
+        given == caps and mend.is_complete(mended, entries, caps)
+      }
+  }
+
+  claim if succeeds { save returned _ }
+
   is_safe = are_apart(options.archives.path(), options.out.path()) catch e {
     fail Failure.read_failed("{e}")
   }

@@ -12,12 +12,29 @@ pub data Mended { threads: Threads, duplicates: List<Duplicate>, skipped: List<S
 
 pub fn mend(take entries: List<Entry>, caps: Caps) -> Mended {
   claim identical(result.threads, thread(Archive.gather(old entries, caps).messages))
+  claim is_complete(result, old entries, caps)
 
   Archive { messages, duplicates, skipped } = Archive.gather(entries, caps)
   Mended { threads: thread(messages), duplicates, skipped }
 }
 
+// Each entry has one row in the threads, is a copy of a message that has, or is listed as skipped.
+pub spec fn is_complete(mended: Mended, entries: [Entry], caps: Caps) -> Bool {
+  kept = mended.threads.forest.messages
+  archive.accounts_for(entries, kept, mended.duplicates, mended.skipped)
+    and archive.obeys_caps(entries, caps, kept, mended.skipped)
+    and archive.are_copies(mended.duplicates, entries, caps, kept)
+    and has_a_row_each(mended.threads)
+}
+
+spec fn has_a_row_each(threads: Threads) -> Bool {
+  every node in 0..threads.forest.messages.size { threads.rows.count(row => row.node == node) == 1 }
+}
+
 fn thread(take messages: List<Found>) -> Threads {
+  claim result.forest.messages == old messages
+  claim has_a_row_each(result)
+
   var forest = Forest.new(messages)
   recorded.link(edit forest)
   loose = guesses.link(edit forest)
