@@ -27,27 +27,79 @@ pub type Forest {
   gap_nodes: Map<Text, Node>,
 }
   claim are_holders(@messages, @holders)
-  claim every id, node in @gap_nodes { has_id(@messages, @gaps, node, id) }
+  claim every gap in @gaps { gap.holders == holders_of(@messages, gap.id) }
+  claim every id, node in @gap_nodes {
+    node >= @messages.size and has_id(@messages, @gaps, node, id)
+  }
   claim @links.size == @messages.size + @gaps.size
   claim every child in 0..@links.size {
     if @links[child] is some(link) { is_justified(@messages, @gaps, child, link) }
   }
 
-// A link is only called recorded if a header says so, and a quote has to be evidence enough.
+// A link is only called recorded if a header says so and leaves no choice. A guess needs a quote
+// that's evidence enough, or a header that names the ID of the message that was chosen.
 pub spec fn is_justified(messages: [Found], gaps: [Gap], child: Int, link: Link) -> Bool {
   match link.basis {
     :own_headers => {
-      ancestors_of(messages, child).last() is some(id) and has_id(messages, gaps, link.parent, id)
+      ancestors_of(messages, child).last() is some(id) and leads_to(messages, gaps, id, link.parent)
     }
     :references_of(witness, at) => {
       ancestors = ancestors_of(messages, witness)
       0 < at < ancestors.size
-        and has_id(messages, gaps, link.parent, ancestors[at - 1])
+        and leads_to(messages, gaps, ancestors[at - 1], link.parent)
         and has_id(messages, gaps, child, ancestors[at])
     }
-    :guessed(:quotation(found)) => found.doubt() is none
-    :guessed(:quoted_holder) | :guessed(:first_version) => true
+    :guessed(:quotation(found)) => link.parent < messages.size and found.doubt() is none
+    :guessed(:quoted_holder) => is_named_message(messages, gaps, child, link.parent)
+    :guessed(:first_version) => is_named_message(messages, gaps, child, link.parent)
+      and is_first_version(messages, link.parent)
   }
+}
+
+// Whether `parent` is a message, and some header gives its ID as that of the child's parent.
+spec fn is_named_message(messages: [Found], gaps: [Gap], child: Int, parent: Int) -> Bool {
+  if not 0 <= parent < messages.size { return false }
+
+  id = messages[parent].message.post.id
+  (ancestors_of(messages, child).last() is some(named) and named == id)
+    or any witness in 0..messages.size {
+      ancestors = ancestors_of(messages, witness)
+      any at in 1..ancestors.size {
+        ancestors[at - 1] == id and has_id(messages, gaps, child, ancestors[at])
+      }
+    }
+}
+
+// Whether all that use this message's ID have its sender and date, and none comes before it.
+pub spec fn is_first_version(messages: [Found], node: Int) -> Bool {
+  if not 0 <= node < messages.size { return false }
+
+  first = messages[node].message.post
+  every other in holders_of(messages, first.id) {
+    node <= other
+      and messages[other].message.post.sent == first.sent
+      and messages[other].message.post.address == first.address
+  }
+}
+
+// Whether the node is the gap for this ID, or the only message that uses it.
+spec fn leads_to(messages: [Found], gaps: [Gap], id: Str, node: Int) -> Bool {
+  has_id(messages, gaps, node, id) and (node >= messages.size or holders_of(messages, id) == [node])
+}
+
+spec fn holders_of(messages: [Found], id: Str) -> [Int] {
+  claim every node in result {
+    0 <= node < messages.size and messages[node].message.post.id == id
+  }
+
+  claim every node in result { result[0] <= node }
+  claim every node in 0..messages.size {
+    if id.size > 0 and messages[node].message.post.id == id { result.has(node) }
+  }
+
+  last = messages.last() else return []
+  earlier = holders_of(messages[..messages.size - 1], id)
+  if id.size > 0 and last.message.post.id == id { earlier + [messages.size - 1] } else { earlier }
 }
 
 pub spec fn has_id(messages: [Found], gaps: [Gap], node: Int, id: Str) -> Bool {
@@ -70,7 +122,7 @@ fn holders_by_id(messages: [Found]) -> Map<Text, List<Node>> {
 
   var holders = Map<Text, List<Node>>()
   for node, found in messages {
-    invariant are_holders(messages, holders)
+    invariant are_holders(messages[..node], holders)
 
     id = found.message.post.id
     if not id.is_empty() { holders.get_or_insert(id, []).push(node) }
@@ -80,9 +132,11 @@ fn holders_by_id(messages: [Found]) -> Map<Text, List<Node>> {
 }
 
 spec fn are_holders(messages: [Found], holders: Map<Text, List<Node>>) -> Bool {
-  every id, nodes in holders {
-    every node in nodes {
-      node < messages.size and messages[node].message.post.id == id
+  every id: Text {
+    if holders.get(id) is some(nodes) {
+      nodes == holders_of(messages, id)
+    } else {
+      holders_of(messages, id).size == 0
     }
   }
 }
@@ -110,7 +164,7 @@ pub fn Forest.is_same_post(self, a: Node, b: Node) -> Bool {
 // Returns the node that an ID leads to. If it doesn't lead to exactly one message, that's a gap,
 // which is added the first time.
 pub fn Forest.node_for(edit self, id: Str) -> Node {
-  claim has_id(@messages, @gaps, result, id)
+  claim leads_to(@messages, @gaps, id, result)
   claim @gaps == old @gaps or @gaps[..@gaps.size - 1] == old @gaps
 
   if @gap_nodes.get(id) is some(gap) { return gap }

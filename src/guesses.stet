@@ -1,6 +1,6 @@
 // Guesses a parent where the headers name none, or name an ID that several messages use.
 import ./evidence { Doubt, Evidence }
-import ./forest { Forest, Link, Node }
+import ./forest { Forest, Link, Node, has_id, is_first_version }
 import ./quotes { Quotation, Source }
 
 // A message that looks like a reply, and was left to start a thread.
@@ -17,8 +17,10 @@ pub fn link(edit forest: Forest) -> List<Loose> {
 
   for at, quotation in quotes.trace_all(forest, unplaced) {
     node = unplaced[at]
-    if forest.parent(node) is some(gap) {
-      holders = quotation.sources.filter(source => forest.id(source.writer) == forest.id(gap))
+    if forest.parent(node) is some(parent) {
+      gap = forest.gap(parent) else panic("an unplaced message has no parent but a gap")
+      holders =
+        quotation.sources.filter(source => forest.messages[source.writer].message.post.id == gap.id)
       source = most_quoted(holders) else continue
       forest.attach(node, Link { parent: source.writer, basis: :guessed(:quoted_holder) })
     } else if looks_like_reply(forest, node, quotation) {
@@ -48,6 +50,8 @@ fn possible_parents(forest: Forest, node: Node) -> [Node] {
 fn link_to_versions(edit forest: Forest) {
   var first_versions = Map<Node, Node>()
   for at, gap in forest.gaps {
+    invariant lead_to_first_versions(forest, first_versions)
+
     first = gap.holders.first() else continue
     if gap.holders.all(holder => forest.is_same_post(first, holder)) {
       first_versions[forest.messages.size + at] = first
@@ -55,9 +59,19 @@ fn link_to_versions(edit forest: Forest) {
   }
 
   for node in 0..forest.links.size {
+    invariant lead_to_first_versions(forest, first_versions)
+
     if forest.parent(node) is some(gap) and first_versions.get(gap) is some(parent) {
       forest.attach(node, Link { parent, basis: :guessed(:first_version) })
     }
+  }
+}
+
+spec fn lead_to_first_versions(forest: Forest, first_versions: Map<Node, Node>) -> Bool {
+  every gap, first in first_versions {
+    gap >= forest.messages.size
+      and is_first_version(forest.messages, first)
+      and has_id(forest.messages, forest.gaps, gap, forest.messages[first].message.post.id)
   }
 }
 

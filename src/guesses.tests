@@ -71,3 +71,19 @@ test "replies to two versions of one post go under the first" {
   mails = [mail("a", 1, text: swarm), mail("a", 1, text: "{swarm}\nAn advert"), mail("c", 3, "a b")]
   expect guessed(mails) == ("c>b? b?>a", [])
 }
+
+test "a reply to a shared ID never joins another post, however much of it is quoted" {
+  essay = List.filled_by(60, at => "word{at}").join(" ")
+  posts = [mail("a", 1, text: swarm), mail("a", 2, text: honey), mail("x", 2, text: essay)]
+  expect guessed(posts + [mail("r", 3, "a", "Re: Help", "> {essay}")]) == ("r>a?", [])
+  expect guessed(posts + [mail("r", 3, "a", "Re: Help", "> {essay}\n> {honey}")]) == ("r>a", [])
+}
+
+test "one ID with another sender, another date or no date isn't two versions of one post" {
+  (first, second) = each(
+    (mail("a", 1, text: swarm), mail("a", 1, text: honey, sender: "bo@x")),
+    (mail("a", 1, text: swarm), mail("a", 2, text: honey)),
+    (mail("a", none, text: swarm), mail("a", none, text: honey)),
+  )
+  expect guessed([first, second, mail("r", 3, "a")]) == ("r>a?", [])
+}
