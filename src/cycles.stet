@@ -5,12 +5,18 @@ import ./forest { Basis, Forest, Link, Node }
 pub data Cut { link: Link, members: List<Node> }
 
 pub fn break_all(edit forest: Forest) -> List<Cut> {
+  claim only_cuts(old forest, forest, result)
+
   // Each node has one parent, so a walk upward is in a loop if it meets its own trail.
   var walked_from: List<Node?> = List.filled(forest.links.size, none)
   var cuts = List<Cut>()
   for start in 0..forest.links.size {
+    invariant only_cuts(old forest, forest, cuts)
+
     var node = start
     while walked_from[node] is none {
+      invariant only_cuts(old forest, forest, cuts)
+
       walked_from[node] = start
       node = forest.parent(node) else break
       if walked_from[node] == start { cuts.push(cut_loop(edit forest, node)) }
@@ -18,6 +24,17 @@ pub fn break_all(edit forest: Forest) -> List<Cut> {
   }
 
   cuts
+}
+
+// A link only goes if it's reported, and nothing else changes.
+pub spec fn only_cuts(had: Forest, has: Forest, cuts: [Cut]) -> Bool {
+  has.messages == had.messages and has.gaps == had.gaps and every node in 0..has.links.size {
+    has.links[node] == had.links[node] or (has.links[node] is none and is_cut(cuts, node))
+  }
+}
+
+pub spec fn is_cut(cuts: [Cut], node: Int) -> Bool {
+  any cut in cuts { cut.members.size > 0 and cut.members[0] == node }
 }
 
 table trust(basis: Basis) -> Int {
@@ -37,6 +54,8 @@ fn cut_loop(edit forest: Forest, member: Node) -> Cut {
 }
 
 fn loop_from(forest: Forest, first: Node) -> List<Node> {
+  claim result.size > 0 and result[0] == first
+
   var members: List<Node> = [first], next = link_of(forest, first).parent
   while next != first {
     members.push(next)

@@ -111,6 +111,16 @@ spec fn ancestors_of(messages: [Found], node: Int) -> [Text] {
   if 0 <= node < messages.size { messages[node].message.ancestors } else { [] }
 }
 
+// Whether this message, if its own headers name a parent, is linked to something with that ID.
+pub spec fn Forest.follows_header(self, node: Int) -> Bool {
+  id = ancestors_of(@messages, node).last() else return true
+  @links[node] is some(link) and has_id(@messages, @gaps, link.parent, id)
+}
+
+pub spec fn Forest.follows_headers(self) -> Bool {
+  every node in 0..@messages.size { @follows_header(node) }
+}
+
 pub fn Forest.new(take messages: List<Found>) -> Forest {
   links: List<Link?> = List.filled(messages.size, none)
   holders = holders_by_id(messages)

@@ -8,6 +8,10 @@ pub data Loose { node: Node, why: NoGuess }
 pub type NoGuess = quotes_nothing | no_source | tied_sources | doubted(Node, Evidence, Doubt)
 
 pub fn link(edit forest: Forest) -> List<Loose> {
+  // No guess overrules a header.
+  proved require forest.follows_headers()
+  claim forest.follows_headers()
+
   var unplaced = List<Node>(), loose = List<Loose>()
   for node in 0..forest.messages.size {
     if forest.parent(node) is none or not possible_parents(forest, node).is_empty() {
@@ -48,6 +52,9 @@ fn possible_parents(forest: Forest, node: Node) -> [Node] {
 
 // If all that share an ID are versions of one post, its replies go under the first of them.
 fn link_to_versions(edit forest: Forest) {
+  proved require forest.follows_headers()
+  claim forest.follows_headers()
+
   var first_versions = Map<Node, Node>()
   for at, gap in forest.gaps {
     invariant lead_to_first_versions(forest, first_versions)

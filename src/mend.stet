@@ -13,6 +13,7 @@ pub data Mended { threads: Threads, duplicates: List<Duplicate>, skipped: List<S
 pub fn mend(take entries: List<Entry>, caps: Caps) -> Mended {
   claim identical(result.threads, thread(Archive.gather(old entries, caps).messages))
   claim is_complete(result, old entries, caps)
+  claim respects_headers(result.threads)
 
   Archive { messages, duplicates, skipped } = Archive.gather(entries, caps)
   Mended { threads: thread(messages), duplicates, skipped }
@@ -31,9 +32,18 @@ spec fn has_a_row_each(threads: Threads) -> Bool {
   every node in 0..threads.forest.messages.size { threads.rows.count(row => row.node == node) == 1 }
 }
 
+// A reply stays under the ID that its own headers name, unless that link was cut from a loop.
+spec fn respects_headers(threads: Threads) -> Bool {
+  every node in 0..threads.forest.messages.size {
+    threads.forest.follows_header(node)
+      or (threads.forest.links[node] is none and cycles.is_cut(threads.cuts, node))
+  }
+}
+
 fn thread(take messages: List<Found>) -> Threads {
   claim result.forest.messages == old messages
   claim has_a_row_each(result)
+  claim respects_headers(result)
 
   var forest = Forest.new(messages)
   recorded.link(edit forest)

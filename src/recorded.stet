@@ -2,8 +2,12 @@
 import ./forest { Forest, Link, Node }
 
 pub fn link(edit forest: Forest) {
+  claim forest.follows_headers()
+
   // A message's own headers come first, since it knows its parent better than its replies do.
   for child in 0..forest.messages.size {
+    invariant every node in 0..child { forest.follows_header(node) }
+
     id = forest.messages[child].message.ancestors.last() else continue
     parent = forest.node_for(id)
     forest.attach(child, Link { parent, basis: :own_headers })
@@ -15,6 +19,9 @@ pub fn link(edit forest: Forest) {
 // Follows a message's References upward, giving a parent to each ancestor that has none. It stops
 // where they disagree with a link that's already made, or name an ID that several messages use.
 fn link_ancestors(edit forest: Forest, witness: Node) {
+  proved require forest.follows_headers()
+  claim forest.follows_headers()
+
   some(Link { parent: first, basis: :own_headers }) = forest.links[witness] else return
   var child = first
   for at in reverse 1..forest.messages[witness].message.ancestors.size {
