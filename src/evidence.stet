@@ -1,4 +1,5 @@
 // How much it takes to guess that one message replies to another.
+import ./message { Post }
 
 pub const window_days = 90
 
@@ -11,6 +12,18 @@ pub data Evidence {
   timing: Timing,
   quoted_words: Size,
   matched_words: Size,  // those of them that the likely parent wrote, and no other post did
+}
+
+// Whether this gives the subjects and dates that these two posts really have.
+pub spec fn Evidence.compares(self, reply: Post, parent: Post) -> Bool {
+  is_dated = not reply.sent.is_unknown and not parent.sent.is_unknown
+  seconds = reply.sent.unix_seconds - parent.sent.unix_seconds
+  @is_same_topic == (reply.topic.size > 0 and reply.topic == parent.topic) and match @timing {
+    :soon_after => is_dated and 0 <= seconds <= 90 * 86_400
+    :long_after => is_dated and seconds > 90 * 86_400
+    :before => is_dated and seconds < 0
+    :unknown => not is_dated
+  }
 }
 
 pub type Doubt = not_a_reply | sent_before | sent_long_after | too_few_words | mostly_other_words
@@ -35,6 +48,14 @@ pub fn Evidence.doubt(self) -> Doubt? {
   claim if result is none {
     @looks_like_reply and @matched_words >= 6 and @timing != :before
   }
+
+  // The table in README.md.
+  claim (result is none)
+    == (@looks_like_reply and 3 * @matched_words >= @quoted_words and match @timing {
+      :soon_after => @matched_words >= if @is_same_topic { 6 } else { 20 }
+      :unknown => @matched_words >= if @is_same_topic { 20 } else { 40 }
+      :before | :long_after => false
+    })
 
   // A prompt reply that keeps the subject, and quotes a sentence of one post, is always accepted.
   claim if @looks_like_reply

@@ -49,11 +49,19 @@ pub spec fn is_justified(messages: [Found], gaps: [Gap], child: Int, link: Link)
         and leads_to(messages, gaps, ancestors[at - 1], link.parent)
         and has_id(messages, gaps, child, ancestors[at])
     }
-    :guessed(:quotation(found)) => link.parent < messages.size and found.doubt() is none
+    :guessed(:quotation(found)) =>
+      found.doubt() is none and is_about(found, messages, child, link.parent)
     :guessed(:quoted_holder) => is_named_message(messages, gaps, child, link.parent)
     :guessed(:first_version) => is_named_message(messages, gaps, child, link.parent)
       and is_first_version(messages, link.parent)
   }
+}
+
+// Whether the evidence is true of the two messages that it links.
+spec fn is_about(found: Evidence, messages: [Found], child: Int, parent: Int) -> Bool {
+  0 <= child < messages.size
+    and 0 <= parent < messages.size
+    and found.compares(messages[child].message.post, messages[parent].message.post)
 }
 
 // Whether `parent` is a message, and some header gives its ID as that of the child's parent.
