@@ -1,6 +1,7 @@
 // The messages, the gaps that stand in for absent ones, and who replies to whom.
 import ./archive { Found }
 import ./evidence { Evidence }
+import ./quote_rules
 
 // The messages come first, in the archive's order, and then the gaps.
 pub type Node = Size
@@ -62,6 +63,10 @@ spec fn is_about(found: Evidence, messages: [Found], child: Int, parent: Int) ->
   0 <= child < messages.size
     and 0 <= parent < messages.size
     and found.compares(messages[child].message.post, messages[parent].message.post)
+    and quote_rules.is_source(messages, child, parent, found.matched_words)
+    and (quote_rules.has_quote(messages, child, found.quoted_words, true)
+      or (quote_rules.has_quote(messages, child, found.quoted_words, false)
+        and messages[child].message.has_reply_subject))
 }
 
 // Whether `parent` is a message, and some header gives its ID as that of the child's parent.

@@ -1,6 +1,7 @@
 // Guesses a parent where the headers name none, or name an ID that several messages use.
 import ./evidence { Doubt, Evidence }
-import ./forest { Forest, Link, Node, has_id, is_first_version }
+import ./forest { Forest, Link, Node, has_id, is_first_version, is_justified }
+import ./quote_rules
 import ./quotes { Quotation, Source }
 
 // A message that looks like a reply, and was left to start a thread.
@@ -88,6 +89,9 @@ fn looks_like_reply(forest: Forest, node: Node, quotation: Quotation) -> Bool {
 }
 
 fn by_quotation(forest: Forest, node: Node, quotation: Quotation) -> Link {
+  proved require quote_rules.is_traced(forest.messages, node, quotation)
+  claim if succeeds { is_justified(forest.messages, forest.gaps, node, result) }
+
   if quotation.words == 0 { fail NoGuess.quotes_nothing }
   if quotation.sources.is_empty() { fail NoGuess.no_source }
   source = most_quoted(quotation.sources) else fail NoGuess.tied_sources

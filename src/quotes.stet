@@ -1,16 +1,17 @@
 // Tells a message's own words from those that it quotes, and finds who wrote the quoted ones.
 import xxh
 import ./forest { Forest, Node }
+import ./quote_rules { are_traced, is_traced, tallies_hold }
 
 // Quotes are matched by runs of this many words, so it doesn't matter how they were wrapped.
 pub const passage_words = 6
 
 // `quoted` is the first level of quoting, since deeper levels come from earlier ancestors. Neither
 // list has signatures, list footers or forwarded mail.
-data Parts { own: Words, quoted: Words, has_attribution: Bool }
+pub data Parts { own: Words, quoted: Words, has_attribution: Bool }
 
 // Words with a space after each, and the offset at which each starts.
-data Words { text: Text = "", starts: List<Size> = [] }
+pub data Words { text: Text = "", starts: List<Size> = [] }
 
 fn Words.add_line(edit self, line: Str) {
   for word in line.words() {
@@ -23,14 +24,14 @@ fn Words.add_line(edit self, line: Str) {
 }
 
 // Returns a hash for each passage, in the order of their first words.
-fn Words.passages(self) -> List<u64> {
+pub fn Words.passages(self) -> List<u64> {
   List.filled_by(max(@starts.size - passage_words + 1, 0), first => {
     end = @starts.get(first + passage_words) else @text.size
     xxh.xxh64(@text.bytes[@starts[first]..end])
   })
 }
 
-fn parts_of(text: Str) -> Parts {
+pub fn parts_of(text: Str) -> Parts {
   var own = Words {}, quoted = Words {}, has_attribution = false
 
   // Outlook marks no lines, and puts each earlier message below a divider.
@@ -92,11 +93,21 @@ fn is_copied_header(line: Str) -> Bool {
 pub data Quotation { has_attribution: Bool = false, words: Size = 0, sources: List<Source> = [] }
 pub data Source { writer: Node, words: Size }
 
-type Writer = nobody | one(Node) | several
+pub type Writer = nobody | one(Node) | several
 
 // Returns a Quotation for each of these messages. A passage that several posts wrote, such as a
 // common error message, points to none of them.
 pub fn trace_all(forest: Forest, quoters: [Node]) -> List<Quotation> {
+  claim result.size == quoters.size
+  claim every at, quoter in quoters { is_traced(forest.messages, quoter, result[at]) }
+
+  writers = find_writers(forest, quoters)
+  quoters.map(node => quotation(forest, node, writers))
+}
+
+fn find_writers(forest: Forest, quoters: [Node]) -> Map<u64, Writer> {
+  claim are_traced(forest.messages, result, forest.messages.size, [])
+
   // Only the passages that these messages quote are indexed, which is far fewer than all.
   var writers = Map<u64, Writer>()
   for node in quoters {
@@ -104,7 +115,13 @@ pub fn trace_all(forest: Forest, quoters: [Node]) -> List<Quotation> {
   }
 
   for node in 0..forest.messages.size {
-    for passage in parts_at(forest, node).own.passages() {
+    invariant are_traced(forest.messages, writers, node, [])
+
+    own = parts_at(forest, node).own.passages()
+    prove own == quote_rules.written(forest.messages, node)
+    for at, passage in own {
+      invariant are_traced(forest.messages, writers, node, own[..at])
+
       edit writer = writers.get(passage) else continue
       writer = match writer {
         :nobody => :one(node)
@@ -114,23 +131,44 @@ pub fn trace_all(forest: Forest, quoters: [Node]) -> List<Quotation> {
     }
   }
 
-  quoters.map(node => quotation(parts_at(forest, node), node, writers))
+  writers
 }
 
 fn parts_at(forest: Forest, node: Node) -> Parts {
   parts_of(forest.messages[node].message.post.text)
 }
 
-fn quotation(parts: Parts, quoter: Node, writers: Map<u64, Writer>) -> Quotation {
+fn quotation(forest: Forest, quoter: Node, writers: Map<u64, Writer>) -> Quotation {
+  claim if are_traced(forest.messages, writers, forest.messages.size, []) {
+    is_traced(forest.messages, quoter, result)
+  }
+
+  parts = parts_at(forest, quoter)
+  passages = parts.quoted.passages()
+  prove passages == quote_rules.quoted(forest.messages, quoter)
+
   // Passages overlap, so this keeps where each writer's last one ended, and counts a word once.
   var tallies = Map<Node, (Size, Size)>()
-  for first, passage in parts.quoted.passages() {
+  for first, passage in passages {
+    invariant if are_traced(forest.messages, writers, forest.messages.size, []) {
+      tallies_hold(forest.messages, quoter, tallies, first)
+    }
+
     if writers[passage] is :one(writer) and writer != quoter {
       edit tally = tallies.get_or_insert(writer, (0, 0))
       (words, counted_to) = tally
       end = first + passage_words
+      proof quote_rules.passage_counts(forest.messages, quoter, writer, first, counted_to)
       tally = (words + end - max(first, counted_to), end)
     }
+  }
+
+  prove every writer, tally in tallies {
+    if are_traced(forest.messages, writers, forest.messages.size, []) {
+      quote_rules.is_source(forest.messages, quoter, writer, tally.0)
+    }
+  } by {
+    quote_rules.never_fewer(forest.messages, quoter, writer, passages.size + 5)
   }
 
   Quotation {
