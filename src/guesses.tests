@@ -87,3 +87,17 @@ test "one ID with another sender, another date or no date isn't two versions of 
   )
   expect guessed([first, second, mail("r", 3, "a")]) == ("r>a?", [])
 }
+
+test "the post that's quoted most is chosen, and two empty subjects don't match" {
+  longer = "{honey} What now?"
+  posts = [
+    mail("a", 1, text: swarm),
+    mail("b", 2, text: longer),
+    mail("c", 2, text: "Mice ate all of my combs."),
+  ]
+  expect guessed(posts + [reply(3, "> {swarm}\n> {longer}\n> Mice ate all of my combs.")])
+    == ("r>b", [])
+
+  untitled = [mail("a", 1, "", "", swarm), mail("r", 2, "", "Re:", "> {swarm}")]
+  expect guessed(untitled) is ("", [:doubted(_, _, :too_few_words)])
+}

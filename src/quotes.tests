@@ -45,3 +45,58 @@ test "a message isn't the source of its own quote" {
 }
 
 test "no text makes the split panic" (text: Text) { _ = parts_of(text).own.passages() }
+
+// Texts are drawn from four phrases of three words, so that passages often overlap and repeat.
+type Phrase = Int where 0 <= it <= 3
+type Phrases = List<Phrase> where it.size <= 8
+data Draft { own: Phrases, quoted: Phrases }
+
+fn words_of(phrases: [Phrase]) -> List<Text> {
+  phrases.flat_map(phrase => ["a", "b", "c"].map(letter => "{letter}{phrase}"))
+}
+
+fn wrapped(phrases: [Phrase], mark: Str, width: Size) -> Text {
+  words_of(phrases).chunks(width).map(line => "{mark}{line.join(" ")}\n").join("")
+}
+
+// Counts the quoted words that lie in a run of six which only this draft has as its own.
+fn plain_count(drafts: [Draft], quoted: [Text], writer: Size) -> Int {
+  texts = drafts.map(draft => words_of(draft.own).join(" "))
+  var counted = Set<Int>()
+  for first in 0..quoted.size - 5 {
+    run = quoted[first..first + 6].join(" ")
+    if texts[writer].contains(run) and texts.count(text => text.contains(run)) == 1 {
+      for word in first..first + 6 { counted.add(word) }
+    }
+  }
+
+  counted.size
+}
+
+test "each source has just the words that a plain search gives it" (drafts: [Draft; 3]) {
+  forest = forest_of(List.filled_by(3, at => {
+    mail("m{at}", at, text: wrapped(drafts[at].quoted, "> ", 4) + wrapped(drafts[at].own, "", 5))
+  }))
+
+  for quoter, found in trace_all(forest, [0, 1, 2]) {
+    quoted = words_of(drafts[quoter].quoted)
+    expect found.words == quoted.size
+    for writer in 0..3 {
+      words = found.sources.filter(source => source.writer == writer).sum(source => source.words)
+      expect words == if writer == quoter { 0 } else { plain_count(drafts, quoted, writer) }
+    }
+  }
+}
+
+test "a passage is six whole words, in their order" {
+  original = mail("a", 1, text: "one two three four five six")
+  expect sources([original, mail("b", 2, text: "> one two three four five six")]).size == 1
+
+  altered = each(
+    "own two three four five six",
+    "one two three four five sixty",
+    "one two four three five six",
+    "on etwo three four five six",
+  )
+  expect sources([original, mail("b", 2, text: "> {altered}")]) == []
+}
