@@ -3,7 +3,9 @@
 import random
 import ./helpers { entries_of, mail }
 import ./mailboxes { Mail }
+import ./report_file
 import ./threads_file
+import ./wording { label }
 
 table Id | word: Str {
   absent | ""
@@ -103,5 +105,52 @@ test "with no reply headers, a message is only joined to one that it quotes" (dr
     link = forest.links[node] else continue
     expect link.basis is :guessed(_)
     expect found.message.post.text.contains("> {forest.messages[link.parent].message.post.text}")
+  }
+}
+
+fn report_lines(mended: Mended) -> List<Text> {
+  var bytes = List<u8>()
+  report_file.write(mended, caps, piece => bytes.extend(piece))
+  text = bytes.into_text() else panic("the file is UTF-8")
+  text.lines().map(line => "{line}")
+}
+
+test "the report names each message once, and explains each guess" (drafts: List<Draft>) {
+  mails = mails_of(drafts + drafts.first_items(2))
+  mended = mend(entries_of(mails), caps)
+  report = report_lines(mended)
+  for position in 1..=mails.size {
+    place = "list.mbox, message {position}"
+    expect report.count(
+      line => line.ends_with(place) or line.contains("{place} ") or line.contains("{place}:")
+    ) == 1
+  }
+
+  forest = mended.threads.forest
+  for child, link in forest.links {
+    prefix = "  {label(forest, child)} probably replies to "
+    expect report.count(line => line.starts_with(prefix))
+      == if link?.basis is some(:guessed(_)) { 1 } else { 0 }
+  }
+}
+
+test "the threads show each row with its text, and mark just the guesses" (drafts: List<Draft>) {
+  threads = mend(entries_of(mails_of(drafts)), caps).threads
+  forest = threads.forest
+  text = threads_text(mails_of(drafts))
+  blocks =
+    text.split_text("\n\n").filter(block => not block.is_empty() and not block.starts_with("="))
+  expect blocks.size == threads.rows.size
+  for at, row in threads.rows {
+    shown = blocks[at].lines().map(line => line.trim())
+    expect shown[0].starts_with("{label(forest, row.node)} ")
+    expect blocks[at].contains("GUESS") == (forest.links[row.node]?.basis is some(:guessed(_)))
+    if forest.parent(row.node) is some(parent) {
+      expect shown[1].contains(" {label(forest, parent)} (")
+    }
+
+    found = forest.messages.get(row.node) else continue
+    expect shown.filter_map(line => line.strip_prefix("| ")).join("\n")
+      == drafts[found.place.position - 1].body.text
   }
 }

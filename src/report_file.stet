@@ -27,6 +27,11 @@ pub fn summary(mended: Mended) -> Text {
 }
 
 fn sections(mended: Mended, caps: Caps) -> List<Section> {
+  // Every skip and every duplicate gets a line.
+  claim result.size > 1
+  claim result[0].title == "Skipped" and result[0].lines.size == mended.skipped.size
+  claim result[1].title == "Duplicates merged" and result[1].lines.size == mended.duplicates.size
+
   forest = mended.threads.forest
   duplicates = mended.duplicates.map(each => {
     "{place(each.place)} is a copy of {label(forest, each.original)}"

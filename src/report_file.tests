@@ -1,5 +1,5 @@
 import ./helpers { entries_of, mail }
-import ./mailboxes { Mail }
+import ./mailboxes { Entry, Mail, Skip }
 import ./mend
 
 fn written(mails: [Mail]) -> Text {
@@ -43,4 +43,25 @@ test "guesses are explained, and so are replies that were left alone" {
   expect report.contains("#2 probably replies to #1: 7 of its 8 quoted words are that post's alone")
   expect report.contains("#3 quotes nothing, and a subject is never enough\n")
   expect report.contains("#4 quotes #1, but the quote is too short: 7 of its 7 quoted words")
+}
+
+test "whatever Python skips is listed with its reason, however many there are" {
+  (reason, why) = each(
+    (SkipReason.message_too_large, "it's over the cap of 16,777,216 bytes"),
+    (SkipReason.header_too_large, "a header is over the cap of 65,536 bytes"),
+    (SkipReason.text_too_large, "its text is over the cap of 1,048,576 bytes"),
+    (SkipReason.not_mail, "it doesn't begin with mail (any messages further down were read)"),
+    (SkipReason.compressed, "it's compressed, so put an unpacked copy in the folder"),
+    (SkipReason.not_a_file, "it's a link or a special file, which is never opened"),
+    (SkipReason.unreadable("no\nway"), "it couldn't be read (no\u{fffd}way)"),
+  )
+  entries = List.filled_by(1200, at => Entry {
+    place: Place { file: "f{at.zero_pad(4)}", position: 0 },
+    finding: :skipped(Skip { reason }),
+  })
+
+  var bytes = List<u8>()
+  write(mend.mend(entries, Caps {}), Caps {}, piece => bytes.extend(piece))
+  listed = entries.map(entry => "  {entry.place.file}: {why}\n").join("")
+  expect bytes.contains("\nSkipped (1,200)\n{listed}\n")
 }

@@ -30,6 +30,11 @@ fn first_message(forest: Forest, thread: [Row]) -> read Message {
 }
 
 fn lines(forest: Forest, row: Row, thread_topic: Str) -> List<Text> {
+  // A row that has a parent says so below its heading, and says there whether that's a guess.
+  claim if forest.links[row.node] is some(link) {
+    result.size > 1 and result[1].ends_with("(GUESS)") == (link.basis is :guessed(_))
+  }
+
   var shown: List<Text> = ["{label(forest, row.node)} {heading(forest, row)}"]
   if forest.links[row.node] is some(link) { shown.push(link_line(forest, link)) }
   if forest.gap(row.node) is not none { return shown }
