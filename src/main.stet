@@ -26,12 +26,18 @@ type Failure = overlapping_folders | read_failed(Text) | write_failed(Text)
 
 fn are_apart(archives: Path, out: Path) -> Bool {
   claim never uses files except [io.is_within]
+  claim if succeeds and result {
+    io.is_within(out, archives) returned false and io.is_within(archives, out) returned false
+  }
 
   not io.is_within(out, archives) and not io.is_within(archives, out)
 }
 
 fn save(mended: Mended, caps: Caps, out: Path) {
   claim never uses files except [io.make_folders, io.save_with]
+  claim if succeeds {
+    threads_file.write returned _ and report_file.write returned _
+  }
 
   io.make_folders(out)
   io.save_with("{out}/threads.txt", add => threads_file.write(mended.threads, add))
