@@ -1,0 +1,180 @@
+"""Draws awkward messages, and packs them into files in awkward ways, for drawn.py.
+
+Every line of text is numbered, and each part knows what a reader should see of it. Nothing here
+uses Python's email or mailbox modules, so that it can't share their habits with the program.
+"""
+import base64
+import codecs
+import gzip
+import html
+import itertools
+import quopri
+import re
+from dataclasses import dataclass, field
+
+NUMBERS = itertools.count(1)
+LINES = [
+    "Plain words {}",
+    "  indented, naïve {}",
+    "> quoted {}",
+    "From what I saw {}",
+    "From: someone {}",
+    "Subject: not a header {}",
+    "Note: a = b & c <d> {}",
+    "--not-a-boundary-{}",
+    "| #1 Reply to #2 (recorded) {}",
+]
+PASTED_ENVELOPE = "From pasted@example.org Tue Mar  2 09:00:00 2004"
+ENVELOPES = [
+    b"From ann@example.org Mon Mar  1 10:00:00 2004\n",
+    b"From ann at example.org  Mon Mar  1 10:00:00 2004\n",
+    b"From - Mon Mar 01 10:00 GMT 2004\n",
+    b"From 1234@xxx Mon Mar 01 10:00:00 +0000 2004\n",
+    b"From ann@example.org Mon Mar  1 10:00:00 2004\n>From relay Mon Mar  1 09:59:00 2004\n",
+    b"From MAILER-DAEMON\n",
+    b"From \n",
+]
+
+
+@dataclass
+class Part:
+    headers: str
+    body: bytes
+    lines: list  # the text that should be shown, without its blank lines
+    attachments: list = field(default_factory=list)
+
+    def stored(self):
+        return f"{self.headers}\n".encode() + self.body
+
+
+def draw_text(rng):
+    """Returns some lines, and the text that they make with blank lines among them."""
+    paragraphs = [rng.choice(LINES).format(next(NUMBERS)) for _ in range(rng.randint(1, 5))]
+    if rng.random() < 0.1:
+        paragraphs.append(f"{PASTED_ENVELOPE}\nFrom: Pasted {next(NUMBERS)}")
+    text = "".join(each + rng.choice(["\n\n", "\n\n\n"]) for each in paragraphs)
+    return [line for line in text.split("\n") if line], text
+
+
+def plain(rng):
+    lines, text = draw_text(rng)
+    charset = rng.choice(["utf-8", "iso-8859-1"])
+    declared = rng.choice([charset, "us-ascii", "x-unknown"])
+    headers = rng.choice(["", f"Content-Type: text/plain; charset={declared}\n"])
+    return Part(headers, text.encode(charset), lines)
+
+
+def encoded(rng):
+    lines, text = draw_text(rng)
+    name, encode = rng.choice([("base64", base64.encodebytes), ("quoted-printable", quopri.encodestring)])
+    return Part(f"Content-Transfer-Encoding: {name}\n", encode(text.encode()), lines)
+
+
+def page(rng):
+    lines = [" ".join(line.split()) for line in draw_text(rng)[0]]
+    tags = ["<p>{}</p>", "<div><b>{}</b></div>", "<i>{}<br>", "<!-- hidden --><li>{}</li>"]
+    source = "\n".join(rng.choice(tags).format(html.escape(line)) for line in lines)
+    return Part("Content-Type: text/html\n", f"<style>p {{}}</style>{source}\n".encode(), lines)
+
+
+def picture(rng):
+    name = f"comb{next(NUMBERS)}.png"
+    headers = f"Content-Type: image/png; name={name}\nContent-Transfer-Encoding: base64\n"
+    return Part(headers, base64.encodebytes(rng.randbytes(rng.randint(1, 200))), [], [name])
+
+
+def blank(rng):
+    return Part("", b"\n" * rng.randint(0, 2), [])
+
+
+def multipart(rng, kind, parts, lines):
+    boundary = f"=_{next(NUMBERS)}_"
+    body = b"".join(f"--{boundary}\n".encode() + part.stored() + b"\n" for part in parts)
+    if rng.random() < 0.8:  # Otherwise the message was cut short.
+        body += f"--{boundary}--\n".encode()
+    headers = f'Content-Type: multipart/{kind};\n boundary="{boundary}"\n'
+    return Part(headers, body, lines, [name for part in parts for name in part.attachments])
+
+
+def mixed(rng):
+    parts = [draw_part(rng) for _ in range(rng.randint(1, 3))]
+    return multipart(rng, "mixed", parts, [line for part in parts for line in part.lines])
+
+
+def alternatives(rng):
+    text, other = rng.choice([plain, encoded, blank])(rng), page(rng)
+    return multipart(rng, "alternative", [text, other], text.lines or other.lines)
+
+
+def forwarded(rng):
+    inner = draw_part(rng)
+    heading = [f"From: Bo {next(NUMBERS)}", "Subject: Passed on"]
+    body = "".join(f"{line}\n" for line in heading).encode() + inner.stored()
+    lines = ["----- Forwarded message -----", *heading, *inner.lines]
+    return Part("Content-Type: message/rfc822\n", body, lines, inner.attachments)
+
+
+SHAPES = [plain, plain, plain, encoded, page, picture, blank, mixed, alternatives, forwarded]
+
+
+def draw_part(rng):
+    return rng.choice(SHAPES)(rng)
+
+
+@dataclass
+class Mail:
+    name: str  # its sender, and the start of its ID
+    part: Part
+    stored: bytes
+    is_over_cap: bool
+
+
+def draw_mail(rng, number):
+    name, part = f"m{number}", draw_part(rng)
+    is_over_cap = rng.random() < 0.02
+    headers = [
+        f"From: {name}",
+        f"Message-ID: <{name}@x>",
+        "Subject: " + rng.choice(["Help", "Re: Help", "Re:\n\t[Bees] Help"]) + " x" * 40_000 * is_over_cap,
+        f"Date: {rng.randint(1, 31)} Feb 2004 10:00:00 +0100",
+        f"References: <m{rng.randint(0, number + 9)}@x>\n <m{rng.randint(0, number + 9)}@x>",
+        "X-Mailbox-Line: From ann@example.org Mon Mar  1 10:00:00 2004",
+    ]
+    headers = headers[:2] + [each for each in headers[2:] if is_over_cap or rng.random() < 0.7]
+    if not is_over_cap:  # The report can only name a skipped message whose ID comes early.
+        rng.shuffle(headers)
+    return Mail(name, part, "".join(f"{each}\n" for each in headers).encode() + part.stored(), is_over_cap)
+
+
+def in_mbox(rng, mail):
+    """Many archivers escaped no "From " lines. Nothing could read one that left an envelope so."""
+    escaped = rng.choice([b"From ", PASTED_ENVELOPE.encode()])
+    stored = mail.stored.replace(b"\n" + escaped, b"\n>" + escaped)
+    return rng.choice(ENVELOPES) + stored + b"\n" * rng.randint(0, 2)
+
+
+def as_saved(rng, data):
+    """Returns a file's bytes as one system or another would have saved them."""
+    if rng.random() < 0.3:
+        data = data.rstrip(b"\n")
+    return rng.choice([b"", b"", codecs.BOM_UTF8]) + data.replace(b"\n", rng.choice([b"\n", b"\r\n"]))
+
+
+def draw_file(rng, waiting):
+    """Takes some of the waiting mail. Returns a name, its bytes, that mail and whether it has junk."""
+    kind = rng.choice(["mbox", "mbox", "mbox", "headless", "preamble", "alone", "junk"])
+    name = f"{rng.choice(['', 'a/', 'b/c/'])}{rng.randrange(10**9)}"
+    if kind == "junk":
+        return name, rng.choice([b"", b"Just notes.\n", gzip.compress(b"From a\n")]), [], True
+    if kind == "alone":
+        mail = waiting.pop()
+        name = rng.choice(["{}.eml", "{}/cur/1.host:2,S", "{}/new/1"]).format(name)
+        return name, as_saved(rng, mail.stored), [mail], False
+
+    mails = [waiting.pop() for _ in range(min(rng.randint(1, 12), len(waiting)))]
+    data = b"".join(in_mbox(rng, mail) for mail in mails)
+    if kind == "headless":
+        data = re.sub(rb"\A(>?From .*\n)+", b"", data)
+    elif kind == "preamble":
+        data = rng.choice([b"The list's archive\n", b"From the list's archive\n\n"]) + data
+    return name, as_saved(rng, data), mails, kind == "preamble"
