@@ -2,6 +2,7 @@
 from __future__ import annotations
 
 import codecs
+import email.message
 import email.parser
 import email.utils
 import mailbox
@@ -150,9 +151,27 @@ def read_message(file, start, stop, caps, is_mbox):
         message_id = header(headers, "message-id")
         if is_too_large:
             return skipped(SkipReason.message_too_large, message_id)
-        return within_caps(decode(mailbox.Message(stored), stop - start), caps)
+        return within_caps(decode(parse(stored), stop - start), caps)
     except Exception as error:  # One message that defeats the parser mustn't lose the others.
         return unreadable(error, message_id)
+
+
+def parse(stored):
+    """The parser drops all that follows the end of a multipart which never began. So a message
+    that has one is read again, as if that part had named no boundary."""
+    message = mailbox.Message(stored)
+    multiparts = [part for part in message.walk() if part.get_content_maintype() == "multipart"]
+    opened = {part.get_boundary() for part in multiparts if part.is_multipart()}
+    unopened = {part.get_boundary() for part in multiparts} - opened - {None}
+    if not unopened:
+        return message
+
+    class Part(email.message.Message):
+        def get_boundary(self, failobj=None):
+            boundary = super().get_boundary(failobj)
+            return failobj if boundary in unopened else boundary
+
+    return email.parser.BytesParser(Part).parsebytes(stored)
 
 
 def decode(message, stored_size):

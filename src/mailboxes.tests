@@ -115,3 +115,8 @@ test "Windows quotes survive in text that claims to be Latin-1" {
 test "a strange section in HTML doesn't lose the message" {
   expect encoded("marked.eml").text == "Still here"
 }
+
+test "text outside a multipart's boundaries is kept, apart from a mailer's stock notice" {
+  expect encoded("outside.eml").text == "Above.\nInside.\nBelow.\n"
+  expect encoded("unopened.eml").text == "Above.\n--b--\nBelow.\n"
+}

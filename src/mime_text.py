@@ -8,6 +8,16 @@ import re
 ENCODED_WORD = r"=\?[!->@-~]+\?[bBqQ]\?[ ->@-~]*\?="
 ENCODED_WORDS = re.compile(rf"{ENCODED_WORD}(?:\s+{ENCODED_WORD})*")
 
+# What mailers put above a multipart's first boundary. Anything else there may be someone's words.
+MIME_NOTICE = re.compile(
+    r"This is a (multi-?part|cryptographically signed) message in MIME format\.*"
+    r"|This is an OpenPGP/MIME signed message \(RFC \d+ and 3156\)"
+    r"|This message is in MIME format\. The first part should be readable text, while the remaining"
+    r" parts are likely unreadable without MIME-aware tools\.( Send mail to \S+ for more info\.)?"
+    r"|This message is in MIME format\. Since your mail reader does not understand this format, some"
+    r" or all of this message may not be legible\."
+)
+
 
 def to_text(data, charset=None):
     """Tries the declared charset and then UTF-8. Windows-1252 reads whatever is left."""
@@ -58,6 +68,7 @@ def body(message):
 def add_part(part, texts, attachments):
     kind = part.get_content_type()
     if part.is_multipart():
+        add_stray_text(part.preamble, texts)
         inner = part.get_payload()
         if kind == "multipart/alternative":
             inner = [each for each in inner if is_plain_text(each)][:1] or inner[-1:]
@@ -66,6 +77,7 @@ def add_part(part, texts, attachments):
                 sender, subject = (decode_words(header(each, name)) for name in ("from", "subject"))
                 texts.append(f"----- Forwarded message -----\nFrom: {sender}\nSubject: {subject}\n")
             add_part(each, texts, attachments)
+        add_stray_text(part.epilogue, texts)
         return
 
     data = part.get_payload(decode=True) or b""
@@ -77,6 +89,13 @@ def add_part(part, texts, attachments):
     else:
         name = to_text((part.get_filename() or kind).encode("utf-8", "replace"))
         attachments.append((decode_words(name), len(data), hashlib.sha256(data).hexdigest()))
+
+
+def add_stray_text(stray, texts):
+    """Keeps text that's outside a multipart's boundaries, which is where many lists put a footer."""
+    text = to_text((stray or "").encode("ascii", "surrogateescape"))
+    if text.strip() and not MIME_NOTICE.fullmatch(" ".join(text.split())):
+        texts.append(text)
 
 
 def is_plain_text(part):

@@ -90,8 +90,12 @@ def blank(rng):
 def multipart(rng, kind, parts, lines):
     boundary = f"=_{next(NUMBERS)}_"
     body = b"".join(f"--{boundary}\n".encode() + part.stored() + b"\n" for part in parts)
+    if rng.random() < 0.3:
+        above, text = rng.choice([draw_text(rng), ([], "This is a multi-part message in MIME format.\n")])
+        body, lines = text.encode() + body, above + lines
     if rng.random() < 0.8:  # Otherwise the message was cut short.
-        body += f"--{boundary}--\n".encode()
+        below, footer = rng.choice([draw_text(rng), ([], "")])
+        body, lines = body + f"--{boundary}--\n{footer}".encode(), lines + below
     headers = f'Content-Type: multipart/{kind};\n boundary="{boundary}"\n'
     return Part(headers, body, lines, [name for part in parts for name in part.attachments])
 
@@ -106,6 +110,13 @@ def alternatives(rng):
     return multipart(rng, "alternative", [text, other], text.lines or other.lines)
 
 
+def unopened(rng):
+    """A multipart that has lost its first boundary, and is shown as it's stored."""
+    (above, first), (below, second), boundary = draw_text(rng), draw_text(rng), f"b{next(NUMBERS)}"
+    headers = f"Content-Type: multipart/mixed; boundary={boundary}\n"
+    return Part(headers, f"{first}--{boundary}--\n{second}".encode(), [*above, f"--{boundary}--", *below])
+
+
 def forwarded(rng):
     inner = draw_part(rng)
     heading = [f"From: Bo {next(NUMBERS)}", "Subject: Passed on"]
@@ -114,7 +125,7 @@ def forwarded(rng):
     return Part("Content-Type: message/rfc822\n", body, lines, inner.attachments)
 
 
-SHAPES = [plain, plain, plain, encoded, page, picture, blank, mixed, alternatives, forwarded]
+SHAPES = [plain, plain, plain, encoded, page, picture, blank, mixed, alternatives, unopened, forwarded]
 
 
 def draw_part(rng):

@@ -1,0 +1,6 @@
+Subject: Unopened
+Content-Type: multipart/mixed; boundary=b
+
+Above.
+--b--
+Below.
