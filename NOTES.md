@@ -41,7 +41,9 @@
   Words are split at spaces, so languages that are written without them seldom get one.
 - Text above or below a message's MIME parts is shown, unless it's a mailer's stock notice such as
   "This is a multi-part message in MIME format."
-- HTML is only used where there's no plain text, and loses its links' addresses. Attachments are
-  named and not copied. A tab becomes four spaces, and other control characters become U+FFFD.
+- Of a message's alternative versions, each different plain text is shown, or if there's none, the
+  last other version that has any text. HTML loses its links' addresses.
+- Attachments are named and not copied, whichever version has them.
+- A tab becomes four spaces, and other control characters become U+FFFD.
 - Each result replaces the old file whole, but they're saved one after the other. After a failure or
   a kill, run the command again, or the two may be from different runs.

@@ -120,3 +120,9 @@ test "text outside a multipart's boundaries is kept, apart from a mailer's stock
   expect encoded("outside.eml").text == "Above.\nInside.\nBelow.\n"
   expect encoded("unopened.eml").text == "Above.\n--b--\nBelow.\n"
 }
+
+test "choosing among alternatives loses no attachment and no plain text" {
+  mail = encoded("versions.eml")
+  expect mail.text == "Look." and mail.attachments.map(each => each.name) == ["comb.png"]
+  expect encoded("twice.eml").text == "Same.\nA footer."
+}

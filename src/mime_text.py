@@ -69,14 +69,13 @@ def add_part(part, texts, attachments):
     kind = part.get_content_type()
     if part.is_multipart():
         add_stray_text(part.preamble, texts)
-        inner = part.get_payload()
         if kind == "multipart/alternative":
-            inner = [each for each in inner if is_plain_text(each)][:1] or inner[-1:]
-        for each in inner:
-            if kind == "message/rfc822":
-                sender, subject = (decode_words(header(each, name)) for name in ("from", "subject"))
-                texts.append(f"----- Forwarded message -----\nFrom: {sender}\nSubject: {subject}\n")
-            add_part(each, texts, attachments)
+            add_alternatives(part.get_payload(), texts, attachments)
+        else:
+            for each in part.get_payload():
+                if kind == "message/rfc822":
+                    texts.append(forward_heading(each))
+                add_part(each, texts, attachments)
         add_stray_text(part.epilogue, texts)
         return
 
@@ -98,8 +97,22 @@ def add_stray_text(stray, texts):
         texts.append(text)
 
 
-def is_plain_text(part):
-    return part.get_content_type() == "text/plain" and bool(part.get_payload().strip())
+def add_alternatives(parts, texts, attachments):
+    """Takes each different plain text, or else the last other text, and every version's attachments."""
+    plain, last = [], []
+    for part in parts:
+        version = []
+        add_part(part, version, attachments)
+        if any(text.strip() for text in version):
+            last = version
+            if part.get_content_type() == "text/plain":
+                plain += version
+    texts += list(dict.fromkeys(plain)) or last
+
+
+def forward_heading(message):
+    sender, subject = (decode_words(header(message, name)) for name in ("from", "subject"))
+    return f"----- Forwarded message -----\nFrom: {sender}\nSubject: {subject}\n"
 
 
 def html_to_text(source):

@@ -106,8 +106,13 @@ def mixed(rng):
 
 
 def alternatives(rng):
-    text, other = rng.choice([plain, encoded, blank])(rng), page(rng)
-    return multipart(rng, "alternative", [text, other], text.lines or other.lines)
+    texts = [rng.choice([plain, encoded, blank])(rng) for _ in range(rng.randint(1, 2))]
+    other = page(rng)
+    if rng.random() < 0.5:
+        other = multipart(rng, "related", [other, picture(rng)], other.lines)
+    lines = [line for text in texts for line in text.lines] or other.lines
+    texts.insert(rng.randint(0, len(texts)), other)
+    return multipart(rng, "alternative", texts, lines)
 
 
 def unopened(rng):
