@@ -126,3 +126,9 @@ test "choosing among alternatives loses no attachment and no plain text" {
   expect mail.text == "Look." and mail.attachments.map(each => each.name) == ["comb.png"]
   expect encoded("twice.eml").text == "Same.\nA footer."
 }
+
+test "a plain footer below encoded text is kept, and sloppy base64 is still read" {
+  expect encoded("ruled.eml").text == "1 = one\n=====\nBees list\n"
+  expect encoded("footer.eml").text == "Hello\n--\nBees list\n"
+  expect encoded("sloppy.eml").text == "The bees have all gone to the heather for August."
+}

@@ -1,4 +1,5 @@
 """Turns encoded headers and MIME bodies into plain text. Old mail often lies about its charset."""
+import binascii
 import email.errors
 import email.header
 import hashlib
@@ -7,6 +8,7 @@ import re
 
 ENCODED_WORD = r"=\?[!->@-~]+\?[bBqQ]\?[ ->@-~]*\?="
 ENCODED_WORDS = re.compile(rf"{ENCODED_WORD}(?:\s+{ENCODED_WORD})*")
+NOT_BASE64 = re.compile(rb"[^A-Za-z0-9+/]")
 
 # What mailers put above a multipart's first boundary. Anything else there may be someone's words.
 MIME_NOTICE = re.compile(
@@ -79,15 +81,64 @@ def add_part(part, texts, attachments):
         add_stray_text(part.epilogue, texts)
         return
 
-    data = part.get_payload(decode=True) or b""
     is_attached = part.get_content_disposition() == "attachment"
     # A multipart only gets here if its boundary is broken, and then it's best shown as it is.
     if not is_attached and kind.startswith(("text/", "multipart/")):
+        data, unencoded = decode_text(part)
         text = to_text(data, part.get_content_charset())
         texts.append(html_to_text(text) if kind == "text/html" else text)
+        if unencoded.strip():
+            texts.append(to_text(unencoded, part.get_content_charset()))
     else:
+        data = part.get_payload(decode=True) or b""
         name = to_text((part.get_filename() or kind).encode("utf-8", "replace"))
         attachments.append((decode_words(name), len(data), hashlib.sha256(data).hexdigest()))
+
+
+def decode_text(part):
+    """Returns a text part's decoded bytes, and any lines beside them that were never encoded.
+
+    Lists add plain footers to encoded text, which the email module would drop or garble.
+    """
+    encoding = header(part, "content-transfer-encoding").lower()
+    del part["content-transfer-encoding"]
+    stored = part.get_payload(decode=True) or b""
+    if encoding == "base64":
+        return split_base64(stored)
+    if "uue" in encoding:
+        return split_uuencoded(stored)
+    if encoding == "quoted-printable":  # No encoder writes ==, so a row of them is meant as it is.
+        return binascii.a2b_qp(re.sub(rb"==+", lambda row: b"=3D" * len(row[0]), stored)), b""
+    return stored, b""
+
+
+def split_base64(stored):
+    lines = stored.split(b"\n")
+    decoded, pending, done = [], bytearray(), 0
+    for at, line in enumerate(lines, 1):
+        letters = NOT_BASE64.sub(b"", line)
+        unpadded = line.strip().removesuffix(b"=").removesuffix(b"=")
+        if len(unpadded) - len(letters) > len(line) // 40:  # A long line may have a stray mark.
+            break
+        pending += letters
+        if len(pending) % 4 == 0 or unpadded != line.strip() or at == len(lines):
+            try:
+                decoded.append(binascii.a2b_base64(pending + b"=="))
+            except binascii.Error:
+                break
+            pending, done = bytearray(), at
+    return b"".join(decoded), b"\n".join(lines[done:])
+
+
+def split_uuencoded(stored):
+    lines = stored.split(b"\n")
+    try:
+        begin = next(at for at, line in enumerate(lines) if line.startswith(b"begin "))
+        end = lines.index(b"end", begin)
+        decoded = b"".join(binascii.a2b_uu(line) for line in lines[begin + 1 : end] if line)
+    except (StopIteration, ValueError):
+        return b"", stored
+    return decoded, b"\n".join(lines[:begin] + lines[end + 1 :])
 
 
 def add_stray_text(stray, texts):

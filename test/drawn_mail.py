@@ -64,10 +64,25 @@ def plain(rng):
     return Part(headers, text.encode(charset), lines)
 
 
+def base64_by_lines(data):
+    return b"".join(base64.encodebytes(line) for line in data.splitlines(keepends=True))
+
+
+ENCODINGS = [
+    ("base64", base64.encodebytes),
+    ("BASE64 ", base64_by_lines),
+    ("base64", bytes),  # An archiver decoded the text, and left the header.
+    ("quoted-printable", quopri.encodestring),
+    ("x-uuencode", lambda data: codecs.encode(data, "uu")),
+]
+
+
 def encoded(rng):
-    lines, text = draw_text(rng)
-    name, encode = rng.choice([("base64", base64.encodebytes), ("quoted-printable", quopri.encodestring)])
-    return Part(f"Content-Transfer-Encoding: {name}\n", encode(text.encode()), lines)
+    """A list may have added its footer without encoding it."""
+    (lines, text), (name, encode) = draw_text(rng), rng.choice(ENCODINGS)
+    footer = rng.choice([[], [rng.choice("_=-") * 8, f"Bees list {next(NUMBERS)}"]])
+    body = encode(text.encode()) + "".join(f"{line}\n" for line in footer).encode()
+    return Part(f"Content-Transfer-Encoding: {name}\n", body, lines + footer)
 
 
 def page(rng):

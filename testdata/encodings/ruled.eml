@@ -1,0 +1,7 @@
+Subject: Ruled
+Content-Transfer-Encoding: quoted-printable
+
+1 =3D o=
+ne
+=====
+Bees list
