@@ -132,3 +132,7 @@ test "a plain footer below encoded text is kept, and sloppy base64 is still read
   expect encoded("footer.eml").text == "Hello\n--\nBees list\n"
   expect encoded("sloppy.eml").text == "The bees have all gone to the heather for August."
 }
+
+test "a bounce's status lines are its text" {
+  expect encoded("bounce.eml").text == "Reporting-MTA: dns; x\n\nAction: failed\n"
+}

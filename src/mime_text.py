@@ -35,6 +35,11 @@ def to_text(data, charset=None):
     return data.decode("cp1252", "replace")
 
 
+def as_text(parsed):
+    """Reads a string from the email parser, which has the bytes above ASCII as surrogates."""
+    return to_text(parsed.encode("ascii", "surrogateescape"))
+
+
 def header(message, name):
     """Returns the first header with this name on one line, or "" if there's none."""
     for key, value in message.raw_items():
@@ -77,6 +82,8 @@ def add_part(part, texts, attachments):
             for each in part.get_payload():
                 if kind == "message/rfc822":
                     texts.append(forward_heading(each))
+                elif kind.startswith("message/"):  # such as a bounce, which says it all in headers
+                    texts += [as_text(f"{name}: {value}") for name, value in each.raw_items()]
                 add_part(each, texts, attachments)
         add_stray_text(part.epilogue, texts)
         return
@@ -143,7 +150,7 @@ def split_uuencoded(stored):
 
 def add_stray_text(stray, texts):
     """Keeps text that's outside a multipart's boundaries, which is where many lists put a footer."""
-    text = to_text((stray or "").encode("ascii", "surrogateescape"))
+    text = as_text(stray or "")
     if text.strip() and not MIME_NOTICE.fullmatch(" ".join(text.split())):
         texts.append(text)
 

@@ -145,7 +145,14 @@ def forwarded(rng):
     return Part("Content-Type: message/rfc822\n", body, lines, inner.attachments)
 
 
-SHAPES = [plain, plain, plain, encoded, page, picture, blank, mixed, alternatives, unopened, forwarded]
+def notice(rng):
+    """A bounce or a receipt, whose text looks like headers."""
+    kind = rng.choice(["delivery-status", "disposition-notification", "partial"])
+    lines = [f"Status: {next(NUMBERS)}", f"Action: failed {next(NUMBERS)}", f"Sorry {next(NUMBERS)}"]
+    return Part(f"Content-Type: message/{kind}\n", "{}\n\n{}\n{}\n".format(*lines).encode(), lines)
+
+
+SHAPES = [plain, plain, encoded, page, picture, blank, mixed, alternatives, unopened, forwarded, notice]
 
 
 def draw_part(rng):
