@@ -20,8 +20,9 @@
 ## Other rules
 - A file that begins with headers is one message if it's in a folder named cur or new, or ends in
   .eml. Any other file is read as an mbox.
-- In an mbox, a line that begins with "From " only starts a message if it has an envelope's date, or
-  mail headers follow it. ">From " at the start of a line is shown as "From ".
+- In an mbox, a line that begins with "From " starts a message if it has just a sender and an
+  envelope's date. So does one that doesn't end in a colon, if the headers below it include From,
+  Message-ID, Received or Return-Path. ">From " at the start of a line is shown as "From ".
 - Links and special files in the archives are never opened, and are listed as skipped.
 - A date with no zone is UTC, and one that can't be read is unknown. Undated messages come last.
 - Threads and replies are oldest first. The indent stops growing after 12 levels.

@@ -15,10 +15,14 @@ from stet import Attachment, Caps, Entry, Finding, Mail, Place, Skip, SkipReason
 
 PEEK_BYTES = 64 << 10  # how much is read to tell whether something is mail
 COMPRESSED = (b"\x1f\x8b", b"BZh", b"\xfd7zXZ", b"PK\x03\x04", b"\x28\xb5\x2f\xfd")
-ENVELOPE = re.compile(rb"From [^\n]*(Mon|Tue|Wed|Thu|Fri|Sat|Sun) [A-Z][a-z]{2} +\d+ +\d+:\d\d")
+ENVELOPE = re.compile(
+    rb"From +(\S+( at \S+)? +)?(Mon|Tue|Wed|Thu|Fri|Sat|Sun) [A-Z][a-z]{2} +\d+ +\d+:\d\d(:\d\d)?"
+    rb"( +[-+A-Z\d]+)+( remote from \S+)?"  # the year, and any time zone
+)
 ONE_MESSAGE = re.compile(r"(/(cur|new)/[^/]+|\.eml)$")  # a path in a Maildir, or of a saved message
 HEADER_LINE = re.compile(rb"[!-9;-~]+:|[ \t]")
 MAIL_HEADER = re.compile(rb"(from|date|subject|message-id|received|return-path):", re.IGNORECASE)
+SENT_HEADER = re.compile(rb"(from|message-id|received|return-path):", re.IGNORECASE)
 
 
 class Reader:
@@ -123,14 +127,19 @@ def piece_size(piece):
 
 
 def starts_message(head):
-    if head.startswith(b"From "):
-        return bool(ENVELOPE.match(head)) or has_mail_headers(head.partition(b"\n")[2])
-    return has_mail_headers(head)
+    if not head.startswith(b"From "):
+        return has_mail_headers(head)
+
+    # A sentence may begin with "From " too, and have a line such as "Date: Saturday" below it.
+    line, _, rest = head.partition(b"\n")
+    if ENVELOPE.fullmatch(line.rstrip()):
+        return True
+    return not line.rstrip().endswith(b":") and has_mail_headers(rest, SENT_HEADER)
 
 
-def has_mail_headers(head):
+def has_mail_headers(head, wanted=MAIL_HEADER):
     for line in head.split(b"\n"):
-        if MAIL_HEADER.match(line):
+        if wanted.match(line):
             return True
         if not HEADER_LINE.match(line):
             break

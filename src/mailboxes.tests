@@ -31,6 +31,18 @@ test "a line of text that begins with From doesn't cut a message in two" {
   ]
 }
 
+test "nor does a sentence that has a date in it, or something like a header below it" {
+  found = mails(layout("prose.mbox"))
+  expect found.map(mail => mail.subject) == ["Notices", "An odd envelope", ""]
+  expect found[0].text.trim().lines() == [
+    "From the minutes of Mon Mar 1 19:30 in the hall",
+    "From the secretary",
+    "Date: Saturday",
+    "From my inbox:",
+    "From: Bo",
+  ]
+}
+
 test "dates are in UTC, the year 101 is 2001, and an impossible date is unknown" {
   [zoned, short_year, impossible] = mails(layout("plain.mbox")) else panic("there are three")
   expect zoned.unix_seconds == 1_078_135_200

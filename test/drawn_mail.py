@@ -18,6 +18,9 @@ LINES = [
     "  indented, naïve {}",
     "> quoted {}",
     "From what I saw {}",
+    "From the minutes {0} of Mon Mar 1 19:30 in the hall",
+    "From the secretary {0}\nDate: Saturday {0}\nPlace: the apiary {0}",
+    "From my inbox {0}:\nFrom: Bo {0}\nSubject: Swarm {0}",
     "From: someone {}",
     "Subject: not a header {}",
     "Note: a = b & c <d> {}",
@@ -33,6 +36,7 @@ ENVELOPES = [
     b"From ann@example.org Mon Mar  1 10:00:00 2004\n>From relay Mon Mar  1 09:59:00 2004\n",
     b"From MAILER-DAEMON\n",
     b"From \n",
+    b"From Ann Okafor, 1 March 2004\n",
 ]
 
 
