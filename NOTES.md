@@ -23,6 +23,8 @@
 - In an mbox, a line that begins with "From " starts a message if it has just a sender and an
   envelope's date. So does one that doesn't end in a colon, if the headers below it include From,
   Message-ID, Received or Return-Path. ">From " at the start of a line is shown as "From ".
+- Lines may end in LF, CR LF or CR. Where files were joined, an envelope starts a message even after
+  a byte-order mark, or straight after a word if it has a date and those headers.
 - Links and special files in the archives are never opened, and are listed as skipped.
 - A date with no zone is UTC, and one that can't be read is unknown. Undated messages come last.
 - Threads and replies are oldest first. The indent stops growing after 12 levels.

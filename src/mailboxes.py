@@ -14,11 +14,14 @@ from mime_text import body, decode_words, header
 from stet import Attachment, Caps, Entry, Finding, Mail, Place, Skip, SkipReason
 
 PEEK_BYTES = 64 << 10  # how much is read to tell whether something is mail
+SCAN_BYTES = 1 << 20  # how much of an mbox is searched at a time
 COMPRESSED = (b"\x1f\x8b", b"BZh", b"\xfd7zXZ", b"PK\x03\x04", b"\x28\xb5\x2f\xfd")
 ENVELOPE = re.compile(
     rb"From +(\S+( at \S+)? +)?(Mon|Tue|Wed|Thu|Fri|Sat|Sun) [A-Z][a-z]{2} +\d+ +\d+:\d\d(:\d\d)?"
     rb"( +[-+A-Z\d]+)+( remote from \S+)?"  # the year, and any time zone
 )
+LINE = re.compile(rb"([^\r\n]*)(\r*\n|\r|\Z)")
+HIDDEN_FROM = re.compile(rb"From (?<=[^\n \t]From )")
 ONE_MESSAGE = re.compile(r"(/(cur|new)/[^/]+|\.eml)$")  # a path in a Maildir, or of a saved message
 HEADER_LINE = re.compile(rb"[!-9;-~]+:|[ \t]")
 MAIL_HEADER = re.compile(rb"(from|date|subject|message-id|received|return-path):", re.IGNORECASE)
@@ -99,9 +102,22 @@ def read_file(path, caps):
 def mbox_spans(path, file, size):
     """Returns the offsets at which each message starts and stops.
 
-    The mailbox module cuts at every line that begins with "From ", and many archivers didn't escape
-    such lines in a message's text. So a piece that doesn't start like a message is put back.
+    Many archivers didn't escape the lines of a message's text that begin with "From ". So a piece
+    that doesn't start like a message is put back. Going backward, no piece is judged by the headers
+    of the message after it.
     """
+    spans, stop = [], size
+    for start in sorted([*mailbox_cuts(path, file, size), *hidden_cuts(file, size)], reverse=True):
+        file.seek(max(start - 100, 0))
+        before = file.read(min(start, 100))
+        if starts_message_after(before, file.read(min(stop - start, PEEK_BYTES))):
+            spans.append((start, stop))
+            stop = start
+    return spans[::-1]
+
+
+def mailbox_cuts(path, file, size):
+    """Yields the offsets at which the mailbox module cuts, which is at each "From " after an LF."""
     box = mailbox.mbox(path, create=False)
     try:
         sizes = [piece_size(box.get_file(key, from_=True)) for key in box.iterkeys()]
@@ -109,16 +125,31 @@ def mbox_spans(path, file, size):
         box.close()
 
     # The pieces run to the end of the file, but each leaves out the blank line after it, if any.
-    spans, stop, message_stop = [], size, size
+    cut = size
     for piece in reversed(sizes):
-        file.seek(stop - 2)
-        start = stop - piece - (1 if file.read(2) == b"\n\n" else 0)
-        file.seek(start)
-        if starts_message(file.read(min(piece, PEEK_BYTES))):
-            spans.append((start, message_stop))
-            message_stop = start
-        stop = start
-    return spans[::-1]
+        file.seek(cut - 2)
+        cut -= piece + (1 if file.read(2) == b"\n\n" else 0)
+        yield cut
+
+
+def hidden_cuts(file, size):
+    """Yields the offset of each other "From " that may be an envelope.
+
+    Old Macs ended lines with CR alone. Where files were joined, an envelope may also follow a
+    byte-order mark, or the last word of the file before.
+    """
+    for offset in range(0, size, SCAN_BYTES):
+        file.seek(offset)
+        for match in HIDDEN_FROM.finditer(file.read(SCAN_BYTES + len(b"From "))):
+            yield offset + match.start()
+
+
+def starts_message_after(before, head):
+    if not before or before.endswith((b"\n", b"\r", codecs.BOM_UTF8)):
+        return starts_message(head)
+
+    is_quoted = not before.rstrip(b">")[-1:].strip()
+    return not is_quoted and ENVELOPE.fullmatch(first_line(head)) and has_headers_below(head)
 
 
 def piece_size(piece):
@@ -130,18 +161,32 @@ def starts_message(head):
     if not head.startswith(b"From "):
         return has_mail_headers(head)
 
-    # A sentence may begin with "From " too, and have a line such as "Date: Saturday" below it.
-    line, _, rest = head.partition(b"\n")
-    if ENVELOPE.fullmatch(line.rstrip()):
+    line = first_line(head)
+    if ENVELOPE.fullmatch(line):
         return True
-    return not line.rstrip().endswith(b":") and has_mail_headers(rest, SENT_HEADER)
+
+    # A sentence may begin with "From " too. It may introduce pasted headers, or have a line such as
+    # "Date: Saturday" below it.
+    return not line.endswith(b":") and has_headers_below(head)
+
+
+def first_line(head):
+    return LINE.match(head)[1].rstrip()
+
+
+def has_headers_below(head):
+    """Looks below a "From " line, and below any ">From " lines that old relays added to it."""
+    line = LINE.match(head)
+    while head.startswith(b">From ", line.end()):
+        line = LINE.match(head, line.end())
+    return has_mail_headers(head[line.end() :], SENT_HEADER)
 
 
 def has_mail_headers(head, wanted=MAIL_HEADER):
-    for line in head.split(b"\n"):
-        if wanted.match(line):
+    for line in LINE.finditer(head):
+        if wanted.match(line[1]):
             return True
-        if not HEADER_LINE.match(line):
+        if not HEADER_LINE.match(line[1]):
             break
     return False
 
@@ -151,8 +196,10 @@ def read_message(file, start, stop, caps, is_mbox):
     is_too_large = stop - start > caps.message
     stored = file.read(min(stop - start, PEEK_BYTES) if is_too_large else stop - start)
     stored = stored.replace(b"\r\n", b"\n")
-    if is_mbox:
-        stored = stored.replace(b"\n>From ", b"\nFrom ")
+    if LINE.match(stored)[2] == b"\r":
+        stored = stored.replace(b"\r", b"\n")
+    if is_mbox:  # A byte-order mark at the end belongs to the file that was joined on.
+        stored = stored.replace(b"\n>From ", b"\nFrom ").removesuffix(codecs.BOM_UTF8)
 
     message_id = ""
     try:

@@ -54,6 +54,14 @@ test "a byte-order mark and CR LF hide no message" {
   expect mails(layout("windows.mbox")).map(mail => mail.subject) == ["First", "Second"]
 }
 
+test "nor does CR alone, or joining files with nothing between them" {
+  expect mails(layout("mac.mbox")).map(mail => mail.text) == ["One.\nTwo.\n", "Three.\n"]
+
+  joined = mails(layout("joined.mbox"))
+  expect joined.map(mail => mail.sender) == ["Ann", "Bo", "Cy"]
+  expect joined[0].text == "One." and joined[1].text == "Two.\n"
+}
+
 test "an mbox that has lost its first line still gives every message" {
   expect mails(layout("headless.mbox")).map(mail => mail.subject) == ["Lost its envelope", "Next"]
 }

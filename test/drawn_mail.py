@@ -28,16 +28,14 @@ LINES = [
     "| #1 Reply to #2 (recorded) {}",
 ]
 PASTED_ENVELOPE = "From pasted@example.org Tue Mar  2 09:00:00 2004"
-ENVELOPES = [
+DATED_ENVELOPES = [
     b"From ann@example.org Mon Mar  1 10:00:00 2004\n",
     b"From ann at example.org  Mon Mar  1 10:00:00 2004\n",
     b"From - Mon Mar 01 10:00 GMT 2004\n",
     b"From 1234@xxx Mon Mar 01 10:00:00 +0000 2004\n",
     b"From ann@example.org Mon Mar  1 10:00:00 2004\n>From relay Mon Mar  1 09:59:00 2004\n",
-    b"From MAILER-DAEMON\n",
-    b"From \n",
-    b"From Ann Okafor, 1 March 2004\n",
 ]
+ENVELOPES = DATED_ENVELOPES + [b"From MAILER-DAEMON\n", b"From \n", b"From Ann Okafor, 1 March 2004\n"]
 
 
 @dataclass
@@ -188,23 +186,23 @@ def draw_mail(rng, number):
     return Mail(name, part, "".join(f"{each}\n" for each in headers).encode() + part.stored(), is_over_cap)
 
 
-def in_mbox(rng, mail):
+def in_mbox(rng, mail, envelopes=ENVELOPES):
     """Many archivers escaped no "From " lines. Nothing could read one that left an envelope so."""
     escaped = rng.choice([b"From ", PASTED_ENVELOPE.encode()])
     stored = mail.stored.replace(b"\n" + escaped, b"\n>" + escaped)
-    return rng.choice(ENVELOPES) + stored + b"\n" * rng.randint(0, 2)
+    return rng.choice(envelopes) + stored + b"\n" * rng.randint(0, 2)
 
 
 def as_saved(rng, data):
     """Returns a file's bytes as one system or another would have saved them."""
     if rng.random() < 0.3:
         data = data.rstrip(b"\n")
-    return rng.choice([b"", b"", codecs.BOM_UTF8]) + data.replace(b"\n", rng.choice([b"\n", b"\r\n"]))
+    return rng.choice([b"", b"", codecs.BOM_UTF8]) + data.replace(b"\n", rng.choice([b"\n", b"\r\n", b"\r"]))
 
 
 def draw_file(rng, waiting):
     """Takes some of the waiting mail. Returns a name, its bytes, that mail and whether it has junk."""
-    kind = rng.choice(["mbox", "mbox", "mbox", "headless", "preamble", "alone", "junk"])
+    kind = rng.choice(["mbox", "mbox", "joined", "headless", "preamble", "alone", "junk"])
     name = f"{rng.choice(['', 'a/', 'b/c/'])}{rng.randrange(10**9)}"
     if kind == "junk":
         return name, rng.choice([b"", b"Just notes.\n", gzip.compress(b"From a\n")]), [], True
@@ -214,6 +212,10 @@ def draw_file(rng, waiting):
         return name, as_saved(rng, mail.stored), [mail], False
 
     mails = [waiting.pop() for _ in range(min(rng.randint(1, 12), len(waiting)))]
+    if kind == "joined":  # Someone put several files together, with nothing between them.
+        files = [as_saved(rng, in_mbox(rng, mail, DATED_ENVELOPES)) for mail in mails]
+        return name, b"".join(files), mails, False
+
     data = b"".join(in_mbox(rng, mail) for mail in mails)
     if kind == "headless":
         data = re.sub(rb"\A(>?From .*\n)+", b"", data)

@@ -81,5 +81,14 @@ def extremes():
     assert threads.count("[MISSING") == 8192 and "Loops broken (1)" in report
 
 
+def joined_files():
+    """An mbox is searched a MiB at a time, so this puts a hidden envelope at each offset near one."""
+    first, second = mail("From: Ann\nContent-Type: image/png", ""), mail("From: Bo", "Text.")
+    files = {str(shift): [first.ljust((1 << 20) + shift, "x"), second] for shift in range(-6, 3)}
+    threads, _ = mend("joined", files, 0)
+    assert threads.count(" Ann, ") == threads.count(" Bo, ") == len(files)
+
+
 long_archive()
 extremes()
+joined_files()
