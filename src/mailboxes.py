@@ -5,6 +5,7 @@ import codecs
 import email.message
 import email.parser
 import email.utils
+import itertools
 import mailbox
 import os
 import re
@@ -21,7 +22,7 @@ ENVELOPE = re.compile(
     rb"( +[-+A-Z\d]+)+( remote from \S+)?"  # the year, and any time zone
 )
 LINE = re.compile(rb"([^\r\n]*)(\r*\n|\r|\Z)")
-HIDDEN_FROM = re.compile(rb"From (?<=[^\n \t]From )")
+HIDDEN_FROM = re.compile(rb"From (?<=[^\n \t]From )(?<![\r\n]>From )")
 ONE_MESSAGE = re.compile(r"(/(cur|new)/[^/]+|\.eml)$")  # a path in a Maildir, or of a saved message
 HEADER_LINE = re.compile(rb"[!-9;-~]+:|[ \t]")
 MAIL_HEADER = re.compile(rb"(from|date|subject|message-id|received|return-path):", re.IGNORECASE)
@@ -103,17 +104,16 @@ def mbox_spans(path, file, size):
     """Returns the offsets at which each message starts and stops.
 
     Many archivers didn't escape the lines of a message's text that begin with "From ". So a piece
-    that doesn't start like a message is put back. Going backward, no piece is judged by the headers
-    of the message after it.
+    that doesn't start like a message is put back. Each is judged by itself, so the work stays
+    linear however many there are.
     """
-    spans, stop = [], size
-    for start in sorted([*mailbox_cuts(path, file, size), *hidden_cuts(file, size)], reverse=True):
-        file.seek(max(start - 100, 0))
-        before = file.read(min(start, 100))
-        if starts_message_after(before, file.read(min(stop - start, PEEK_BYTES))):
-            spans.append((start, stop))
-            stop = start
-    return spans[::-1]
+    cuts, starts = sorted([*mailbox_cuts(path, file, size), *hidden_cuts(file, size)]), []
+    for cut, next_cut in itertools.pairwise([*cuts, size]):
+        file.seek(max(cut - 100, 0))
+        before = file.read(min(cut, 100))
+        if starts_message_after(before, file.read(min(next_cut - cut, PEEK_BYTES))):
+            starts.append(cut)
+    return list(itertools.pairwise([*starts, size]))
 
 
 def mailbox_cuts(path, file, size):
@@ -139,9 +139,11 @@ def hidden_cuts(file, size):
     byte-order mark, or the last word of the file before.
     """
     for offset in range(0, size, SCAN_BYTES):
-        file.seek(offset)
-        for match in HIDDEN_FROM.finditer(file.read(SCAN_BYTES + len(b"From "))):
-            yield offset + match.start()
+        base = max(offset - 2, 0)  # The pattern looks at the two bytes before a match.
+        file.seek(base)
+        chunk = file.read(offset - base + SCAN_BYTES + len(b"From"))
+        for match in HIDDEN_FROM.finditer(chunk, offset - base):
+            yield base + match.start()
 
 
 def starts_message_after(before, head):

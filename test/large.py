@@ -19,13 +19,13 @@ def mail(headers, text):
     return f"From a@example.org Mon Mar  1 10:00:00 2004\n{headers}\n\n{text}\n"
 
 
-def mend(name, files, expected_code):
+def mend(name, files, expected_code, timeout=None):
     folder = pathlib.Path(name)
     folder.mkdir()
     for file, mails in files.items():
         (folder / file).write_text("".join(mails))
     started = time.monotonic()
-    code = subprocess.run([os.environ["PROGRAM"], name, f"{name}-out"]).returncode
+    code = subprocess.run([os.environ["PROGRAM"], name, f"{name}-out"], timeout=timeout).returncode
     print(f"{name}: {time.monotonic() - started:.1f} s")
     assert code == expected_code, code
     return [pathlib.Path(f"{name}-out/{file}.txt").read_text() for file in ("threads", "report")]
@@ -89,6 +89,15 @@ def joined_files():
     assert threads.count(" Ann, ") == threads.count(" Bo, ") == len(files)
 
 
+def false_envelopes():
+    """This takes a second or two, and minutes if each "From " costs a look at all that follows."""
+    words = mail("From: Ann", "xFrom " * 170_000)
+    headers = mail("From: Bo\n" + "X:From a Mon Mar  1 10:00:00 2004\n" * 50_000 + "Subject: Hi", "")
+    threads, _ = mend("false", {"words": [words], "headers": [headers]}, 0, timeout=60)
+    assert len(re.findall(r"^#\d+ ", threads, re.MULTILINE)) == 2
+
+
 long_archive()
 extremes()
 joined_files()
+false_envelopes()
