@@ -1,7 +1,7 @@
 // Tries the rules in NOTES.md on generated archives, which have so few IDs, dates and texts that
 // duplicates, shared IDs, ties and loops are common.
 import random
-import ./helpers { entries_of, mail }
+import ./helpers { entries_of, links_of, mail }
 import ./mailboxes { Mail }
 import ./report_file
 import ./threads_file
@@ -153,4 +153,14 @@ test "the threads show each row with its text, and mark just the guesses" (draft
     expect shown.filter_map(line => line.strip_prefix("| ")).join("\n")
       == drafts[found.place.position - 1].body.text
   }
+}
+
+test "a loop loses a guess before a link that a header records" {
+  mails = [
+    mail("a", 1, "b", text: Body.swarm.text),
+    mail("b", 2, "", "Re: Help", Body.quoting_swarm.text),
+  ]
+  threads = mend(entries_of(mails), caps).threads
+  expect links_of(threads.forest) == "a>b"
+  expect threads.cuts is [cut] and cut.link.basis is :guessed(_)
 }

@@ -19,3 +19,7 @@ test "a date that no calendar has is unknown, and sorts last" {
 }
 
 expect tidied("\n  indented \r\n\nlast\t\n\n") == "  indented\n\nlast"
+
+test "tidying drops nothing but white space" (text: Text) {
+  expect tidied(text).words().list() == text.words().list()
+}

@@ -78,6 +78,7 @@ def extremes():
     skipped = re.findall(r"^  ([a-z-]+), message 1: ", report, re.MULTILINE)
     assert skipped == ["header-over-cap", "message-over-cap", "nested", "text-over-cap"], skipped
     assert len(re.findall(r"^ *#\d+ ", threads, re.MULTILINE)) == 3 * COUNT + 3
+    assert threads.count("| > a b c\n") == 1 << 17, "the longest text was cut short"
     assert threads.count("[MISSING") == 8192 and "Loops broken (1)" in report
 
 
