@@ -9,13 +9,14 @@
 
 ## Rules that must always hold
 1. Every message shows up exactly once, or is listed in the report, as skipped with a reason or as a
-   true duplicate of one that is shown.
+   true duplicate of one that is shown. A message that's shown keeps each line of its text.
 2. My original archives stay untouched.
 3. Two unrelated posts are never joined just because they have the same title.
 4. A link is called recorded only if a header says so. Any other link is marked as a guess.
 5. Reading the files in a different order gives me the same threads.
 6. Messages that say different things are never merged, even if they have the same ID.
 7. Nothing over the size caps gets in, whatever Python hands over.
+8. A reply stays under the ID that its own headers name, unless that link is cut from a loop.
 
 ## Other rules
 - A file that begins with headers is one message if it's in a folder named cur or new, or ends in
