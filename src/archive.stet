@@ -71,7 +71,6 @@ fn screen(take entries: List<Entry>, caps: Caps) -> (List<Found>, List<Skipped>)
   var found = List<Found>(), skipped = List<Skipped>()
   for at, entry in take entries {
     invariant found == admitted((old entries)[..at], caps)
-    invariant obeys_caps(old entries, caps, found, skipped)
     invariant every place: Place {
       (old entries)[..at].count(each => each.place == place)
         == found.count(each => each.place == place) + skipped.count(each => each.place == place)

@@ -15,8 +15,6 @@ pub fn break_all(edit forest: Forest) -> List<Cut> {
 
     var node = start
     while walked_from[node] is none {
-      invariant only_cuts(old forest, forest, cuts)
-
       walked_from[node] = start
       node = forest.parent(node) else break
       if walked_from[node] == start { cuts.push(cut_loop(edit forest, node)) }

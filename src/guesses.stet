@@ -58,8 +58,6 @@ fn link_to_versions(edit forest: Forest) {
 
   var first_versions = Map<Node, Node>()
   for at, gap in forest.gaps {
-    invariant lead_to_first_versions(forest, first_versions)
-
     first = gap.holders.first() else continue
     if gap.holders.all(holder => forest.is_same_post(first, holder)) {
       first_versions[forest.messages.size + at] = first

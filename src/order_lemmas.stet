@@ -15,9 +15,11 @@ pub proof fn permutation_filter_map<T: Exact, U: Exact>(a: [T], b: [T], f: fn(T)
   prove every wanted in a.filter_map(f) + b.filter_map(f) {
     a.filter_map(f).count_of(wanted) == b.filter_map(f).count_of(wanted)
   } by {
-    // Each count is a sum over the items, and reordering doesn't change a sum.
+    // Each count is a sum over the items.
     count_in_filter_map(a, f, wanted)
     count_in_filter_map(b, f, wanted)
+
+    // Reordering doesn't change a sum.
     permutation_sum(a, b, item => if identical(f(item), some(wanted)) { 1 } else { 0 })
   }
 }
