@@ -91,7 +91,7 @@ fn sent_at(unix_seconds: Int?) -> Sent {
   }
 }
 
-// Drops the spaces at the ends of lines, and the blank lines at the ends of the text.
+// Drops a byte-order mark, the spaces at the ends of lines, and the blank lines at the text's ends.
 fn tidied(text: Str) -> Text {
   text.lines().map(line => line.trim_end()).join("\n").trim_chars("\n")
 }

@@ -20,6 +20,8 @@ test "a date that no calendar has is unknown, and sorts last" {
 
 expect tidied("\n  indented \r\n\nlast\t\n\n") == "  indented\n\nlast"
 
-test "tidying drops nothing but white space" (text: Text) {
-  expect tidied(text).words().list() == text.words().list()
+test "tidying drops nothing but white space and a byte-order mark" (text: Text) {
+  expect tidied(text).words().list() == text.trim_prefix("\u{feff}").words().list()
 }
+
+expect tidied("\u{feff}Hello") == "Hello"
