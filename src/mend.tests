@@ -164,3 +164,20 @@ test "a loop loses a guess before a link that a header records" {
   expect links_of(threads.forest) == "a>b"
   expect threads.cuts is [cut] and cut.link.basis is :guessed(_)
 }
+
+fn threaded(mails: [Mail]) -> Forest { mend(entries_of(mails), caps).threads.forest }
+
+test "a reply that names two unrelated posts doesn't put one under the other" {
+  (references, in_reply_to) = each(("a", "<b>"), ("a b", "<b> <a>"))
+  reply = Mail { ..mail("c", 3, references), in_reply_to }
+  expect links_of(threaded([mail("a", 1), mail("b", 2), reply])) == "c>b"
+}
+
+test "where References stop short, the link to their end is a guess" {
+  reply = each(
+    Mail { ..mail("c", 3, "a"), in_reply_to: "<lost>" },
+    Mail { ..mail("c", 3), references: "<a> <cut-o" },
+  )
+  links = threaded([mail("a", 1), reply]).links.filter(link => link?.parent == 0)
+  expect links is [some(link)] and link.basis is :guessed(_)
+}
