@@ -1,6 +1,7 @@
 // Tries the rules in NOTES.md on generated archives, which have so few IDs, dates and texts that
 // duplicates, shared IDs, ties and loops are common.
 import random
+import ./forest { Link }
 import ./helpers { entries_of, links_of, mail }
 import ./mailboxes { Mail }
 import ./report_file
@@ -180,4 +181,35 @@ test "where References stop short, the link to their end is a guess" {
   )
   links = threaded([mail("a", 1), reply]).links.filter(link => link?.parent == 0)
   expect links is [some(link)] and link.basis is :guessed(_)
+}
+
+data ReplyHeaders { references: [Id; 3], is_cut_off: Bool, in_reply_to: [Id; 2] }
+
+fn bracketed(ids: [Id]) -> Text {
+  ids.filter(id => id != :absent).map(id => "<{id.word}>").join(" ")
+}
+
+test "a recorded link can be read off one header, as it was written" (drawn: [ReplyHeaders; 3]) {
+  forest = threaded(List.filled_by(3, at => Mail {
+    ..mail(Id.all[at + 1].word, at),
+    references: bracketed(drawn[at].references) + if drawn[at].is_cut_off { " <cu" } else { "" },
+    in_reply_to: bracketed(drawn[at].in_reply_to),
+  }))
+
+  for child, link in forest.links {
+    some(Link { parent, basis }) = link else continue
+    if basis is :guessed(_) { continue }
+
+    witness = if basis is :references_of(other, _) { other } else { child }
+    references = bracketed(drawn[witness].references.filter(id => id.word != forest.id(witness)))
+    answered = bracketed(drawn[witness].in_reply_to)
+    (above, below) = ("<{forest.id(parent)}>", "<{forest.id(child)}>")
+    if basis is :own_headers {
+      expect answered.contains(above)
+        or (references.ends_with(above) and not drawn[child].is_cut_off)
+    } else {
+      expect references.contains("{above} {below}")
+      expect not (answered.contains(above) and answered.contains(below))
+    }
+  }
 }
