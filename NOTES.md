@@ -29,7 +29,11 @@
 - Links and special files in the archives are never opened, and are listed as skipped.
 - A date with no zone is UTC, and one that can't be read is unknown. Undated messages come last.
 - Threads and replies are oldest first. The indent stops growing after 12 levels.
-- Where In-Reply-To and References disagree about the parent, In-Reply-To wins.
+- Where In-Reply-To and References disagree about the parent, In-Reply-To wins. If it names several
+  messages, the first is the parent, and References to the others and their ancestors don't count.
+- Where References stop short of the parent, the parent is guessed to follow the last of them, if
+  it's missing or its subject has "Re:". Where they're cut off and nothing names the parent, the
+  message itself is.
 - A message's own headers outrank another's References, and an earlier message's References outrank
   a later one's. "Follows" means that References put the two side by side, and a mailer may have
   left out messages between them.

@@ -106,7 +106,11 @@ fn refuse(skip: Skip, caps: Caps) -> Admission {
 // date and the same reply headers to show that it wasn't.
 fn is_duplicate(a: Message, b: Message) -> Bool {
   a.post == b.post
-    and (not a.post.id.is_empty() or (not a.post.sent.is_unknown and a.ancestors == b.ancestors))
+    and (not a.post.id.is_empty() or (not a.post.sent.is_unknown and a.ancestry == b.ancestry))
+}
+
+fn is_fuller(a: Message, b: Message) -> Bool {
+  a.ancestry.ancestor_count() > b.ancestry.ancestor_count()
 }
 
 // Sorting has put duplicates side by side. Of each run, this keeps the copy with the most
@@ -135,7 +139,7 @@ fn merge(take sorted: List<Found>) -> (List<Found>, List<Duplicate>) {
     last = messages.size - 1
     if last < 0 or not is_duplicate(messages[last].message, found.message) {
       messages.push(found)
-    } else if found.message.ancestors.size > messages[last].message.ancestors.size {
+    } else if is_fuller(found.message, messages[last].message) {
       duplicates.push(Duplicate { place: messages[last].place, original: last })
       messages[last] = found
     } else {

@@ -12,11 +12,14 @@ pub data Gap { id: Text, holders: List<Node> }
 
 pub type Basis =
   | own_headers
-  | references_of(witness: Node, at: Size)  // the child is this message's ancestor number `at`
+  | references_of(witness: Node, at: Size)  // the child is number `at` in this message's References
   | guessed(Guess)
 
-// In the last two, a header names an ID that the parent shares with other messages.
-pub type Guess = quotation(Evidence) | quoted_holder | first_version
+pub type Guess =
+  | quotation(Evidence)
+  | quoted_holder                     // a header names an ID that the parent shares with others
+  | first_version                     // the same, and they're all versions of one post
+  | end_of_references(witness: Node)  // this message's References stop short of its parent
 
 pub data Link { parent: Node, basis: Basis }
 
@@ -41,15 +44,17 @@ pub type Forest {
 // that's evidence enough, or a header that names the ID of the message that was chosen.
 pub spec fn is_justified(messages: [Found], gaps: [Gap], child: Int, link: Link) -> Bool {
   match link.basis {
-    :own_headers => {
-      ancestors_of(messages, child).last() is some(id) and leads_to(messages, gaps, id, link.parent)
-    }
+    :own_headers => names_parent(messages, child)
+      and leads_to(messages, gaps, messages[child].message.ancestry.parent, link.parent)
     :references_of(witness, at) => {
-      ancestors = ancestors_of(messages, witness)
-      0 < at < ancestors.size
-        and leads_to(messages, gaps, ancestors[at - 1], link.parent)
-        and has_id(messages, gaps, child, ancestors[at])
+      listed = listed_by(messages, witness)
+      0 < at < listed.size
+        and leads_to(messages, gaps, listed[at - 1], link.parent)
+        and has_id(messages, gaps, child, listed[at])
     }
+    :guessed(:end_of_references(witness)) => may_follow_references(messages, gaps, child, witness)
+      and listed_by(messages, witness).last() is some(id)
+      and leads_to(messages, gaps, id, link.parent)
     :guessed(:quotation(found)) =>
       found.doubt() is none and is_about(found, messages, child, link.parent)
     :guessed(:quoted_holder) => is_named_message(messages, gaps, child, link.parent)
@@ -74,13 +79,25 @@ spec fn is_named_message(messages: [Found], gaps: [Gap], child: Int, parent: Int
   if not 0 <= parent < messages.size { return false }
 
   id = messages[parent].message.post.id
-  (ancestors_of(messages, child).last() is some(named) and named == id)
+  (names_parent(messages, child) and messages[child].message.ancestry.parent == id)
     or any witness in 0..messages.size {
-      ancestors = ancestors_of(messages, witness)
-      any at in 1..ancestors.size {
-        ancestors[at - 1] == id and has_id(messages, gaps, child, ancestors[at])
-      }
+      listed = listed_by(messages, witness)
+      (may_follow_references(messages, gaps, child, witness)
+          and listed.last() is some(last)
+          and last == id)
+        or any at in 1..listed.size {
+          listed[at - 1] == id and has_id(messages, gaps, child, listed[at])
+        }
     }
+}
+
+// Whether the child is the witness or its parent. A parent has to be a gap or read as a reply, so
+// that no post is put under another just because someone else's headers disagree.
+spec fn may_follow_references(messages: [Found], gaps: [Gap], child: Int, witness: Int) -> Bool {
+  child == witness
+    or (names_parent(messages, witness)
+      and has_id(messages, gaps, child, messages[witness].message.ancestry.parent)
+      and (child >= messages.size or messages[child].message.has_reply_subject))
 }
 
 // Whether all that use this message's ID have its sender and date, and none comes before it.
@@ -120,13 +137,19 @@ pub spec fn has_id(messages: [Found], gaps: [Gap], node: Int, id: Str) -> Bool {
   0 <= node - messages.size < gaps.size and gaps[node - messages.size].id == id
 }
 
-spec fn ancestors_of(messages: [Found], node: Int) -> [Text] {
-  if 0 <= node < messages.size { messages[node].message.ancestors } else { [] }
+spec fn names_parent(messages: [Found], node: Int) -> Bool {
+  0 <= node < messages.size and messages[node].message.ancestry.parent.size > 0
+}
+
+spec fn listed_by(messages: [Found], node: Int) -> [Text] {
+  if 0 <= node < messages.size { messages[node].message.ancestry.references } else { [] }
 }
 
 // Whether this message, if its own headers name a parent, is linked to something with that ID.
 pub spec fn Forest.follows_header(self, node: Int) -> Bool {
-  id = ancestors_of(@messages, node).last() else return true
+  if not names_parent(@messages, node) { return true }
+
+  id = @messages[node].message.ancestry.parent
   @links[node] is some(link) and has_id(@messages, @gaps, link.parent, id)
 }
 

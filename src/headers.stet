@@ -21,23 +21,47 @@ pub fn own_id(header: Str) -> Text {
 
 // Older mailers wrote a sentence in In-Reply-To, with the ID at one end of it. Brackets in the
 // middle hold an address, which would join everyone who ever replied to that person.
-fn replied_to(header: Str) -> Text? {
+fn replied_to(header: Str) -> List<Text> {
   ids = bracketed_ids(header)
-  if header.starts_with("<") { return ids.first() }
-  if header.ends_with(">") { ids.last() } else { none }
+  if header.starts_with("<") { return ids }
+  if header.ends_with(">") { ids.last_items(1) } else { [] }
 }
 
-// Returns the IDs that a message descends from, with its parent last. Where the headers disagree
-// about the parent, In-Reply-To wins.
-pub fn ancestors(references: Str, in_reply_to: Str) -> List<Text> {
-  var ids = bracketed_ids(references)
-  if replied_to(in_reply_to) is some(parent) {
-    if ids.find(parent) is some(at) { ids.truncate(at) }
-    ids.push(parent)
+// What a message's reply headers say, leaving out its own ID.
+pub data Ancestry {
+  parent: Text = "",            // empty if they name none
+  references: List<Text> = [],  // oldest first, and they may stop short of the parent
+  names_itself: Bool = false,
+}
+
+Ancestry is Ordered
+
+// Where the headers disagree about the parent, In-Reply-To wins.
+pub fn ancestry(id: Str, references: Str, in_reply_to: Str) -> Ancestry {
+  var listed = bracketed_ids(references), answered = replied_to(in_reply_to)
+  names_itself = listed.has(id) or answered.has(id)
+  listed.retain(each => each != id)
+  listed.dedup()
+  answered.retain(each => each != id)
+
+  parent = answered.first() else {
+    is_cut_off = not (references.cut_last('<').1 else "").has('>')
+    last: Text = if is_cut_off { "" } else { listed.last() else "" }
+    return Ancestry { parent: last, references: listed, names_itself }
   }
 
-  ids.dedup()
-  ids
+  // A reply to several messages lists the ancestors of each, and only its parent's are wanted.
+  if listed.find(parent) is some(at) { listed.truncate(at + 1) }
+  others = Set.of(answered.filter(each => each != parent))
+  if listed.find_last_where(each => others.has(each)) is some(at) { listed.remove_range(0, at + 1) }
+  Ancestry { parent, references: listed, names_itself }
+}
+
+// Whether References end before the parent, because they were cut off or a mailer left it out.
+pub fn Ancestry.stops_short(self) -> Bool { @references.last() is some(last) and last != @parent }
+
+pub fn Ancestry.ancestor_count(self) -> Int {
+  @references.count(id => id != @parent) + if @parent.is_empty() { 0 } else { 1 }
 }
 
 // Returns the address in a From header, in one spelling. Pipermail writes " at " for "@".

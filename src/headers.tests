@@ -7,15 +7,22 @@ test own_id {
   ""                      => ""
 }
 
-test ancestors {
-  "", ""                                       => []
-  "<a> <b>", ""                                => ["a", "b"]
-  "<a>,<b><b> <cut", "<b>"                     => ["a", "b"]
-  "<a>", "<b>"                                 => ["a", "b"]
-  "<a> <b> <c>", "<b>"                         => ["a", "b"]
-  "", "<b>; from <ann@x> on Monday"            => ["b"]
-  "", "Message from Ann <ann@x> of Monday <b>" => ["b"]
-  "", "Ann <ann@x>'s message of Monday, 10:00:00" => []
+fn named(references: Str, in_reply_to: Str) -> (Text, List<Text>) {
+  found = ancestry("own", references, in_reply_to)
+  (found.parent, found.references)
+}
+
+test named {
+  "", ""                                       => ("", [])
+  "<a> <b>", ""                                => ("b", ["a", "b"])
+  "<a> <cut", ""                               => ("", ["a"])
+  "<a>,<b><b> <cut", "<b>"                     => ("b", ["a", "b"])
+  "<a>", "<b>"                                 => ("b", ["a"])
+  "<a> <b> <c>", "<b>"                         => ("b", ["a", "b"])
+  "<x> <y> <a> <b>", "<b> <y>"                 => ("b", ["a", "b"])
+  "", "<b>; from <ann@x> on Monday"            => ("b", [])
+  "", "Message from Ann <ann@x> of Monday <b>" => ("b", [])
+  "", "Ann <ann@x>'s message of Monday, 10:00:00" => ("", [])
 }
 
 test address {
@@ -35,6 +42,6 @@ test "a topic has no tags or reply marks" {
 
 test "no header makes these panic" (header: Text) {
   expect not own_id(header).has(' ')
-  expect ancestors(header, header).all(id => not id.is_empty())
+  expect named(header, header).1.all(id => not id.is_empty())
   _ = (address(header), topic(header))
 }

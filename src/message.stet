@@ -1,6 +1,6 @@
 // A message that has passed the size caps, with its headers understood.
 import time
-import ./headers
+import ./headers { Ancestry }
 import ./mailboxes { Attachment, Caps, Mail, SkipReason }
 
 // When a message was sent. It isn't an optional, since messages sort by it, with the undated last.
@@ -19,8 +19,7 @@ pub data Post {
 
 pub data Message {
   post: Post,
-  ancestors: List<Text>,  // the IDs in its reply headers other than its own, with its parent last
-  names_itself: Bool,     // whether those headers also had its own ID
+  ancestry: Ancestry,
   has_reply_subject: Bool,
   sender: Text,
   subject: Text,
@@ -64,7 +63,6 @@ fn longest_header(mail: Mail) -> Int {
 
 fn understand(mail: Mail) -> Message {
   id = headers.own_id(mail.message_id)
-  named = headers.ancestors(mail.references, mail.in_reply_to)
   topic = headers.topic(mail.subject)
   Message {
     post: Post {
@@ -75,8 +73,7 @@ fn understand(mail: Mail) -> Message {
       text: tidied(mail.text),
       attachments: mail.attachments,
     },
-    ancestors: named.filter(each => each != id),
-    names_itself: named.has(id),
+    ancestry: headers.ancestry(id, mail.references, mail.in_reply_to),
     has_reply_subject: topic.is_reply,
     sender: mail.sender,
     subject: mail.subject,

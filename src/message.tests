@@ -10,7 +10,7 @@ test "each size is checked again, in bytes" {
 
 test "a message isn't its own ancestor" {
   message = Message.admit(Mail { message_id: "<b>", references: "<a> <b>" }, caps)
-  expect message.ancestors == ["a"] and message.names_itself
+  expect message.ancestry == Ancestry { parent: "a", references: ["a"], names_itself: true }
 }
 
 test "a date that no calendar has is unknown, and sorts last" {

@@ -1,5 +1,5 @@
-// Makes the links that the headers record.
-import ./forest { Forest, Link, Node }
+// Makes the links that the headers record, and guesses the one that References may leave out.
+import ./forest { Forest, Link, Node, has_id }
 
 pub fn link(edit forest: Forest) {
   claim forest.follows_headers()
@@ -8,26 +8,67 @@ pub fn link(edit forest: Forest) {
   for child in 0..forest.messages.size {
     invariant every node in 0..child { forest.follows_header(node) }
 
-    id = forest.messages[child].message.ancestors.last() else continue
+    id = forest.messages[child].message.ancestry.parent
+    if id.is_empty() { continue }
     parent = forest.node_for(id)
     forest.attach(child, Link { parent, basis: :own_headers })
   }
 
-  for witness in 0..forest.messages.size { link_ancestors(edit forest, witness) }
+  for witness in 0..forest.messages.size {
+    if forest.messages[witness].message.ancestry.stops_short() { continue }
+    some(Link { parent, basis: :own_headers }) = forest.links[witness] else continue
+    link_ancestors(edit forest, witness, parent)
+  }
+
+  // References that stop short come last, since it takes a guess to reach them.
+  for witness in 0..forest.messages.size {
+    if not forest.messages[witness].message.ancestry.stops_short() { continue }
+    last = reach_references(edit forest, witness) else continue
+    link_ancestors(edit forest, witness, last)
+  }
+}
+
+// Joins a message's parent, or the message if it names none, to the last of its References. Returns
+// that last one, or none if they don't belong together.
+fn reach_references(edit forest: Forest, witness: Node) -> Node? {
+  proved require forest.follows_headers()
+  claim forest.follows_headers()
+  claim if result is some(last) { ends_references(forest, witness, last) }
+
+  id = try forest.messages[witness].message.ancestry.references.last()
+  var child = witness
+  if forest.links[witness] is some(Link { parent, basis: :own_headers }) { child = parent }
+
+  if forest.parent(child) is some(parent) {
+    return if forest.id(parent) == id { parent } else { none }
+  }
+
+  if is_shared_id(forest, child) or (child != witness and is_new_post(forest, child)) {
+    return none
+  }
+
+  parent = forest.node_for(id)
+  forest.attach(child, Link { parent, basis: :guessed(:end_of_references(witness)) })
+  parent
+}
+
+spec fn ends_references(forest: Forest, witness: Node, node: Node) -> Bool {
+  found = forest.messages.get(witness) else return false
+  id = found.message.ancestry.references.last() else return true
+  has_id(forest.messages, forest.gaps, node, id)
 }
 
 // Follows a message's References upward, giving a parent to each ancestor that has none. It stops
 // where they disagree with a link that's already made, or name an ID that several messages use.
-fn link_ancestors(edit forest: Forest, witness: Node) {
-  proved require forest.follows_headers()
+fn link_ancestors(edit forest: Forest, witness: Node, last: Node) {
+  proved require forest.follows_headers(), ends_references(forest, witness, last)
   claim forest.follows_headers()
 
-  some(Link { parent: first, basis: :own_headers }) = forest.links[witness] else return
-  var child = first
-  for at in reverse 1..forest.messages[witness].message.ancestors.size {
-    if forest.gap(child) is some(gap) and not gap.holders.is_empty() { return }
+  var child = last
+  for at in reverse 1..forest.messages[witness].message.ancestry.references.size {
+    if is_shared_id(forest, child) { return }
 
-    id = forest.messages[witness].message.ancestors[at - 1]
+    id = forest.messages[witness].message.ancestry.references[at - 1]
     if forest.parent(child) is some(parent) {
       if forest.id(parent) != id { return }
       child = parent
@@ -37,4 +78,12 @@ fn link_ancestors(edit forest: Forest, witness: Node) {
       child = parent
     }
   }
+}
+
+fn is_shared_id(forest: Forest, node: Node) -> Bool {
+  forest.gap(node) is some(gap) and not gap.holders.is_empty()
+}
+
+fn is_new_post(forest: Forest, node: Node) -> Bool {
+  forest.messages.get(node) is some(found) and not found.message.has_reply_subject
 }

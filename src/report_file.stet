@@ -118,18 +118,20 @@ fn guessed_links(forest: Forest) -> List<Text> {
   for child, link in forest.links {
     if link is some(made) and made.basis is :guessed(guess) {
       pair = labels(forest, [child, made.parent], " probably replies to ")
-      lines.push("{pair}: {why_guessed(guess)}")
+      lines.push("{pair}: {why_guessed(forest, guess)}")
     }
   }
 
   lines
 }
 
-fn why_guessed(guess: Guess) -> Text {
+fn why_guessed(forest: Forest, guess: Guess) -> Text {
   match guess {
     :quotation(found) => describe(found)
     :quoted_holder => "several messages have its parent's ID, and it quotes this one most"
     :first_version => "several versions of one post have its parent's ID, and this is the first"
+    :end_of_references(witness) =>
+      "the References of {label(forest, witness)} stop short of its parent, and end with this one"
   }
 }
 
@@ -173,7 +175,7 @@ fn loops(forest: Forest, cuts: [Cut]) -> List<Text> {
   })
 
   for node, found in forest.messages {
-    if found.message.names_itself {
+    if found.message.ancestry.names_itself {
       lines.push("{label(forest, node)} named its own ID as an ancestor, which was ignored")
     }
   }

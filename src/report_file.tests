@@ -65,3 +65,8 @@ test "whatever Python skips is listed with its reason, however many there are" {
   listed = entries.map(entry => "  {entry.place.file}: {why}\n").join("")
   expect bytes.contains("\nSkipped (1,200)\n{listed}\n")
 }
+
+test "a guess from References that stop short is explained" {
+  report = written([mail("a", 1), Mail { ..mail("c", 3, "a"), in_reply_to: "<b>" }])
+  expect report.contains("G1 probably replies to #1: the References of #2 stop short of its parent")
+}
