@@ -213,3 +213,19 @@ test "a recorded link can be read off one header, as it was written" (drawn: [Re
     }
   }
 }
+
+test "replies that name the same person aren't one thread" {
+  in_reply_to = each(
+    "Message of Mon, 1 Mar 2004 10:00:00 EST from <ann@x>",
+    "Ann <ann@x>",
+    "<ann@x>'s message of Monday",
+    "<no.id> from \"Ann\" at Mar 1, 2004",
+  )
+  replies = [Mail { ..mail("a", 1), in_reply_to }, Mail { ..mail("b", 900), in_reply_to }]
+  expect links_of(threaded(replies)) == ""
+}
+
+test "a message's ID is followed without its brackets, or in the middle of a sentence" {
+  reply = Mail { ..mail("b", 2), in_reply_to: each("a@x", "Your message <a@x> of Monday") }
+  expect links_of(threaded([mail("a@x", 1), reply])) == "b>a@x"
+}
