@@ -229,3 +229,28 @@ test "a message's ID is followed without its brackets, or in the middle of a sen
   reply = Mail { ..mail("b", 2), in_reply_to: each("a@x", "Your message <a@x> of Monday") }
   expect links_of(threaded([mail("a@x", 1), reply])) == "b>a@x"
 }
+
+test "in any mailer's sentence, a reply follows the message and never the person" {
+  person = each("", "Ann ", "\"Lee, Ann\" ", "Friends of the Bee ") + "<ann@x>"
+  date = each("Mon, 1 Mar 2004 10:00:00 EST", "\"01 Mar 2004 10:00:00 +0100.\"", "03/01/04")
+  about = each(
+    "Dr {person}",  // Brackets with nothing around them are an ID, by the standard.
+    "{person}'s message of {date}",
+    "Message from {person}",
+    "Message from {person} of {date}",
+    "Message from ann@x (Ann) of {date}",
+    "Message of {date} from {person}",
+    "Your message of {date}",
+  )
+  (in_reply_to, has_id) = each((about, false), ("{about} <p@x>", true), ("<p@x>; {about}", true))
+  has_references = each(false, true)
+  reply = Mail { ..mail("r", 2, if has_references { "p@x" } else { "" }), in_reply_to }
+  (others, link) = each(([mail("p@x", 1)], "r>p@x"), ([mail("other", 1)], "r>p@x?"))
+  expect links_of(threaded(others + [reply])) == if has_id or has_references { link } else { "" }
+}
+
+test "an address is still no parent once a later mailer has copied it into References" {
+  reply = Mail { ..mail("r", 1), in_reply_to: "Ann <ann@x>" }
+  expect links_of(threaded([reply, mail("s", 2, "ann@x r")])) == "s>r"
+  expect links_of(threaded([mail("s", 2, "no.id r")])) == "s>r?"
+}
