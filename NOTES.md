@@ -31,6 +31,9 @@
 - Threads and replies are oldest first. The indent stops growing after 12 levels.
 - Where In-Reply-To and References disagree about the parent, In-Reply-To wins. If it names several
   messages, the first is the parent, and References to the others and their ancestors don't count.
+- In a sentence in In-Reply-To, brackets after a name or before "'s" may hold an address. They only
+  count if just one message has that ID and the headers name nothing else, and never make a gap. The
+  same goes for an ID with no brackets, and for <no.id>.
 - Where References stop short of the parent, the parent is guessed to follow the last of them, if
   it's missing or its subject has "Re:". Where they're cut off and nothing names the parent, the
   message itself is.

@@ -110,7 +110,8 @@ fn is_duplicate(a: Message, b: Message) -> Bool {
 }
 
 fn is_fuller(a: Message, b: Message) -> Bool {
-  a.ancestry.ancestor_count() > b.ancestry.ancestor_count()
+  (a.ancestry.ancestor_count(), a.ancestry.mentioned.size)
+    > (b.ancestry.ancestor_count(), b.ancestry.mentioned.size)
 }
 
 // Sorting has put duplicates side by side. Of each run, this keeps the copy with the most

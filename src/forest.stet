@@ -44,8 +44,11 @@ pub type Forest {
 // that's evidence enough, or a header that names the ID of the message that was chosen.
 pub spec fn is_justified(messages: [Found], gaps: [Gap], child: Int, link: Link) -> Bool {
   match link.basis {
-    :own_headers => names_parent(messages, child)
-      and leads_to(messages, gaps, messages[child].message.ancestry.parent, link.parent)
+    :own_headers => if names_parent(messages, child) {
+      leads_to(messages, gaps, messages[child].message.ancestry.parent, link.parent)
+    } else {
+      is_mentioned(messages, child, link.parent)
+    }
     :references_of(witness, at) => {
       listed = listed_by(messages, witness)
       0 < at < listed.size
@@ -61,6 +64,15 @@ pub spec fn is_justified(messages: [Found], gaps: [Gap], child: Int, link: Link)
     :guessed(:first_version) => is_named_message(messages, gaps, child, link.parent)
       and is_first_version(messages, link.parent)
   }
+}
+
+// What may be an address never makes a gap. It only counts as the ID of the one message that has
+// it.
+spec fn is_mentioned(messages: [Found], child: Int, parent: Int) -> Bool {
+  if not (0 <= child < messages.size and 0 <= parent < messages.size) { return false }
+
+  id = messages[parent].message.post.id
+  messages[child].message.ancestry.mentioned.has(id) and holders_of(messages, id) == [parent]
 }
 
 // Whether the evidence is true of the two messages that it links.

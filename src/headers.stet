@@ -1,17 +1,24 @@
 // Reads IDs, addresses and topics out of headers, as twenty years of mailers wrote them.
 import unicode
 
-// Returns each <id> in a header, without its brackets or any spaces that folding put inside it.
-fn bracketed_ids(header: Str) -> List<Text> {
-  var ids = List<Text>()
-  for index, piece in header.split('<').list() {
-    (inside, rest) = piece.cut('>')
-    id = inside.words().list().join("")
-    if index > 0 and rest is not none and not id.is_empty() { ids.push(id) }
+// Something in <brackets>, with the text on each side of it as far as the next brackets. `inside`
+// has none of the spaces that folding put there.
+data Bracket { before: Str, inside: Text, after: Str }
+
+fn brackets(header: Str) -> List<Bracket> {
+  pieces = header.split('<').list()
+  var found = List<Bracket>(), before = pieces[0]
+  for piece in pieces[1..] {
+    (folded, some(after)) = piece.cut('>') else continue
+    inside = folded.words().list().join("")
+    if not inside.is_empty() { found.push(Bracket { before, inside, after }) }
+    before = after
   }
 
-  ids
+  found
 }
+
+fn bracketed_ids(header: Str) -> List<Text> { brackets(header).map(each => each.inside) }
 
 // Returns the ID in a Message-ID header, or "" if it has none.
 pub fn own_id(header: Str) -> Text {
@@ -19,18 +26,39 @@ pub fn own_id(header: Str) -> Text {
   if header.has('@') and header.words().count() == 1 { header.trim() } else { "" }
 }
 
-// Older mailers wrote a sentence in In-Reply-To, with the ID at one end of it. Brackets in the
-// middle hold an address, which would join everyone who ever replied to that person.
-fn replied_to(header: Str) -> List<Text> {
-  ids = bracketed_ids(header)
-  if header.starts_with("<") { return ids }
-  if header.ends_with(">") { ids.last_items(1) } else { [] }
+// Elm wrote this for any parent that had no ID.
+const no_id = "no.id"
+
+// Older mailers wrote a sentence in In-Reply-To, whose brackets may hold an address. Taking that
+// for an ID would join everyone who ever replied to that person.
+fn Bracket.is_surely_id(self) -> Bool {
+  @inside != no_id and not @after.starts_with("'s") and introduces_id(@before)
+}
+
+// An ID follows nothing, or words such as "Your message of 1 March". An address follows a name, or
+// a "from" with no date after it.
+fn introduces_id(phrase: Str) -> Bool {
+  words = phrase.words().map(word => word.trim_chars(punctuation).lower_ascii())
+  if words.all(word => word.is_empty()) { return true }
+  if not words.has("message") and words[0] != "of" { return false }
+
+  from = words.find_last_where(word => word is "from" | "by") else return true
+  words[from..].any(word => word.get(0) is some('0'..='9'))
+}
+
+const punctuation = ascii_set("\"(),;")
+
+// Returns what an In-Reply-To header has that could be an ID, with or without brackets.
+fn possible_ids(header: Str) -> List<Text> {
+  ids = if header.has('<') { bracketed_ids(header) } else { [own_id(header)] }
+  ids.filter(id => not id.is_empty())
 }
 
 // What a message's reply headers say, leaving out its own ID.
 pub data Ancestry {
   parent: Text = "",            // empty if they name none
   references: List<Text> = [],  // oldest first, and they may stop short of the parent
+  mentioned: List<Text> = [],   // if they give no sure ID, whatever could be one
   names_itself: Bool = false,
 }
 
@@ -38,11 +66,19 @@ Ancestry is Ordered
 
 // Where the headers disagree about the parent, In-Reply-To wins.
 pub fn ancestry(id: Str, references: Str, in_reply_to: Str) -> Ancestry {
-  var listed = bracketed_ids(references), answered = replied_to(in_reply_to)
+  var listed = bracketed_ids(references)
+  var answered = brackets(in_reply_to).filter(each => each.is_surely_id()).map(each => each.inside)
   names_itself = listed.has(id) or answered.has(id)
-  listed.retain(each => each != id)
+  listed.retain(each => each != id and each != no_id)
   listed.dedup()
   answered.retain(each => each != id)
+
+  if listed.is_empty() and answered.is_empty() {
+    return Ancestry {
+      mentioned: possible_ids(in_reply_to).filter(each => each != id),
+      names_itself,
+    }
+  }
 
   parent = answered.first() else {
     is_cut_off = not (references.cut_last('<').1 else "").has('>')

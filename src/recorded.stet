@@ -9,13 +9,18 @@ pub fn link(edit forest: Forest) {
     invariant every node in 0..child { forest.follows_header(node) }
 
     id = forest.messages[child].message.ancestry.parent
-    if id.is_empty() { continue }
-    parent = forest.node_for(id)
+    parent = if id.is_empty() {
+      mentioned_message(forest, child) else continue
+    } else {
+      forest.node_for(id)
+    }
+
     forest.attach(child, Link { parent, basis: :own_headers })
   }
 
   for witness in 0..forest.messages.size {
-    if forest.messages[witness].message.ancestry.stops_short() { continue }
+    ancestry = forest.messages[witness].message.ancestry
+    if ancestry.parent.is_empty() or ancestry.stops_short() { continue }
     some(Link { parent, basis: :own_headers }) = forest.links[witness] else continue
     link_ancestors(edit forest, witness, parent)
   }
@@ -28,6 +33,14 @@ pub fn link(edit forest: Forest) {
   }
 }
 
+fn mentioned_message(forest: Forest, child: Node) -> Node? {
+  for id in forest.messages[child].message.ancestry.mentioned {
+    if forest.holders.get(id) is some([only]) { return only }
+  }
+
+  none
+}
+
 // Joins a message's parent, or the message if it names none, to the last of its References. Returns
 // that last one, or none if they don't belong together.
 fn reach_references(edit forest: Forest, witness: Node) -> Node? {
@@ -37,15 +50,16 @@ fn reach_references(edit forest: Forest, witness: Node) -> Node? {
 
   id = try forest.messages[witness].message.ancestry.references.last()
   var child = witness
-  if forest.links[witness] is some(Link { parent, basis: :own_headers }) { child = parent }
+  if not forest.messages[witness].message.ancestry.parent.is_empty() {
+    child = forest.parent(witness) else panic("a message's own headers are followed first")
+  }
 
   if forest.parent(child) is some(parent) {
     return if forest.id(parent) == id { parent } else { none }
   }
 
-  if is_shared_id(forest, child) or (child != witness and is_new_post(forest, child)) {
-    return none
-  }
+  if is_shared_id(forest, child) or mentions(forest, child, id) { return none }
+  if child != witness and is_new_post(forest, child) { return none }
 
   parent = forest.node_for(id)
   forest.attach(child, Link { parent, basis: :guessed(:end_of_references(witness)) })
@@ -72,6 +86,8 @@ fn link_ancestors(edit forest: Forest, witness: Node, last: Node) {
     if forest.parent(child) is some(parent) {
       if forest.id(parent) != id { return }
       child = parent
+    } else if mentions(forest, child, id) {
+      return
     } else {
       parent = forest.node_for(id)
       forest.attach(child, Link { parent, basis: :references_of(witness, at) })
@@ -82,6 +98,11 @@ fn link_ancestors(edit forest: Forest, witness: Node, last: Node) {
 
 fn is_shared_id(forest: Forest, node: Node) -> Bool {
   forest.gap(node) is some(gap) and not gap.holders.is_empty()
+}
+
+// Mailers copy their parent's In-Reply-To into References, even if it's an address.
+fn mentions(forest: Forest, node: Node, id: Str) -> Bool {
+  forest.messages.get(node) is some(found) and found.message.ancestry.mentioned.has(id)
 }
 
 fn is_new_post(forest: Forest, node: Node) -> Bool {
