@@ -43,3 +43,11 @@ test "what Python should have skipped is skipped here" {
   expect archive.skipped.map(each => each.skip)
     == [Skip { reason: :text_too_large, message_id: "<a>" }, Skip { reason: :header_too_large }]
 }
+
+test "without an ID, posts with different tags or senders are both kept" {
+  (first, second) = each(
+    (mail("", 1, subject: "[Hive 1] Too cold"), mail("", 1, subject: "[Hive 2] Too cold")),
+    (mail("", 1, sender: "(Ann) ann@x"), mail("", 1, sender: "(Bo) bo@x")),
+  )
+  expect archive_of([first, second]).messages.size == 2
+}

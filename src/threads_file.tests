@@ -51,3 +51,10 @@ test "a guess is marked" {
   text = written([mail("a", 1, text: asked), mail("b", 2, subject: "Re: Help", text: "> {asked}")])
   expect text.contains("\n    Probably a reply to #1 (GUESS)\n") and not text.contains("recorded")
 }
+
+test "a reply's subject is shown if it adds a tag" {
+  subjects = ["[Bees] [CANCELLED] Picnic", "Re: [BEES] Picnic", "Re: Picnic"]
+  replies = subjects.map(subject => mail(subject, 2, "a", subject))
+  text = written([mail("a", 1, subject: "[Bees] Picnic")] + replies)
+  expect text.count("Subject: ") == 1 and text.contains("Subject: [Bees] [CANCELLED] Picnic\n")
+}
