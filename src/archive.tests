@@ -51,3 +51,16 @@ test "without an ID, posts with different tags or senders are both kept" {
   )
   expect archive_of([first, second]).messages.size == 2
 }
+
+test "without an ID, no word of a subject or an address can differ between copies" {
+  subject = each("X", "[X]", "[X] Help", "[Bees] [X] Help", "Re: [X] Help", "X: Help", "Help [X]")
+  sender = each("X", "X@y", "<X@y>", "Ann <X@y>", "X at y (Ann)", "(Ann) X@y", "X <>", "(X)")
+  form = each(mail("", 1, subject: subject), mail("", 1, sender: sender))
+  mails = ["one", "two", "one"].map(word => Mail {
+    ..form,
+    subject: form.subject.replace("X", word),
+    sender: form.sender.replace("X", word),
+  })
+
+  expect archive_of(mails).duplicates.map(each => each.place.position) == [3]
+}
