@@ -41,7 +41,9 @@
   a later one's. "Follows" means that References put the two side by side, and a mailer may have
   left out messages between them.
 - Of true duplicates, the copy that names the most ancestors is shown, and only its reply headers
-  count. Copies with no ID also need a known date and the same reply headers.
+  count. Copies with no ID also need a known date, and the same reply headers and [tags].
+- A reply's subject is shown if it differs from its thread's title, or has a [tag] that the title
+  lacks.
 - A reply to an ID that different messages share is guessed to be to the one that it quotes most, or
   to the first if they all have one sender and date. Otherwise it goes under an UNCERTAIN gap.
 - A loop loses its least trusted link: a guess, then one from another message's References, and then

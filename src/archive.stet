@@ -103,10 +103,11 @@ fn refuse(skip: Skip, caps: Caps) -> Admission {
 }
 
 // Without an ID, a short reply such as "Thanks" could have been sent twice, so it takes the same
-// date and the same reply headers to show that it wasn't.
+// date, reply headers and tags to show that it wasn't.
 fn is_duplicate(a: Message, b: Message) -> Bool {
-  a.post == b.post
-    and (not a.post.id.is_empty() or (not a.post.sent.is_unknown and a.ancestry == b.ancestry))
+  if a.post != b.post { return false }
+  if not a.post.id.is_empty() { return true }
+  not a.post.sent.is_unknown and a.ancestry == b.ancestry and a.tags == b.tags
 }
 
 fn is_fuller(a: Message, b: Message) -> Bool {
@@ -162,8 +163,15 @@ pub spec fn are_copies(
 
 spec fn is_copy(duplicate: Duplicate, all: [Found], kept: [Found]) -> Bool {
   duplicate.original < kept.size and any found in all {
-    found.place == duplicate.place and found.message.post == kept[duplicate.original].message.post
+    found.place == duplicate.place and says_same(found.message, kept[duplicate.original].message)
   }
+}
+
+spec fn says_same(merged: Message, kept: Message) -> Bool {
+  merged.post == kept.post
+    and if kept.post.id.size == 0 {
+      merged.tags == kept.tags and merged.ancestry == kept.ancestry
+    }
 }
 
 spec fn admitted(entries: [Entry], caps: Caps) -> [Found] {

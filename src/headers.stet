@@ -100,29 +100,32 @@ pub fn Ancestry.ancestor_count(self) -> Int {
   @references.count(id => id != @parent) + if @parent.is_empty() { 0 } else { 1 }
 }
 
-// Returns the address in a From header, in one spelling. Pipermail writes " at " for "@".
+// Returns the address in a From header, or all of it if none is found, in one spelling. Pipermail
+// writes " at " for "@".
 pub fn address(sender: Str) -> Text {
   (before, inside) = sender.cut_last('<')
   written = if inside is some(rest) { rest.cut('>').0 } else { before.cut('(').0 }
-  written.trim().lower_ascii().replace(" at ", "@")
+  known = if written.is_blank() { sender } else { written }
+  known.trim().lower_ascii().replace(" at ", "@")
 }
 
-// A subject without its list tags, "Re:" marks, case and spacing.
-pub data Topic { name: Text, is_reply: Bool }
+// `name` is a subject without its leading [tags], "Re:" marks, case and spacing.
+pub data Topic { name: Text, tags: List<Text> = [], is_reply: Bool }
 
 const reply_marks: List<Text> = ["re", "aw", "sv", "vs", "antw", "odp", "res", "rif"]
 
 pub fn topic(subject: Str) -> Topic {
   folded = unicode.fold_full(subject)
-  var rest = folded.trim(), is_reply = false
+  var rest = folded.trim(), tags = Set<Text>(), is_reply = false
   loop {
-    if rest.starts_with("[") and rest.cut(']').1 is some(after) and not after.is_blank() {
+    if rest.starts_with("[") and rest.cut(']') is (tag, some(after)) and not after.is_blank() {
+      tags.add(tag[1..])
       rest = after.trim()
     } else if rest.cut(':') is (mark, some(after)) and is_reply_mark(mark) {
       rest = after.trim()
       is_reply = true
     } else {
-      return Topic { name: rest.words().list().join(" "), is_reply }
+      return Topic { name: rest.words().list().join(" "), tags: tags.keys().sorted(), is_reply }
     }
   }
 }

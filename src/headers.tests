@@ -33,8 +33,8 @@ test address {
 
 test "a topic has no tags or reply marks" {
   expect topic("RE: [Bees] Re[2]: AW:  Swarm   SEASON")
-    == Topic { name: "swarm season", is_reply: true }
-  expect topic("[Bees] Help") == Topic { name: "help", is_reply: false }
+    == Topic { name: "swarm season", tags: ["bees"], is_reply: true }
+  expect topic("[Bees] Help") == Topic { name: "help", tags: ["bees"], is_reply: false }
   expect topic("Reminder: dues") == Topic { name: "reminder: dues", is_reply: false }
   expect topic("[urgent]") == Topic { name: "[urgent]", is_reply: false }
   expect topic("Re:") == Topic { name: "", is_reply: true }

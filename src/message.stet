@@ -17,9 +17,11 @@ pub data Post {
   attachments: List<Attachment>,
 }
 
+// Messages sort by these fields in turn, so those that tell copies apart come first.
 pub data Message {
   post: Post,
   ancestry: Ancestry,
+  tags: List<Text>,  // its subject's [tags], which may be the list's or the sender's
   has_reply_subject: Bool,
   sender: Text,
   subject: Text,
@@ -74,6 +76,7 @@ fn understand(mail: Mail) -> Message {
       attachments: mail.attachments,
     },
     ancestry: headers.ancestry(id, mail.references, mail.in_reply_to),
+    tags: topic.tags,
     has_reply_subject: topic.is_reply,
     sender: mail.sender,
     subject: mail.subject,

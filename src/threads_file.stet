@@ -8,17 +8,24 @@ import ./wording { label, safe, safe_or }
 // Deeper replies stay at this level, so that they fit on a page. Each still names its parent.
 const max_indent = 12
 
+// What a thread's title says. A reply's subject is only shown if it says something else.
+data Title { topic: Text = "", tags: Set<Text> = Set() }
+
+fn Title.covers(self, message: Message) -> Bool {
+  message.post.topic == @topic and message.tags.all(tag => @tags.has(tag))
+}
+
 pub fn write<E>(threads: Threads, add: fn([u8]) fails E) {
-  var topic = ""
+  var title = Title {}
   for at, row in threads.rows {
     if row.depth == 0 {
       first = first_message(threads.forest, threads.rows[at..])
-      topic = first.post.topic
+      title = Title { topic: first.post.topic, tags: Set.of(first.tags) }
       add("{"=".repeat(78)}\n{safe_or(first.subject, "(no subject)")}\n\n")
     }
 
     indent = "    ".repeat(min(row.depth, max_indent))
-    for line in lines(threads.forest, row, topic) { add("{indent}{line}\n") }
+    for line in lines(threads.forest, row, title) { add("{indent}{line}\n") }
     add("\n")
   }
 }
@@ -29,7 +36,7 @@ fn first_message(forest: Forest, thread: [Row]) -> read Message {
   forest.messages[row.node].message
 }
 
-fn lines(forest: Forest, row: Row, thread_topic: Str) -> List<Text> {
+fn lines(forest: Forest, row: Row, title: Title) -> List<Text> {
   // A row that has a parent says so below its heading, and says there whether that's a guess.
   claim if forest.links[row.node] is some(link) {
     result.size > 1 and result[1].ends_with("(GUESS)") == (link.basis is :guessed(_))
@@ -40,9 +47,7 @@ fn lines(forest: Forest, row: Row, thread_topic: Str) -> List<Text> {
   if forest.gap(row.node) is not none { return shown }
 
   message = forest.messages[row.node].message
-  if message.post.topic != thread_topic {
-    shown.push("Subject: {safe_or(message.subject, "(none)")}")
-  }
+  if not title.covers(message) { shown.push("Subject: {safe_or(message.subject, "(none)")}") }
 
   for line in message.post.text.lines() {
     shown.push(if line.is_empty() { "|" } else { "| {safe(line)}" })
