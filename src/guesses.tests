@@ -101,3 +101,13 @@ test "the post that's quoted most is chosen, and two empty subjects don't match"
   untitled = [mail("a", 1, "", "", swarm), mail("r", 2, "", "Re:", "> {swarm}")]
   expect guessed(untitled) is ("", [:doubted(_, _, :too_few_words)])
 }
+
+test "one version of a post isn't a reply to another" {
+  text = "> {swarm}\n{swarm} Mine too!"
+  expect guessed([reply(1, text), reply(1, "{text}\nAn advert")]).0 == ""
+}
+
+test "a reply to a shared ID doesn't go under a message that was sent after it" {
+  mails = [mail("a", 1), mail("r", 2, "a", text: "> {swarm}"), mail("a", 900, text: swarm)]
+  expect guessed(mails) == ("r>a?", [])
+}
