@@ -61,6 +61,8 @@ pub spec fn is_justified(messages: [Found], gaps: [Gap], child: Int, link: Link)
     :guessed(:quotation(found)) =>
       found.doubt() is none and is_about(found, messages, child, link.parent)
     :guessed(:quoted_holder) => is_named_message(messages, gaps, child, link.parent)
+      and quote_rules.is_source(messages, child, link.parent, 6)
+      and could_answer(messages, child, link.parent)
     :guessed(:first_version) => is_named_message(messages, gaps, child, link.parent)
       and is_first_version(messages, link.parent)
   }
@@ -84,6 +86,14 @@ spec fn is_about(found: Evidence, messages: [Found], child: Int, parent: Int) ->
     and (quote_rules.has_quote(messages, child, found.quoted_words, true)
       or (quote_rules.has_quote(messages, child, found.quoted_words, false)
         and messages[child].message.has_reply_subject))
+}
+
+// Whether the child was sent no earlier than the parent, as far as their dates are known.
+spec fn could_answer(messages: [Found], child: Int, parent: Int) -> Bool {
+  if not (0 <= child < messages.size and 0 <= parent < messages.size) { return false }
+
+  (asked, answered) = (messages[parent].message.post.sent, messages[child].message.post.sent)
+  asked.is_unknown or answered.is_unknown or asked.unix_seconds <= answered.unix_seconds
 }
 
 // Whether `parent` is a message, and some header gives its ID as that of the child's parent.

@@ -8,7 +8,7 @@ import ./quotes { Parts, Quotation, Words, Writer, parts_of }
 pub spec fn is_traced(messages: [Found], quoter: Int, quotation: Quotation) -> Bool {
   has_quote(messages, quoter, quotation.words, quotation.has_attribution)
     and every source in quotation.sources {
-      is_source(messages, quoter, source.writer, source.words)
+      source.words >= 6 and is_source(messages, quoter, source.writer, source.words)
     }
 }
 
@@ -18,10 +18,11 @@ pub spec fn has_quote(messages: [Found], quoter: Int, words: Int, has_attributio
     and has_attribution == parts.has_attribution
 }
 
-// Whether at least this many of the quoted words lie in passages that only the writer wrote.
+// Whether the writer is another post, and at least this many of the quoted words lie in passages
+// that only it wrote.
 pub spec fn is_source(messages: [Found], quoter: Int, writer: Int, words: Int) -> Bool {
   0 <= writer < messages.size
-    and writer != quoter
+    and not are_versions(messages, writer, quoter)
     and words <= words_from(messages, quoter, writer, quoted(messages, quoter).size + 5)
 }
 
@@ -109,9 +110,9 @@ pub spec fn tallies_hold(
 ) -> Bool {
   every writer, tally in tallies {
     writer < messages.size
-      and writer != quoter
+      and not are_versions(messages, writer, quoter)
       and tally.1 <= done + 5
-      and tally.0 <= words_from(messages, quoter, writer, tally.1)
+      and 6 <= tally.0 <= words_from(messages, quoter, writer, tally.1)
   }
 }
 
