@@ -44,8 +44,9 @@
   count. Copies with no ID also need a known date, and the same reply headers and [tags].
 - A reply's subject is shown if it differs from its thread's title, or has a [tag] that the title
   lacks.
-- A reply to an ID that different messages share is guessed to be to the one that it quotes most, or
-  to the first if they all have one sender and date. Otherwise it goes under an UNCERTAIN gap.
+- A reply to an ID that different messages share is guessed to be to the one that it quotes most,
+  unless that was sent after it, or else to the first if they all have one sender and date.
+  Otherwise it goes under an UNCERTAIN gap.
 - A loop loses its least trusted link: a guess, then one from another message's References, and then
   the earliest message's own.
 - Subjects are compared without case, spacing, leading [tags] or "Re:" in several languages. Empty

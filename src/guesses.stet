@@ -1,5 +1,5 @@
 // Guesses a parent where the headers name none, or name an ID that several messages use.
-import ./evidence { Doubt, Evidence }
+import ./evidence { Doubt, Evidence, Timing }
 import ./forest { Forest, Link, Node, has_id, is_first_version, is_justified }
 import ./quote_rules
 import ./quotes { Quotation, Source }
@@ -27,6 +27,7 @@ pub fn link(edit forest: Forest) -> List<Loose> {
       holders =
         quotation.sources.filter(source => forest.messages[source.writer].message.post.id == gap.id)
       source = most_quoted(holders) else continue
+      if timing(forest, source.writer, node) is :before { continue }
       forest.attach(node, Link { parent: source.writer, basis: :guessed(:quoted_holder) })
     } else if looks_like_reply(forest, node, quotation) {
       guess = by_quotation(forest, node, quotation) catch why {
@@ -99,7 +100,7 @@ fn by_quotation(forest: Forest, node: Node, quotation: Quotation) -> Link {
   found = Evidence {
     looks_like_reply: looks_like_reply(forest, node, quotation),
     is_same_topic: not reply.topic.is_empty() and reply.topic == parent.topic,
-    timing: evidence.timing(parent.sent.moment(), reply.sent.moment()),
+    timing: timing(forest, source.writer, node),
     quoted_words: quotation.words,
     matched_words: source.words,
   }
@@ -107,6 +108,12 @@ fn by_quotation(forest: Forest, node: Node, quotation: Quotation) -> Link {
   if found.doubt() is some(doubt) { fail NoGuess.doubted(source.writer, found, doubt) }
 
   Link { parent: source.writer, basis: :guessed(:quotation(found)) }
+}
+
+fn timing(forest: Forest, parent: Node, reply: Node) -> Timing {
+  asked = forest.messages[parent].message.post.sent
+  answered = forest.messages[reply].message.post.sent
+  evidence.timing(asked.moment(), answered.moment())
 }
 
 // Returns none if there's a tie.

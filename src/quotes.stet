@@ -154,7 +154,7 @@ fn quotation(forest: Forest, quoter: Node, writers: Map<u64, Writer>) -> Quotati
       tallies_hold(forest.messages, quoter, tallies, first)
     }
 
-    if writers[passage] is :one(writer) and writer != quoter {
+    if writers[passage] is :one(writer) and not forest.is_same_post(writer, quoter) {
       edit tally = tallies.get_or_insert(writer, (0, 0))
       (words, counted_to) = tally
       end = first + passage_words
