@@ -111,3 +111,11 @@ test "a reply to a shared ID doesn't go under a message that was sent after it" 
   mails = [mail("a", 1), mail("r", 2, "a", text: "> {swarm}"), mail("a", 900, text: swarm)]
   expect guessed(mails) == ("r>a?", [])
 }
+
+test "a version that has lost its reply headers doesn't take the replies out of their thread" {
+  versions = [
+    mail("b", 2, "", "Re: Help", "Yes."),
+    mail("b", 2, "a", "Re: Help", "Yes.\nAn advert"),
+  ]
+  expect guessed([mail("a", 1), mail("c", 3, "a b")] + versions) == ("b>a b>a c>b", [])
+}
