@@ -254,3 +254,19 @@ test "an address is still no parent once a later mailer has copied it into Refer
   expect links_of(threaded([reply, mail("s", 2, "ann@x r")])) == "s>r"
   expect links_of(threaded([mail("s", 2, "no.id r")])) == "s>r?"
 }
+
+test "no version of a post starts a thread if another names a parent" (drafts: List<Draft>) {
+  stripped = drafts.map(draft => Draft { ..draft, references: [:absent; 3], body: :honey })
+  threads = mend(entries_of(mails_of(drafts + stripped)), caps).threads
+  for row in threads.rows {
+    root = threads.forest.messages.get(row.node)?.message else continue
+    if row.depth > 0 or threads.cuts.any(cut => cut.members[0] == row.node) { continue }
+    if root.post.id.is_empty() or root.post.sent.is_unknown { continue }
+
+    for found in threads.forest.messages {
+      if found.message.post.id == root.post.id and found.message.post.sent == root.post.sent {
+        expect found.message.ancestry.parent == ""
+      }
+    }
+  }
+}
