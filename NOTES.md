@@ -47,6 +47,8 @@
 - A reply to an ID that different messages share is guessed to be to the one that it quotes most,
   unless that was sent after it, or else to the first if they all have one sender and date.
   Otherwise it goes under an UNCERTAIN gap.
+- Messages with one ID, sender and date are versions of one post. One that nothing else places is
+  guessed to have the parent that another names.
 - A loop loses its least trusted link: a guess, then one from another message's References, and then
   the earliest message's own.
 - Subjects are compared without case, spacing, leading [tags] or "Re:" in several languages. Empty

@@ -20,6 +20,7 @@ pub type Guess =
   | quoted_holder                     // a header names an ID that the parent shares with others
   | first_version                     // the same, and they're all versions of one post
   | end_of_references(witness: Node)  // this message's References stop short of its parent
+  | beside_version(version: Node)     // this version of the same post names the parent
 
 pub data Link { parent: Node, basis: Basis }
 
@@ -65,6 +66,9 @@ pub spec fn is_justified(messages: [Found], gaps: [Gap], child: Int, link: Link)
       and could_answer(messages, child, link.parent)
     :guessed(:first_version) => is_named_message(messages, gaps, child, link.parent)
       and is_first_version(messages, link.parent)
+    :guessed(:beside_version(version)) => quote_rules.are_versions(messages, version, child)
+      and names_parent(messages, version)
+      and has_id(messages, gaps, link.parent, messages[version].message.ancestry.parent)
   }
 }
 
@@ -101,7 +105,11 @@ spec fn is_named_message(messages: [Found], gaps: [Gap], child: Int, parent: Int
   if not 0 <= parent < messages.size { return false }
 
   id = messages[parent].message.post.id
-  (names_parent(messages, child) and messages[child].message.ancestry.parent == id)
+  (any version in 0..messages.size {
+    quote_rules.are_versions(messages, version, child)
+      and names_parent(messages, version)
+      and messages[version].message.ancestry.parent == id
+  })
     or any witness in 0..messages.size {
       listed = listed_by(messages, witness)
       (may_follow_references(messages, gaps, child, witness)
@@ -216,6 +224,10 @@ pub fn Forest.id(self, node: Node) -> Str {
 }
 
 pub fn Forest.parent(self, node: Node) -> Node? { @links[node]?.parent }
+
+pub fn Forest.names_parent(self, node: Node) -> Bool {
+  @messages.get(node) is some(found) and not found.message.ancestry.parent.is_empty()
+}
 
 // Whether two messages are one, or versions of one post, as when a list added a footer to a copy.
 pub fn Forest.is_same_post(self, a: Node, b: Node) -> Bool {

@@ -40,7 +40,8 @@ pub fn link(edit forest: Forest) -> List<Loose> {
   }
 
   link_to_versions(edit forest)
-  loose
+  link_beside_versions(edit forest)
+  loose.filter(each => forest.parent(each.node) is none)
 }
 
 // Returns the messages that share the ID of this node's parent, or nothing if it isn't shared.
@@ -80,6 +81,44 @@ spec fn lead_to_first_versions(forest: Forest, first_versions: Map<Node, Node>) 
       and is_first_version(forest.messages, first)
       and has_id(forest.messages, forest.gaps, gap, forest.messages[first].message.post.id)
   }
+}
+
+// A version of a post that has lost its reply headers goes beside one that has kept them.
+fn link_beside_versions(edit forest: Forest) {
+  proved require forest.follows_headers()
+  claim forest.follows_headers()
+
+  for versions in by_sender_and_date(forest) {
+    placed = versions.first_where(node => forest.names_parent(node)) else continue
+    for node in versions { link_beside(edit forest, node, placed) }
+  }
+}
+
+fn link_beside(edit forest: Forest, node: Node, placed: Node) {
+  proved require forest.follows_headers()
+  require forest.names_parent(placed)
+  claim forest.follows_headers()
+
+  if forest.parent(node) is none and forest.is_same_post(placed, node) {
+    prove forest.follows_header(placed)
+    parent = forest.parent(placed) else panic("a message's own headers are followed first")
+    forest.attach(node, Link { parent, basis: :guessed(:beside_version(placed)) })
+  }
+}
+
+// Groups the messages that share each ID. The archive's order has put each group together.
+fn by_sender_and_date(forest: Forest) -> List<List<Node>> {
+  var groups = List<List<Node>>()
+  for _, holders in forest.holders {
+    for group in holders.chunks_by(node => {
+      post = forest.messages[node].message.post
+      (post.sent, post.address)
+    }) {
+      if group.size > 1 { groups.push(group) }
+    }
+  }
+
+  groups
 }
 
 fn looks_like_reply(forest: Forest, node: Node, quotation: Quotation) -> Bool {

@@ -48,7 +48,7 @@ spec fn only_wrote(messages: [Found], writer: Int, passage: u64, count: Int) -> 
   }
 }
 
-spec fn are_versions(messages: [Found], a: Int, b: Int) -> Bool {
+pub spec fn are_versions(messages: [Found], a: Int, b: Int) -> Bool {
   if not (0 <= a < messages.size and 0 <= b < messages.size) { return false }
 
   (first, second) = (messages[a].message.post, messages[b].message.post)

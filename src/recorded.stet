@@ -50,7 +50,7 @@ fn reach_references(edit forest: Forest, witness: Node) -> Node? {
 
   id = try forest.messages[witness].message.ancestry.references.last()
   var child = witness
-  if not forest.messages[witness].message.ancestry.parent.is_empty() {
+  if forest.names_parent(witness) {
     child = forest.parent(witness) else panic("a message's own headers are followed first")
   }
 

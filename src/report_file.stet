@@ -130,6 +130,8 @@ fn why_guessed(forest: Forest, guess: Guess) -> Text {
     :quotation(found) => describe(found)
     :quoted_holder => "several messages have its parent's ID, and it quotes this one most"
     :first_version => "several versions of one post have its parent's ID, and this is the first"
+    :beside_version(version) =>
+      "{label(forest, version)} is a version of the same post, and names this one"
     :end_of_references(witness) =>
       "the References of {label(forest, witness)} stop short of its parent, and end with this one"
   }
