@@ -29,6 +29,15 @@ expect_exit 1 "$PROGRAM" archives results
 expect_text out '1 message in 1 thread, 0 duplicates merged, 2 skipped.'
 expect_text results/report.txt "pipe: it's a link or a special file"
 
+# A folder's name means what the system says, and not what a shell or its spelling would suggest.
+mkdir -p '~/inner'
+cp archives/list.mbox '~'
+ln -s '~/inner' inner
+for folder in '~' inner/..; do
+  expect_exit 0 "$PROGRAM" "$folder" results
+  expect_text results/report.txt 'is list.mbox, message 1'
+done
+
 expect_exit 2 "$PROGRAM" missing results
 expect_exit 2 "$PROGRAM" archives/list.mbox results
 
