@@ -63,7 +63,7 @@ def read_folder(top, caps):
                         yield Entry(Place(name, position), finding)
                 else:
                     yield Entry(Place(name, 0), skipped(SkipReason.not_a_file))
-            except OSError as error:
+            except (OSError, mailbox.Error) as error:
                 yield Entry(Place(name, 0), unreadable(error))
 
 
@@ -118,7 +118,7 @@ def mbox_spans(path, file, size):
 
 def mailbox_cuts(path, file, size):
     """Yields the offsets at which the mailbox module cuts, which is at each "From " after an LF."""
-    box = mailbox.mbox(path, create=False)
+    box = mailbox.mbox(os.path.realpath(path), create=False)  # It would misread ~ and link/..
     try:
         sizes = [piece_size(box.get_file(key, from_=True)) for key in box.iterkeys()]
     finally:
