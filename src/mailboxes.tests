@@ -70,6 +70,14 @@ test "a Maildir's file is one message, even if another is pasted into it" {
   expect mails(layout("Maildir/cur/1.host")).map(mail => mail.subject) == ["Alone"]
 }
 
+test "so is an .eml file, in capitals or not" {
+  expect mails(layout("SAVED.EML")).map(mail => mail.subject) == ["Saved"]
+}
+
+test "the word From inside a header hides no message" {
+  expect mails(layout("titled.mbox")).map(mail => mail.sender) == ["Ann", "Bo"]
+}
+
 test "whatever isn't mail is listed" {
   expect layout("notes.txt") == [skip(:not_mail)]
   expect layout("empty") == [skip(:not_mail)]
