@@ -10,6 +10,7 @@ import html
 import itertools
 import quopri
 import re
+import string
 from dataclasses import dataclass, field
 
 NUMBERS = itertools.count(1)
@@ -179,6 +180,7 @@ def draw_mail(rng, number):
         f"Date: {rng.randint(1, 31)} Feb 2004 10:00:00 +0100",
         f"References: <m{rng.randint(0, number + 9)}@x>\n <m{rng.randint(0, number + 9)}@x>",
         "X-Mailbox-Line: From ann@example.org Mon Mar  1 10:00:00 2004",
+        f"Organization: {rng.choice(string.punctuation + 'x')}{rng.choice(LINES).splitlines()[0]}",
     ]
     headers = headers[:2] + [each for each in headers[2:] if is_over_cap or rng.random() < 0.7]
     if not is_over_cap:  # The report can only name a skipped message whose ID comes early.
@@ -208,7 +210,7 @@ def draw_file(rng, waiting):
         return name, rng.choice([b"", b"Just notes.\n", gzip.compress(b"From a\n")]), [], True
     if kind == "alone":
         mail = waiting.pop()
-        name = rng.choice(["{}.eml", "{}/cur/1.host:2,S", "{}/new/1"]).format(name)
+        name = rng.choice(["{}.eml", "{}.EML", "{}/cur/1.host:2,S", "{}/new/1"]).format(name)
         return name, as_saved(rng, mail.stored), [mail], False
 
     mails = [waiting.pop() for _ in range(min(rng.randint(1, 12), len(waiting)))]
