@@ -23,7 +23,7 @@ ENVELOPE = re.compile(
 )
 LINE = re.compile(rb"([^\r\n]*)(\r*\n|\r|\Z)")
 HIDDEN_FROM = re.compile(rb"From (?<=[^\n \t]From )(?<![\r\n]>From )")
-ONE_MESSAGE = re.compile(r"(/(cur|new)/[^/]+|\.eml)$")  # a path in a Maildir, or of a saved message
+ONE_MESSAGE = re.compile(r"(/(cur|new)/[^/]+|(?i:\.eml))$")  # in a Maildir, or saved by itself
 HEADER_LINE = re.compile(rb"[!-9;-~]+:|[ \t]")
 MAIL_HEADER = re.compile(rb"(from|date|subject|message-id|received|return-path):", re.IGNORECASE)
 SENT_HEADER = re.compile(rb"(from|message-id|received|return-path):", re.IGNORECASE)
@@ -107,11 +107,11 @@ def mbox_spans(path, file, size):
     that doesn't start like a message is put back. Each is judged by itself, so the work stays
     linear however many there are.
     """
-    cuts, starts = sorted([*mailbox_cuts(path, file, size), *hidden_cuts(file, size)]), []
+    hidden = [cut for cut in hidden_cuts(file, size) if may_be_envelope(*around(file, cut, 1000))]
+    cuts, starts = sorted([*mailbox_cuts(path, file, size), *hidden]), []
     for cut, next_cut in itertools.pairwise([*cuts, size]):
-        file.seek(max(cut - 100, 0))
-        before = file.read(min(cut, 100))
-        if starts_message_after(before, file.read(min(next_cut - cut, PEEK_BYTES))):
+        before, head = around(file, cut, min(next_cut - cut, PEEK_BYTES))
+        if starts_message(head) if ends_line(before) else has_headers_below(head):
             starts.append(cut)
     return list(itertools.pairwise([*starts, size]))
 
@@ -133,7 +133,7 @@ def mailbox_cuts(path, file, size):
 
 
 def hidden_cuts(file, size):
-    """Yields the offset of each other "From " that may be an envelope.
+    """Yields the offset of each other "From " that no space comes before.
 
     Old Macs ended lines with CR alone. Where files were joined, an envelope may also follow a
     byte-order mark, or the last word of the file before.
@@ -146,12 +146,19 @@ def hidden_cuts(file, size):
             yield base + match.start()
 
 
-def starts_message_after(before, head):
-    if not before or before.endswith((b"\n", b"\r", codecs.BOM_UTF8)):
-        return starts_message(head)
+def around(file, cut, size):
+    """Returns a little of what's before a cut, and this much of what's after it."""
+    file.seek(max(cut - 100, 0))
+    return file.read(min(cut, 100)), file.read(size)
 
+
+def ends_line(before):
+    return not before or before.endswith((b"\n", b"\r", codecs.BOM_UTF8))
+
+
+def may_be_envelope(before, head):
     is_quoted = not before.rstrip(b">")[-1:].strip()
-    return not is_quoted and ENVELOPE.fullmatch(first_line(head)) and has_headers_below(head)
+    return ends_line(before) or (not is_quoted and ENVELOPE.fullmatch(first_line(head)))
 
 
 def piece_size(piece):
