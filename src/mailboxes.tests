@@ -164,3 +164,15 @@ test "a plain footer below encoded text is kept, and sloppy base64 is still read
 test "a bounce's status lines are its text" {
   expect encoded("bounce.eml").text == "Reporting-MTA: dns; x\n\nAction: failed\n"
 }
+
+test "a few bytes that don't fit the charset garble nothing else" {
+  expect encoded("mixed.eml").text == "пчёлы роятся\nListe générale\nобры\u{fffd}\n"
+
+  mail = encoded("superset.eml")
+  expect mail.text == "みつばち①\n" and mail.subject == "пчела"
+}
+
+test "a sender and an attachment's name may be in unencoded UTF-8" {
+  mail = encoded("named.eml")
+  expect mail.sender == "Renée" and mail.attachments[0].name == "café.txt"
+}
