@@ -67,6 +67,28 @@ def plain(rng):
     return Part(headers, text.encode(charset), lines)
 
 
+# What a mailer declared, what it really used, and something to say in it.
+CHARSETS = [
+    ("utf-8", "utf-8", "Пчёлы роятся"),
+    ("iso-8859-1", "utf-8", "Ruche à vendre"),
+    ("latin1", "cp1252", "It’s €5"),
+    ("gb2312", "gbk", "蜜蜂 朱镕基"),
+    ("x-sjis", "cp932", "みつばち①"),
+    ("ks_c_5601-1987", "cp949", "꿀벌 똠"),
+    ("iso-2022-jp", "iso2022_jp", "みつばち"),
+    ("windows-874", "cp874", "ผึ้ง"),
+]
+
+
+def foreign(rng):
+    """A list may have added its footer in Latin-1. This one fits no other charset here."""
+    declared, used, words = rng.choice(CHARSETS)
+    lines = [f"{words} {next(NUMBERS)}" for _ in range(rng.randint(1, 3))]
+    footer = rng.choice([[], [f"Ruchers de L'Haÿ {next(NUMBERS)}"]])
+    body = "\n".join([*lines, ""]).encode(used) + "\n".join([*footer, ""]).encode("latin-1")
+    return Part(f"Content-Type: text/plain; charset={declared}\n", body, lines + footer)
+
+
 def base64_by_lines(data):
     return b"".join(base64.encodebytes(line) for line in data.splitlines(keepends=True))
 
@@ -155,7 +177,8 @@ def notice(rng):
     return Part(f"Content-Type: message/{kind}\n", "{}\n\n{}\n{}\n".format(*lines).encode(), lines)
 
 
-SHAPES = [plain, plain, encoded, page, picture, blank, mixed, alternatives, unopened, forwarded, notice]
+SHAPES = [plain, plain, foreign, encoded, page, picture, blank]
+SHAPES += [mixed, alternatives, unopened, forwarded, notice]
 
 
 def draw_part(rng):
