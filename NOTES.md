@@ -55,6 +55,8 @@
   subjects never match.
 - Signatures, list footers, forwarded mail and quotes within quotes are never evidence for a guess.
   Words are split at spaces, so languages that are written without them seldom get one.
+- Text that doesn't all fit its charset is read a line at a time, and a line that mostly fits none
+  is read as Windows-1252.
 - Text above or below a message's MIME parts is shown, unless it's a mailer's stock notice such as
   "This is a multi-part message in MIME format."
 - Where text claims to be base64 or uuencoded, lines that aren't are shown as they are, below it.

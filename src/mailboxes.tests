@@ -138,6 +138,7 @@ test "the text's charset only applies to a header that needs one" {
 
 test "Windows quotes survive in text that claims to be Latin-1" {
   expect encoded("curly.eml").text == "it’s\n"
+  expect encoded("chance.eml").text == "„Viel\nSpaß“\nGrüße\n"  // Its second line is valid UTF-8.
 }
 
 test "a strange section in HTML doesn't lose the message" {

@@ -1,10 +1,13 @@
-"""Turns encoded headers and MIME bodies into plain text. Old mail often lies about its charset."""
+"""Turns encoded headers and MIME bodies into plain text."""
 import binascii
 import email.errors
 import email.header
+import email.message
 import hashlib
 import html.parser
 import re
+
+from charsets import to_text
 
 ENCODED_WORD = r"=\?[!->@-~]+\?[bBqQ]\?[ ->@-~]*\?="
 ENCODED_WORDS = re.compile(rf"{ENCODED_WORD}(?:\s+{ENCODED_WORD})*")
@@ -19,20 +22,6 @@ MIME_NOTICE = re.compile(
     r"|This message is in MIME format\. Since your mail reader does not understand this format, some"
     r" or all of this message may not be legible\."
 )
-
-
-def to_text(data, charset=None):
-    """Tries the declared charset and then UTF-8. Windows-1252 reads whatever is left."""
-    if charset == "iso-8859-1":  # Windows mailers gave this name to their own superset of it.
-        charset = "cp1252"
-    for name in (charset or "utf-8", "utf-8"):
-        try:
-            text = data.decode(name)
-            text.encode()  # A few codecs can produce half of a surrogate pair.
-            return text
-        except (LookupError, ValueError):
-            pass
-    return data.decode("cp1252", "replace")
 
 
 def as_text(parsed):
@@ -60,7 +49,7 @@ def decode_words(value):
             parts = email.header.decode_header(match[0])
         except email.errors.HeaderParseError:
             return match[0]
-        return "".join(to_text(data, charset) for data, charset in parts)
+        return "".join(to_text(data, charset.partition("*")[0]) for data, charset in parts)
 
     return " ".join(ENCODED_WORDS.sub(decode, value).split())
 
@@ -98,8 +87,15 @@ def add_part(part, texts, attachments):
             texts.append(to_text(unencoded, part.get_content_charset()))
     else:
         data = part.get_payload(decode=True) or b""
-        name = to_text((part.get_filename() or kind).encode("utf-8", "replace"))
-        attachments.append((decode_words(name), len(data), hashlib.sha256(data).hexdigest()))
+        attachments.append((attachment_name(part), len(data), hashlib.sha256(data).hexdigest()))
+
+
+def attachment_name(part):
+    decoded = email.message.Message()  # The part's own get_filename drops bytes above ASCII.
+    for name in ("content-type", "content-disposition"):
+        decoded[name] = header(part, name)
+    name = decoded.get_filename() or part.get_content_type()
+    return decode_words(name.encode("utf-8", "replace").decode())
 
 
 def decode_text(part):
