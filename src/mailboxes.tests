@@ -177,3 +177,8 @@ test "a sender and an attachment's name may be in unencoded UTF-8" {
   mail = encoded("named.eml")
   expect mail.sender == "Renée" and mail.attachments[0].name == "café.txt"
 }
+
+test "a plain word isn't taken for base64" {
+  expect encoded("signed.eml").text.words().list() == ["naïve", "Thanks", "Anne"]
+  expect encoded("brief.eml").text.trim() == "Yes"
+}

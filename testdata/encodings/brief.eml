@@ -1,0 +1,4 @@
+Subject: Brief
+Content-Transfer-Encoding: base64
+
+Yes
