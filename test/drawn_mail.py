@@ -1,6 +1,6 @@
 """Draws awkward messages, and packs them into files in awkward ways, for drawn.py.
 
-Every line of text is numbered, and each part knows what a reader should see of it. Nothing here
+Most lines of text are numbered, and each part knows what a reader should see of it. Nothing here
 uses Python's email or mailbox modules, so that it can't share their habits with the program.
 """
 import base64
@@ -28,6 +28,7 @@ LINES = [
     "--not-a-boundary-{}",
     "| #1 Reply to #2 (recorded) {}",
 ]
+LONE_WORDS = "A Hi OK +1 Yes Anne bees HELP 2004 Hello Thanks McGregor Regards unsubscribe".split()
 PASTED_ENVELOPE = "From pasted@example.org Tue Mar  2 09:00:00 2004"
 DATED_ENVELOPES = [
     b"From ann@example.org Mon Mar  1 10:00:00 2004\n",
@@ -106,8 +107,9 @@ def encoded(rng):
     """A list may have added its footer without encoding it."""
     (lines, text), (name, encode) = draw_text(rng), rng.choice(ENCODINGS)
     footer = rng.choice([[], [rng.choice("_=-") * 8, f"Bees list {next(NUMBERS)}"]])
-    body = encode(text.encode()) + "".join(f"{line}\n" for line in footer).encode()
-    return Part(f"Content-Transfer-Encoding: {name}\n", body, lines + footer)
+    first, last = (rng.sample(LONE_WORDS, rng.randint(0, 2)) for _ in range(2))
+    body = encode("\n".join([*first, text]).encode()) + "\n".join([*footer, "", *last, ""]).encode()
+    return Part(f"Content-Transfer-Encoding: {name}\n", body, first + lines + footer + last)
 
 
 def page(rng):
