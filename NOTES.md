@@ -60,6 +60,7 @@
 - Text above or below a message's MIME parts is shown, unless it's a mailer's stock notice such as
   "This is a multi-part message in MIME format."
 - Where text claims to be base64 or uuencoded, lines that aren't are shown as they are, below it.
+  So is a lone word that doesn't decode to text.
 - Of a message's alternative versions, each different plain text is shown, or if there's none, the
   last other version that has any text. HTML loses its links' addresses.
 - Attachments are named and not copied, whichever version has them.

@@ -12,6 +12,8 @@ from charsets import to_text
 ENCODED_WORD = r"=\?[!->@-~]+\?[bBqQ]\?[ ->@-~]*\?="
 ENCODED_WORDS = re.compile(rf"{ENCODED_WORD}(?:\s+{ENCODED_WORD})*")
 NOT_BASE64 = re.compile(rb"[^A-Za-z0-9+/]")
+FULL_LINE = 40  # Encoders wrap base64 at this many letters or more.
+WORD = re.compile(rb"([A-Z][a-z]+){1,2}|[a-z]+|[A-Z]+|\d+")
 
 # What mailers put above a multipart's first boundary. Anything else there may be someone's words.
 MIME_NOTICE = re.compile(
@@ -123,6 +125,8 @@ def split_base64(stored):
         unpadded = line.strip().removesuffix(b"=").removesuffix(b"=")
         if len(unpadded) - len(letters) > len(line) // 40:  # A long line may have a stray mark.
             break
+        if not pending and is_plain_word(line.strip(), lines[at - 2] if at > 1 else b""):
+            break
         pending += letters
         if len(pending) % 4 == 0 or unpadded != line.strip() or at == len(lines):
             try:
@@ -131,6 +135,22 @@ def split_base64(stored):
                 break
             pending, done = bytearray(), at
     return b"".join(decoded), b"\n".join(lines[done:])
+
+
+def is_plain_word(word, line_above):
+    """Tells a short line such as "Thanks" from base64, which has the same letters."""
+    if not 0 < len(word) < FULL_LINE or word.endswith(b"="):
+        return False
+    is_last_line = len(line_above) >= FULL_LINE and b"=" not in line_above
+    if len(word) % 4 == 0 and (is_last_line or not WORD.fullmatch(word)):
+        return False
+
+    try:
+        text = binascii.a2b_base64(word + b"==").decode()
+    except ValueError:
+        return True
+    is_exact = binascii.b2a_base64(text.encode()).startswith(word)
+    return not is_exact or not re.sub(r"[\t\r\n]", "", text).isprintable()
 
 
 def split_uuencoded(stored):
