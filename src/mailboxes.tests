@@ -182,3 +182,7 @@ test "a plain word isn't taken for base64" {
   expect encoded("signed.eml").text.words().list() == ["naïve", "Thanks", "Anne"]
   expect encoded("brief.eml").text.trim() == "Yes"
 }
+
+test "HTML loses no words, and runs none together" {
+  expect encoded("loose.eml").text == "Jars\n1\n2\nAsk <ann@x> or see <http://x/y>.\nKept\nLast"
+}
