@@ -112,11 +112,28 @@ def encoded(rng):
     return Part(f"Content-Transfer-Encoding: {name}\n", body, first + lines + footer + last)
 
 
+BLOCKS = "address caption center dd div dl dt h1 h4 h6 li ol p pre section table title tr ul".split()
+MARKUP = [
+    "{}",
+    "<b>{}</B>",
+    "<i>{}<br/>",
+    "{}<hr>",
+    "<!-- a <b>comment</b> -->{}",
+    '<a title="Ann <ann@x> > Bo"\n href=it\'s>{}</a>',
+    "<![if !lists]><o:p>{}</o:p><![endif]>",
+    "<?xml:namespace prefix = o /><SCRIPT>a<b</SCRIPT>{}",
+]
+
+
 def page(rng):
-    lines = [" ".join(line.split()) for line in draw_text(rng)[0]]
-    tags = ["<p>{}</p>", "<div><b>{}</b></div>", "<i>{}<br>", "<!-- hidden --><li>{}</li>"]
-    source = "\n".join(rng.choice(tags).format(html.escape(line)) for line in lines)
-    return Part("Content-Type: text/html\n", f"<style>p {{}}</style>{source}\n".encode(), lines)
+    lines, source = [" ".join(line.split()) for line in draw_text(rng)[0]], ""
+    for at, line in enumerate(lines):
+        text, tag = rng.choice(MARKUP).format(html.escape(line)), rng.choice(BLOCKS)
+        source += f"<i>{text}" if at % 2 else f"<{tag}>{text}</{tag}>"
+
+    last = rng.choice(["<ann@x>", "<http://x/y>", "1 < 2 > 0", "AT&T"]) + f" {next(NUMBERS)}"
+    source += rng.choice(["<p>{}", "<p><![CDATA[{}]]>", "<style><p>{}"]).format(last)
+    return Part("Content-Type: text/html\n", f"<style>p {{}}</style>{source}\n".encode(), [*lines, last])
 
 
 def picture(rng):
