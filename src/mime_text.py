@@ -4,10 +4,10 @@ import email.errors
 import email.header
 import email.message
 import hashlib
-import html.parser
 import re
 
 from charsets import to_text
+from html_text import html_to_text
 
 ENCODED_WORD = r"=\?[!->@-~]+\?[bBqQ]\?[ ->@-~]*\?="
 ENCODED_WORDS = re.compile(rf"{ENCODED_WORD}(?:\s+{ENCODED_WORD})*")
@@ -187,50 +187,3 @@ def add_alternatives(parts, texts, attachments):
 def forward_heading(message):
     sender, subject = (decode_words(header(message, name)) for name in ("from", "subject"))
     return f"----- Forwarded message -----\nFrom: {sender}\nSubject: {subject}\n"
-
-
-def html_to_text(source):
-    parser = HtmlText()
-    # The parser raises on a <![section]> that it doesn't know, so each is made a comment.
-    parser.feed(source.replace("<![", "<!-["))
-    parser.close()
-    parser.end_line()
-    return "\n".join(parser.lines)
-
-
-class HtmlText(html.parser.HTMLParser):
-    """Keeps the text and its line breaks, and marks a blockquote with > as plain mail does."""
-
-    BREAKS = {"blockquote", "br", "div", "h1", "h2", "h3", "li", "p", "pre", "tr"}
-    MAX_MARKS = 20  # so that deep nesting can't multiply the size of the text
-
-    def __init__(self):
-        super().__init__()
-        self.lines, self.pieces, self.quote_depth, self.pre_depth = [], [], 0, 0
-
-    def handle_starttag(self, tag, attrs):
-        self.handle_tag(tag, 1)
-
-    def handle_endtag(self, tag):
-        self.handle_tag(tag, -1)
-
-    def handle_tag(self, tag, step):
-        if tag in self.BREAKS:
-            self.end_line()
-        elif tag in ("td", "th"):
-            self.pieces.append(" ")
-        if tag == "blockquote":
-            self.quote_depth = max(self.quote_depth + step, 0)
-        elif tag == "pre":
-            self.pre_depth = max(self.pre_depth + step, 0)
-
-    def handle_data(self, data):
-        if self.cdata_elem is None:  # It isn't a script or a style.
-            self.pieces.append(data)
-
-    def end_line(self):
-        text, self.pieces = "".join(self.pieces), []
-        marks = "> " * min(self.quote_depth, self.MAX_MARKS)
-        if text.strip():
-            lines = text.splitlines() if self.pre_depth else [" ".join(text.split())]
-            self.lines += [marks + line for line in lines]
