@@ -50,6 +50,10 @@ test "dates are in UTC, the year 101 is 2001, and an impossible date is unknown"
   expect impossible.unix_seconds is none
 }
 
+test "a date may have PM, and its zone may be spelled oddly" {
+  expect mails(layout("clocks.mbox")).filter_map(mail => mail.unix_seconds) == [1_078_135_200; 4]
+}
+
 test "a byte-order mark and CR LF hide no message" {
   expect mails(layout("windows.mbox")).map(mail => mail.subject) == ["First", "Second"]
 }
