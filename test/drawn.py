@@ -35,15 +35,15 @@ def pack(rng, mails):
 
 
 def shown_in(threads):
-    """Returns each message's label, with its sender, its lines and its attachments."""
+    """Returns each message's label, with its sender, its date, its lines and its attachments."""
     shown = {}
     for block in threads.split("\n\n"):
-        heading = re.match(r" *(#\d+) (.*), [^,\n]*$", block, re.MULTILINE)
+        heading = re.match(r" *(#\d+) (.*), ([^,\n]*)$", block, re.MULTILINE)
         if heading:
             assert heading[1] not in shown, f"{heading[1]} is shown twice"
             lines = re.findall(r"^ *\| (.*)", block, re.MULTILINE)
             names = re.findall(r"^ *Attachment, not shown: (.*) \(", block, re.MULTILINE)
-            shown[heading[1]] = (heading[2], lines, names)
+            shown[heading[1]] = (heading[2], heading[3], lines, names)
     return shown
 
 
@@ -71,10 +71,10 @@ def check(places):
 
     for place, label in sources + copies:
         mail = places[place]
-        expected = (mail.name, mail.part.lines, mail.part.attachments)
+        expected = (mail.name, mail.date, mail.part.lines, mail.part.attachments)
         assert shown[label] == expected, f"{place}\n   shown {shown[label]}\nexpected {expected}"
 
-    senders = sorted(sender for sender, _, _ in shown.values())
+    senders = sorted(sender for sender, *_ in shown.values())
     assert senders == sorted({mail.name for place, mail in places.items() if place not in refused})
     return threads
 

@@ -12,6 +12,7 @@ import quopri
 import re
 import string
 from dataclasses import dataclass, field
+from datetime import datetime, timedelta
 
 NUMBERS = itertools.count(1)
 LINES = [
@@ -204,9 +205,38 @@ def draw_part(rng):
     return rng.choice(SHAPES)(rng)
 
 
+DATE_FORMS = [
+    "%a, %d %b %Y %H:%M:%S {}",
+    "%d %b %y %H:%M {}",
+    "%d-%b-%Y %H:%M:%S {}",
+    "%A, %B %d, %Y %I:%M %p {}",
+    "%a, %d %b %Y %I:%M:%S%p {}",
+    "%a %b %d %H:%M:%S {} %Y",
+    "%a %b %d %H:%M:%S %Y {}",
+]
+ZONES = {
+    0: ["", "GMT", "UT", "-0000"],
+    1: ["+0100", "+0100 (CET)", "+0100(BST)", "CET", "GMT+1"],
+    2: ["CEST", "MET DST", "+0200 (MET DST)", "+200"],
+    5.5: ["+0530", "+05:30", "GMT+5:30"],
+    9: ["JST", "+9", "UTC+0900"],
+    -5: ["-0500", "-05", "EST", "(EST)", "GMT -0500"],
+}
+
+
+def draw_date(rng):
+    """Returns a date as some mailer wrote it, and as it should be shown."""
+    if rng.random() < 0.1:
+        return f"{rng.randint(30, 31)} Feb 2004 10:00:00 +0100", "date unknown"
+    sent, hours = datetime(2004, 2, rng.randint(1, 29), rng.randrange(24)), rng.choice(list(ZONES))
+    written = (sent + timedelta(hours=hours)).strftime(rng.choice(DATE_FORMS))
+    return written.format(rng.choice(ZONES[hours])), f"{sent:%Y-%m-%d %H:%M} UTC"
+
+
 @dataclass
 class Mail:
     name: str  # its sender, and the start of its ID
+    date: str  # as it should be shown
     part: Part
     stored: bytes
     is_over_cap: bool
@@ -214,12 +244,13 @@ class Mail:
 
 def draw_mail(rng, number):
     name, part = f"m{number}", draw_part(rng)
+    written, date = draw_date(rng)
     is_over_cap = rng.random() < 0.02
     headers = [
         f"From: {name}",
         f"Message-ID: <{name}@x>",
         "Subject: " + rng.choice(["Help", "Re: Help", "Re:\n\t[Bees] Help"]) + " x" * 40_000 * is_over_cap,
-        f"Date: {rng.randint(1, 31)} Feb 2004 10:00:00 +0100",
+        f"Date: {written}",
         f"References: <m{rng.randint(0, number + 9)}@x>\n <m{rng.randint(0, number + 9)}@x>",
         "X-Mailbox-Line: From ann@example.org Mon Mar  1 10:00:00 2004",
         f"Organization: {rng.choice(string.punctuation + 'x')}{rng.choice(LINES).splitlines()[0]}",
@@ -227,7 +258,8 @@ def draw_mail(rng, number):
     headers = headers[:2] + [each for each in headers[2:] if is_over_cap or rng.random() < 0.7]
     if not is_over_cap:  # The report can only name a skipped message whose ID comes early.
         rng.shuffle(headers)
-    return Mail(name, part, "".join(f"{each}\n" for each in headers).encode() + part.stored(), is_over_cap)
+    stored = "".join(f"{each}\n" for each in headers).encode() + part.stored()
+    return Mail(name, date if f"Date: {written}" in headers else "date unknown", part, stored, is_over_cap)
 
 
 def in_mbox(rng, mail, envelopes=ENVELOPES):
