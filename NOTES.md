@@ -27,7 +27,8 @@
 - Lines may end in LF, CR LF or CR. Where files were joined, an envelope starts a message even after
   a byte-order mark, or straight after a word if it has a date and those headers.
 - Links and special files in the archives are never opened, and are listed as skipped.
-- A date with no zone is UTC, and one that can't be read is unknown. Undated messages come last.
+- A date with no zone, or with a rare name for one, is UTC. BST is British time. A date that can't
+  be read is unknown, and undated messages come last.
 - Threads and replies are oldest first. The indent stops growing after 12 levels.
 - Where In-Reply-To and References disagree about the parent, In-Reply-To wins. If it names several
   messages, the first is the parent, and References to the others and their ancestors don't count.

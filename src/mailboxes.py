@@ -4,13 +4,12 @@ from __future__ import annotations
 import codecs
 import email.message
 import email.parser
-import email.utils
 import itertools
 import mailbox
 import os
 import re
-from datetime import datetime, timezone
 
+from mail_dates import unix_seconds
 from mime_text import body, decode_words, header
 from stet import Attachment, Caps, Entry, Finding, Mail, Place, Skip, SkipReason
 
@@ -263,19 +262,6 @@ def within_caps(mail, caps):
     if len(mail.text.encode()) > caps.text:
         return skipped(SkipReason.text_too_large, mail.message_id)
     return Finding.mail(mail)
-
-
-def unix_seconds(date):
-    """Reads a Date header. One with no zone is taken as UTC, and not as this machine's time."""
-    try:
-        year, month, day, hour, minute, second, *_, offset = email.utils.parsedate_tz(date)
-        year += 1900 if year < 1000 else 0  # Some mailers wrote the year 2001 as 101.
-        moment = datetime(year, month, day, hour, minute, tzinfo=timezone.utc)
-    except (TypeError, ValueError, IndexError, OverflowError):
-        return None
-    if not 0 <= second <= 60 or abs(offset or 0) >= 24 * 3600:
-        return None
-    return int(moment.timestamp()) + second - (offset or 0)
 
 
 def skipped(reason, message_id=""):
