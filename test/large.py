@@ -98,7 +98,21 @@ def false_envelopes():
     assert len(re.findall(r"^#\d+ ", threads, re.MULTILINE)) == 2
 
 
+def slow_messages():
+    """Each of these keeps Python's email module busy for minutes, if it's given the chance."""
+    nested = "".join(f"Content-Type: multipart/mixed; boundary={n}x\n\n--{n}x\n" for n in range(300))
+    files = {
+        "charset": [mail("Content-Type: text/plain; charset=punycode", "a-" + "9" * 800_000)],
+        "nested": [mail(nested, "\n" * 4_000_000)],
+        "parameters": [mail('Content-Type: text/plain; a="' + ";" * 600_000, "")],
+        "words": [mail("Subject: " + "=?utf-8?q?a?= " * 1_000_000, "")],
+    }
+    _, report = mend("slow", files, 1, timeout=60)
+    assert re.findall(r"^  (\w+), message 1: ", report, re.MULTILINE) == ["nested", "parameters", "words"]
+
+
 long_archive()
 extremes()
 joined_files()
 false_envelopes()
+slow_messages()
