@@ -111,8 +111,25 @@ def slow_messages():
     assert re.findall(r"^  (\w+), message 1: ", report, re.MULTILINE) == ["nested", "parameters", "words"]
 
 
+def repeated_syntax():
+    """Fills each header and each kind of text with each scrap of syntax. Work that grows with the
+    square of any of them takes minutes."""
+    names = ["From", "Subject", "Date", "In-Reply-To", "Content-Type", "Content-Disposition"]
+    in_headers = ["<", "9", "1:0 (", '"a;', ";a*=", "Re: [", "=?a?q?"]
+    kinds = ["Content-Type: text/html", "Content-Type: multipart/mixed; boundary=b"]
+    kinds += [f"Content-Transfer-Encoding: {name}" for name in ("base64", "quoted-printable", "x-uue")]
+    kinds += [f"Content-Type: text/plain; charset={name}" for name in ("utf-7", "idna", "punycode")]
+    in_text = ["9", "=", "<a ", "</", "<!--", "<style>", '<a b="', "&#", "--b ", "xn--9"]
+
+    mails = [mail(f'{name}: a;"{scrap * (60_000 // len(scrap))}', "") for name in names for scrap in in_headers]
+    mails += [mail(kind, scrap * (1_000_000 // len(scrap))) for kind in kinds for scrap in in_text]
+    _, report = mend("syntax", {"list": mails}, 1, timeout=60)
+    assert report.count("list, message ") == len(mails)
+
+
 long_archive()
 extremes()
 joined_files()
 false_envelopes()
+repeated_syntax()
 slow_messages()
