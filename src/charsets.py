@@ -10,6 +10,8 @@ SUPERSETS = {
     "gbk": "gb18030",
     "shift_jis": "cp932",
 }
+WESTERN = {"ascii", "cp1252", "iso8859-1"}
+NOT_CHARSETS = {"idna", "punycode", "raw-unicode-escape", "unicode-escape"}  # Two can take hours.
 MISREAD = re.compile(r"[\ufffd\uf8f0-\uf8f3\ud800-\udfff]")  # what codecs make of a wrong byte
 
 
@@ -35,7 +37,7 @@ def codec_for(charset):
         "".encode(name)  # This refuses those that aren't for text.
     except (LookupError, ValueError):
         return None
-    return None if name in ("ascii", "iso8859-1", "cp1252") else SUPERSETS.get(name, name)
+    return None if name in WESTERN | NOT_CHARSETS else SUPERSETS.get(name, name)
 
 
 def fitting_text(data, codec=None):

@@ -4,6 +4,7 @@ import email.errors
 import email.header
 import email.message
 import hashlib
+import itertools
 import re
 
 from charsets import to_text
@@ -47,11 +48,14 @@ def decode_words(value):
     """Decodes a header's =?charset?q?words?=, and leaves any that are broken as they are."""
 
     def decode(match):
-        try:
-            parts = email.header.decode_header(match[0])
+        try:  # One word at a time, since the module's work grows with the square of their number.
+            words = [email.header.decode_header(word)[0] for word in re.findall(ENCODED_WORD, match[0])]
         except email.errors.HeaderParseError:
             return match[0]
-        return "".join(to_text(data, charset.partition("*")[0]) for data, charset in parts)
+        return "".join(  # A character may be split between two words.
+            to_text(b"".join(data for data, _ in run), charset.partition("*")[0])
+            for charset, run in itertools.groupby(words, key=lambda word: word[1])
+        )
 
     return " ".join(ENCODED_WORDS.sub(decode, value).split())
 

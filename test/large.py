@@ -72,12 +72,14 @@ def extremes():
         "text-over-cap": [mail("Subject: Big", "x" * (1 << 20))],
         "header-at-cap": [mail("References: " + "".join(f"<g{n:05}>" for n in range(8192)), "")],
         "header-over-cap": [mail("Subject: " + "x" * ((64 << 10) + 1), "")],
+        "nested-at-cap": [mail("\n".join(nested.split("\n")[:300]), "Deep.")],
+        "parameters-at-cap": [mail("Content-Type: " + ("text/plain" + "; a=b" * 200).ljust(8192, "b"), "")],
         "nested": [mail("Subject: Nested\n" + nested, "")],
     }
     threads, report = mend("extremes", files, 1)
     skipped = re.findall(r"^  ([a-z-]+), message 1: ", report, re.MULTILINE)
     assert skipped == ["header-over-cap", "message-over-cap", "nested", "text-over-cap"], skipped
-    assert len(re.findall(r"^ *#\d+ ", threads, re.MULTILINE)) == 3 * COUNT + 3
+    assert len(re.findall(r"^ *#\d+ ", threads, re.MULTILINE)) == 3 * COUNT + 5
     assert threads.count("| > a b c\n") == 1 << 17, "the longest text was cut short"
     assert threads.count("[MISSING") == 8192 and "Loops broken (1)" in report
 
