@@ -56,6 +56,10 @@ fn run(options: Options) -> u8 {
       }
   }
 
+  claim before mailboxes.read_all(folder, _) {
+    identical(folder, grants.readable(options.archives.path()))
+  }
+
   claim if succeeds { save returned _ }
 
   is_safe = are_apart(options.archives.path(), options.out.path()) catch e {
