@@ -6,6 +6,17 @@
   lists each such reply.
 - **Should senders' addresses be hidden for publishing?** The spec doesn't say, so they are shown as
   the archive has them.
+- **Is a quote of six words enough when the titles match?** Here it is, if just one post wrote them
+  and they're a third of the quote. So a reply to a lost "Help" can be guessed to be under another,
+  if that alone also says "Any help would be greatly appreciated". Asking for 20 words would stop
+  that, and leave more true replies loose.
+- **Should an envelope that was pasted into a post start a message?** Here it does, so what the poster
+  wrote below it is shown under the pasted sender, or under none. Asking for a blank line above and
+  headers below would stop some of these, and hide real messages in damaged files.
+- **Should damaged headers be guessed at?** Here they end at the first line that isn't one. So any
+  below a badly wrapped Subject are shown as text, and a first line such as "Note: ..." or ":-)"
+  with no blank line above it is lost. Showing unknown headers would keep that, and publish every
+  relay's too.
 
 ## Rules that must always hold
 1. Every message shows up exactly once, or is listed in the report, as skipped with a reason or as a
@@ -16,7 +27,7 @@
 5. Reading the files in a different order gives me the same threads.
 6. Messages that say different things are never merged, even if they have the same ID.
 7. Nothing over the size caps gets in, whatever Python hands over.
-8. A reply stays under the ID that its own headers name, unless that link is cut from a loop.
+8. A reply stays under the ID that its own headers surely name, unless that link is cut from a loop.
 
 ## Other rules
 - A file that begins with headers is one message if it's in a folder named cur or new, or ends in
