@@ -100,7 +100,7 @@ fn link_beside(edit forest: Forest, node: Node, placed: Node) {
   claim forest.follows_headers()
 
   if forest.parent(node) is none and forest.is_same_post(placed, node) {
-    prove forest.follows_header(placed)
+    prove forest.follows_header(placed)  // So its parent has the ID that its headers name.
     parent = forest.parent(placed) else panic("a message's own headers are followed first")
     forest.attach(node, Link { parent, basis: :guessed(:beside_version(placed)) })
   }
