@@ -66,6 +66,10 @@ test "nor does CR alone, or joining files with nothing between them" {
   expect joined[0].text == "One." and joined[1].text == "Two.\n"
 }
 
+test "nor does joining a file to one that ends in a space" {
+  expect mails(layout("spaced.mbox")).map(mail => mail.sender) == ["Ann", "Bo"]
+}
+
 test "an mbox that has lost its first line still gives every message" {
   expect mails(layout("headless.mbox")).map(mail => mail.subject) == ["Lost its envelope", "Next"]
 }
