@@ -273,6 +273,8 @@ def as_saved(rng, data):
     """Returns a file's bytes as one system or another would have saved them."""
     if rng.random() < 0.3:
         data = data.rstrip(b"\n")
+        if data[-1:].isdigit():  # It ends in a line of text, which may have had a space after it.
+            data += rng.choice([b"", b" ", b"\t"])
     return rng.choice([b"", b"", codecs.BOM_UTF8]) + data.replace(b"\n", rng.choice([b"\n", b"\r\n", b"\r"]))
 
 
