@@ -36,7 +36,8 @@
   envelope's date. So does one that doesn't end in a colon, if the headers below it include From,
   Message-ID, Received or Return-Path. ">From " at the start of a line is shown as "From ".
 - Lines may end in LF, CR LF or CR. Where files were joined, an envelope starts a message even after
-  a byte-order mark, or straight after a word if it has a date and those headers.
+  a byte-order mark, or in the middle of a line if it has a date and those headers. One that's
+  indented, quoted with > or put after ": " doesn't.
 - Links and special files in the archives are never opened, and are listed as skipped.
 - A date with no zone, or with a rare name for one, is UTC. BST is British time. A date that can't
   be read is unknown, and undated messages come last.

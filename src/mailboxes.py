@@ -23,7 +23,7 @@ ENVELOPE = re.compile(
     rb"( +[-+A-Z\d]+)+( remote from \S+)?"  # the year, and any time zone
 )
 LINE = re.compile(rb"([^\r\n]*)(\r*\n|\r|\Z)")
-HIDDEN_FROM = re.compile(rb"From (?<=[^\n \t]From )(?<![\r\n]>From )")
+HIDDEN_FROM = re.compile(rb"From (?<=[^\n]From )(?<![\r\n]>From )")
 ONE_MESSAGE = re.compile(r"(/(cur|new)/[^/]+|(?i:\.eml))$")  # in a Maildir, or saved by itself
 HEADER_LINE = re.compile(rb"[!-9;-~]+:|[ \t]")
 MAIL_HEADER = re.compile(rb"(from|date|subject|message-id|received|return-path):", re.IGNORECASE)
@@ -134,7 +134,7 @@ def mailbox_cuts(path, file, size):
 
 
 def hidden_cuts(file, size):
-    """Yields the offset of each other "From " that no space comes before.
+    """Yields the offset of each other "From ", unless it was escaped.
 
     Old Macs ended lines with CR alone. Where files were joined, an envelope may also follow a
     byte-order mark, or the last word of the file before.
@@ -158,8 +158,14 @@ def ends_line(before):
 
 
 def may_be_envelope(before, head):
-    is_quoted = not before.rstrip(b">")[-1:].strip()
-    return ends_line(before) or (not is_quoted and ENVELOPE.fullmatch(first_line(head)))
+    return ends_line(before) or (ENVELOPE.fullmatch(first_line(head)) and not is_quoted(before))
+
+
+def is_quoted(before):
+    """Whether what follows is indented, marked with >, or the value of a header."""
+    if before.endswith((b" ", b"\t")):
+        return before.rstrip(b" \t")[-1:] in (b"", b"\n", b"\r", b">", b":")
+    return not before.rstrip(b">")[-1:].strip()
 
 
 def piece_size(piece):
