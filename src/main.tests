@@ -22,3 +22,34 @@ test "the results never go among the archives" with scenarios {
     expect read_file("{out}/threads.txt") is none
   })
 }
+
+data Results { summary: Text, threads: Text, report: Text }
+
+// Runs the command on a folder in testdata/cases.
+fn results_of(name: Str) -> Results {
+  var results = Results { summary: "", threads: "", report: "" }
+  scenarios.run(main, autostart: false, files: [("testdata/cases/{name}/keep", "")], () => {
+    ran = run_command("testdata/cases/{name} out")
+    expect ran.exit_code == 0 and ran.stderr == ""
+    results = Results {
+      summary: ran.stdout,
+      threads: read_file("out/threads.txt") else panic("the threads are saved"),
+      report: read_file("out/report.txt") else panic("the report is saved"),
+    }
+  })
+
+  results
+}
+
+test "a short title doesn't make up for a short quote" with scenarios {
+  results = results_of(each("stock-phrase", "short-title"))
+  expect results.summary == "2 messages in 2 threads, 0 duplicates merged, 0 skipped.\n"
+  expect results.report.contains("#2 quotes #1, but the quote is too short")
+  expect not results.report.contains("don't match")
+}
+
+test "twenty words are enough under Help, and six under a title of three words" with scenarios {
+  results = results_of("enough-words")
+  expect results.summary == "4 messages in 2 threads, 0 duplicates merged, 0 skipped.\n"
+  expect not results.report.contains("don't match")
+}
