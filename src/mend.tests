@@ -21,6 +21,8 @@ table Body      | text: Str {
   honey         | "My honey has set in the jars."
   quoting_swarm | "> My bees are hanging in a tree.\nFetch a box."
   quoting_honey | "> My honey has set in the jars.\nWarm it."
+  letters       | "a b c d e f g h i j k l m n o p q r s t"
+  quoting_all   | "> a b c d e f g h i j k l m n o p q r s t"
   too_long      | "This text is longer than the cap that these tests set, so it's always skipped."
 }
 
@@ -29,13 +31,12 @@ data Draft { id: Id, day: Day?, references: [Id; 3], is_reply: Bool, body: Body 
 
 const caps = Caps { text: 60 }
 
-fn mails_of(drafts: [Draft]) -> List<Mail> {
-  drafts.map(draft => {
-    references = draft.references.map(id => id.word).join(" ")
-    subject = if draft.is_reply { "Re: Help" } else { "Help" }
-    mail(draft.id.word, draft.day, references, subject, draft.body.text)
-  })
+fn Draft.titled(self, title: Str) -> Mail {
+  references = @references.map(id => id.word).join(" ")
+  mail(@id.word, @day, references, if @is_reply { "Re: {title}" } else { title }, @body.text)
 }
+
+fn mails_of(drafts: [Draft]) -> List<Mail> { drafts.map(draft => draft.titled("Help with bees")) }
 
 fn threads_text(mails: [Mail]) -> Text {
   var bytes = List<u8>()
@@ -167,6 +168,17 @@ test "a loop loses a guess before a link that a header records" {
 }
 
 fn threaded(mails: [Mail]) -> Forest { mend(entries_of(mails), caps).threads.forest }
+
+test "a short title joins no posts that different titles wouldn't" (drawn: List<Draft>) {
+  title = each("Help", "Help  me", "[Bee keepers list] RE: Help", "[Bee keepers list]", "")
+  drafts = drawn.map(draft => Draft { ..draft, references: [:absent; 3] })
+  alike = threaded(drafts.map(draft => draft.titled(title)))
+  apart = threaded(drafts.map(draft => {
+    draft.titled("{title} {draft.body.text} {draft.id.word} {draft.day else -1}")
+  }))
+
+  expect alike.links.map(link => link?.parent) == apart.links.map(link => link?.parent)
+}
 
 test "a reply that names two unrelated posts doesn't put one under the other" {
   (references, in_reply_to) = each(("a", "<b>"), ("a b", "<b> <a>"))
