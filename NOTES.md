@@ -1,15 +1,6 @@
 # Notes
 
 ## Open questions
-- **Should a reply that quotes nothing ever be guessed from its subject and date alone?** Here it
-  isn't, however unusual the subject, since a wrong join is worse than a loose reply. The report
-  lists each such reply.
-- **Should senders' addresses be hidden for publishing?** The spec doesn't say, so they are shown as
-  the archive has them.
-- **Is a quote of six words enough when the titles match?** Here it is, if just one post wrote them
-  and they're a third of the quote. So a reply to a lost "Help" can be guessed to be under another,
-  if that alone also says "Any help would be greatly appreciated". Asking for 20 words would stop
-  that, and leave more true replies loose.
 - **Should an envelope that was pasted into a post start a message?** Here it does, so what the poster
   wrote below it is shown under the pasted sender, or under none. Asking for a blank line above and
   headers below would stop some of these, and hide real messages in damaged files.
@@ -22,7 +13,8 @@
 1. Every message shows up exactly once, or is listed in the report, as skipped with a reason or as a
    true duplicate of one that is shown. A message that's shown keeps each line of its text.
 2. My original archives stay untouched.
-3. Two unrelated posts are never joined just because they have the same title.
+3. Two unrelated posts are never joined just because they have the same title. Two posts titled Help
+   are only joined by a guess if they would be under different titles too.
 4. A link is called recorded only if a header says so. Any other link is marked as a guess.
 5. Reading the files in a different order gives me the same threads.
 6. Messages that say different things are never merged, even if they have the same ID.
@@ -64,8 +56,10 @@
   guessed to have the parent that another names.
 - A loop loses its least trusted link: a guess, then one from another message's References, and then
   the earliest message's own.
-- Subjects are compared without case, spacing, leading [tags] or "Re:" in several languages. Empty
-  subjects never match.
+- Subjects are compared without case, spacing, leading [tags] or "Re:" in several languages. The words
+  of what's left are counted between spaces, and a subject that's only a [tag] has none.
+- A reply that quotes nothing is never guessed from its subject and date. The report lists it.
+- threads.txt shows senders' addresses as the archive has them.
 - Signatures, list footers, forwarded mail and quotes within quotes are never evidence for a guess.
   Words are split at spaces, so languages that are written without them seldom get one.
 - Text that doesn't all fit its charset is read a line at a time, and a line that mostly fits none

@@ -1,6 +1,6 @@
 const least = Evidence {
   looks_like_reply: true,
-  is_same_topic: true,
+  subjects: :same,
   timing: :soon_after,
   quoted_words: 18,
   matched_words: 6,
@@ -15,10 +15,14 @@ test "the least evidence is enough, and any less isn't" {
   expect Evidence { ..least, quoted_words: 19 }.doubt() == :mostly_other_words
 }
 
-test "a changed subject or an unknown date takes a longer quote" {
-  (is_same_topic, when, words) =
-    each((false, Timing.soon_after, 20), (true, Timing.unknown, 20), (false, Timing.unknown, 40))
-  enough = Evidence { ..least, is_same_topic, timing: when, matched_words: words }
+test "a short or changed subject, or an unknown date, takes a longer quote" {
+  other = each(Subjects.too_short, Subjects.different)
+  (titles, when, words) = each(
+    (other, Timing.soon_after, 20),
+    (Subjects.same, Timing.unknown, 20),
+    (other, Timing.unknown, 40),
+  )
+  enough = Evidence { ..least, subjects: titles, timing: when, matched_words: words }
   expect enough.doubt() is none
   expect Evidence { ..enough, matched_words: words - 1 }.doubt() == :too_few_words
 }

@@ -138,7 +138,7 @@ fn by_quotation(forest: Forest, node: Node, quotation: Quotation) -> Link {
   parent = forest.messages[source.writer].message.post
   found = Evidence {
     looks_like_reply: looks_like_reply(forest, node, quotation),
-    is_same_topic: not reply.topic.is_empty() and reply.topic == parent.topic,
+    subjects: evidence.subjects(parent.topic, reply.topic),
     timing: timing(forest, source.writer, node),
     quoted_words: quotation.words,
     matched_words: source.words,

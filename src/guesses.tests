@@ -12,9 +12,9 @@ fn guessed(mails: [Mail]) -> (Text, List<NoGuess>) {
 const swarm = "My bees are hanging in a tree."
 const honey = "My honey has set in the jars."
 
-fn reply(day: Int, text: Str) -> Mail { mail("r", day, subject: "Re: Help", text: text) }
+fn reply(day: Int, text: Str) -> Mail { mail("r", day, subject: "Re: Help with bees", text: text) }
 
-test "a reply joins the Help that it quotes, and not the latest one" {
+test "a reply joins the post that it quotes, and not the latest one" {
   mails = [mail("a", 1, text: swarm), mail("b", 2, text: honey), reply(3, "> {swarm}")]
   expect guessed(mails) == ("r>a", [])
 }
@@ -24,7 +24,7 @@ test "a title and a date alone join nothing" {
   expect guessed(mails) == ("", [:quotes_nothing])
 }
 
-test "a reply to a lost Help doesn't join another" {
+test "a reply to a lost post doesn't join another with its title" {
   expect guessed([mail("b", 1, text: honey), reply(2, "> {swarm}")]) == ("", [:no_source])
 }
 
@@ -75,8 +75,9 @@ test "replies to two versions of one post go under the first" {
 test "a reply to a shared ID never joins another post, however much of it is quoted" {
   essay = List.filled_by(60, at => "word{at}").join(" ")
   posts = [mail("a", 1, text: swarm), mail("a", 2, text: honey), mail("x", 2, text: essay)]
-  expect guessed(posts + [mail("r", 3, "a", "Re: Help", "> {essay}")]) == ("r>a?", [])
-  expect guessed(posts + [mail("r", 3, "a", "Re: Help", "> {essay}\n> {honey}")]) == ("r>a", [])
+  expect guessed(posts + [mail("r", 3, "a", "Re: Help with bees", "> {essay}")]) == ("r>a?", [])
+  expect guessed(posts + [mail("r", 3, "a", "Re: Help with bees", "> {essay}\n> {honey}")])
+    == ("r>a", [])
 }
 
 test "one ID with another sender, another date or no date isn't two versions of one post" {
@@ -114,8 +115,8 @@ test "a reply to a shared ID doesn't go under a message that was sent after it" 
 
 test "a version that has lost its reply headers doesn't take the replies out of their thread" {
   versions = [
-    mail("b", 2, "", "Re: Help", "Yes."),
-    mail("b", 2, "a", "Re: Help", "Yes.\nAn advert"),
+    mail("b", 2, "", "Re: Help with bees", "Yes."),
+    mail("b", 2, "a", "Re: Help with bees", "Yes.\nAn advert"),
   ]
   expect guessed([mail("a", 1), mail("c", 3, "a b")] + versions) == ("b>a b>a c>b", [])
 }

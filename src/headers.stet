@@ -130,6 +130,12 @@ pub fn topic(subject: Str) -> Topic {
   }
 }
 
+// Counts the words in a topic's name. A subject that's only a [tag] has that for its name, and has
+// no words.
+pub fn word_count(name: Str) -> Int {
+  if name.starts_with("[") and name.ends_with("]") { 0 } else { name.words().count() }
+}
+
 // A mark may have a count after it, as in "Re[2]" and "Re^2".
 fn is_reply_mark(mark: Str) -> Bool {
   word = unicode.split_suffix_where(mark, c => c is '0'..='9' | '[' | ']' | '^' | ' ').0

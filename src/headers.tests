@@ -40,6 +40,16 @@ test "a topic has no tags or reply marks" {
   expect topic("Re:") == Topic { name: "", is_reply: true }
 }
 
+fn words_in(subject: Str) -> Int { word_count(topic(subject).name) }
+
+test words_in {
+  "Re: [Bee keepers] Smoker  trouble" => 2
+  "Help - urgent"                     => 3
+  "Honey [for sale]"                  => 3
+  "Re: [Bees] [Bee keepers list]"     => 0
+  "Re:"                               => 0
+}
+
 test "no header makes these panic" (header: Text) {
   expect not own_id(header).has(' ')
   expect named(header, header).1.all(id => not id.is_empty())

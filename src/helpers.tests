@@ -8,7 +8,7 @@ pub fn mail(
   id: Str,
   day: Int?,
   references: Str = "",
-  subject: Str = "Help",
+  subject: Str = "Help with bees",
   text: Str = "",
   sender: Str = "ann@example.org",
 ) -> Mail {

@@ -160,7 +160,7 @@ test "the threads show each row with its text, and mark just the guesses" (draft
 test "a loop loses a guess before a link that a header records" {
   mails = [
     mail("a", 1, "b", text: Body.swarm.text),
-    mail("b", 2, "", "Re: Help", Body.quoting_swarm.text),
+    mail("b", 2, "", "Re: Help with bees", Body.quoting_swarm.text),
   ]
   threads = mend(entries_of(mails), caps).threads
   expect links_of(threads.forest) == "a>b"

@@ -1,7 +1,7 @@
 // Writes report.txt, which explains each repair and says where each message came from.
 import ./archive { Skipped }
 import ./cycles { Cut }
-import ./evidence { Doubt, Evidence, Timing }
+import ./evidence { Doubt, Evidence, Subjects, Timing }
 import ./forest { Forest, Guess, Node }
 import ./guesses { Loose }
 import ./headers
@@ -138,9 +138,14 @@ fn why_guessed(forest: Forest, guess: Guess) -> Text {
 }
 
 fn describe(found: Evidence) -> Text {
-  subject = if found.is_same_topic { "the subjects match" } else { "the subjects don't match" }
   words = "{found.matched_words} of its {found.quoted_words} quoted words are that post's alone"
-  "{words}, {subject}, and {describe_timing(found.timing)}"
+  "{words}, {describe_subjects(found.subjects)}, and {describe_timing(found.timing)}"
+}
+
+table describe_subjects(subjects: Subjects) -> Str {
+  :same      => "the subjects match"
+  :too_short => "the subject is too short to count"
+  :different => "the subjects don't match"
 }
 
 table describe_timing(timing: Timing) -> Text {

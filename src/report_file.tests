@@ -36,13 +36,22 @@ test "a shared ID is listed, and messages with no ID don't share one" {
 test "guesses are explained, and so are replies that were left alone" {
   report = written([
     mail("a", 1, text: "My bees are hanging in a tree."),
-    mail("b", 2, subject: "Re: Help", text: "> Oh. My bees are hanging in a tree."),
-    mail("c", 3, subject: "Re: Help"),
+    mail("b", 2, subject: "Re: Help with bees", text: "> Oh. My bees are hanging in a tree."),
+    mail("c", 3, subject: "Re: Help with bees"),
     mail("d", 4, subject: "Re: Dues", text: "> My bees are hanging in a tree."),
   ])
   expect report.contains("#2 probably replies to #1: 7 of its 8 quoted words are that post's alone")
+  expect report.contains("alone, the subjects match, and it came within 90 days\n")
+  expect report.contains("alone, the subjects don't match, and it came within 90 days\n")
   expect report.contains("#3 quotes nothing, and a subject is never enough\n")
   expect report.contains("#4 quotes #1, but the quote is too short: 7 of its 7 quoted words")
+}
+
+test "a short subject that two posts share isn't said to differ" {
+  title = each("Help", "")
+  text = "My bees are hanging in a tree."
+  report = written([mail("a", 1, "", title, text), mail("b", 2, "", "Re: {title}", "> {text}")])
+  expect report.contains("alone, the subject is too short to count, and it came within 90 days\n")
 }
 
 test "whatever Python skips is listed with its reason, however many there are" {

@@ -16,7 +16,7 @@ test "a thread is indented, with its gaps and links marked" {
   ]
   expect written(mails) == """
     {"=".repeat(78)}
-    Help
+    Help with bees
 
     #1 ann@example.org, 1970-01-02 00:00 UTC
     | One.
@@ -48,7 +48,10 @@ test "the indent stops growing, and replies still name their parents" {
 
 test "a guess is marked" {
   asked = "My bees are hanging in a tree."
-  text = written([mail("a", 1, text: asked), mail("b", 2, subject: "Re: Help", text: "> {asked}")])
+  text = written([
+    mail("a", 1, text: asked),
+    mail("b", 2, subject: "Re: Help with bees", text: "> {asked}"),
+  ])
   expect text.contains("\n    Probably a reply to #1 (GUESS)\n") and not text.contains("recorded")
 }
 

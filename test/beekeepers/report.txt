@@ -20,7 +20,7 @@ Links recorded by another message (1)
   G1 follows #3 in the References of #4
 
 Links guessed (2)
-  #5 probably replies to #2: 14 of its 14 quoted words are that post's alone, the subjects match, and it came within 90 days
+  #5 probably replies to #2: 22 of its 22 quoted words are that post's alone, the subject is too short to count, and it came within 90 days
   #11 probably replies to #10: several messages have its parent's ID, and it quotes this one most
 
 Likely replies left unlinked (1)

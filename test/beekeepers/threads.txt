@@ -27,6 +27,7 @@
 
 #2 Bo Lindqvist <bo@example.net>, 2004-05-03 09:40 UTC
 | My rapeseed honey has set like concrete in the extractor. Can it be saved?
+| I only left it there for the weekend.
 
     #5 Walt <walt@example.com>, 2004-05-05 07:00 UTC
     Probably a reply to #2 (GUESS)
@@ -37,7 +38,8 @@
     | Subject: [Bees] Help
     |
     | My rapeseed honey has set like concrete in the
-    | extractor. Can it be saved?
+    | extractor. Can it be saved? I only left it there
+    | for the weekend.
 
 ==============================================================================
 Re: Help

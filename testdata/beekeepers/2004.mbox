@@ -16,6 +16,7 @@ Date: Mon, 3 May 2004 11:40:00 +0200
 Message-ID: <jars@bo.example>
 
 My rapeseed honey has set like concrete in the extractor. Can it be saved?
+I only left it there for the weekend.
 
 From renee@example.com Mon May  3 10:05:00 2004
 From: =?iso-8859-1?q?Ren=E9e_Caron?= <renee@example.com>
@@ -61,7 +62,8 @@ From: Bo Lindqvist
 Subject: [Bees] Help
 
 My rapeseed honey has set like concrete in the
-extractor. Can it be saved?
+extractor. Can it be saved? I only left it there
+for the weekend.
 
 From pat@example.net Wed May  5 08:00:00 2004
 From: Pat <pat@example.net>
