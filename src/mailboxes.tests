@@ -86,6 +86,44 @@ test "the word From inside a header hides no message" {
   expect mails(layout("titled.mbox")).map(mail => mail.sender) == ["Ann", "Bo"]
 }
 
+fn broken(subject: Str) -> Mail {
+  mails(layout("broken.mbox")).first_where(mail => mail.subject == subject)
+    else panic("no message is titled {subject}")
+}
+
+test "headers run on below a broken line, which is shown as it is" {
+  expect broken("One").text == "that wrapped\n twice\n:-)\nпчела"
+
+  two = broken("Two")
+  expect two.sender == "Bo" and two.references == "<1@x>"
+  expect two.text == "under an odd envelope\nText.\n\n"
+}
+
+test "with no new ID or type above the blank line, the text starts at the broken line" {
+  three = broken("Three")
+  expect three.message_id == "<3@x>" and three.in_reply_to == "" and three.unix_seconds is none
+  expect three.text.starts_with("no blank line\nMessage-ID: <pasted@x>\nDate: ")
+  expect broken("Four").text == ":-)\nNote: bring gloves\n\nText.\n\n"
+}
+
+test "a From among the headers doesn't end them, and is shown unless a relay added it" {
+  five = broken("Five")
+  expect five.unix_seconds == 1_078_135_200 and five.text == "From the hive\nText.\n\n"
+}
+
+test "a part or a forward keeps its broken lines too" {
+  expect broken("Six").text.lines().filter(line => not line.is_empty()) == [
+    ":-)",
+    "  indented",
+    "References: a book",
+    "----- Forwarded message -----",
+    "From: ",
+    "Subject: Passed",
+    "on",
+    "Text.",
+  ]
+}
+
 test "whatever isn't mail is listed" {
   expect layout("notes.txt") == [skip(:not_mail)]
   expect layout("empty") == [skip(:not_mail)]

@@ -53,3 +53,16 @@ test "twenty words are enough under Help, and six under a title of three words" 
   expect results.summary == "4 messages in 2 threads, 0 duplicates merged, 0 skipped.\n"
   expect not results.report.contains("don't match")
 }
+
+test "a badly wrapped subject doesn't make its message missing" with scenarios {
+  results = results_of("wrapped-subject")
+  expect results.summary == "2 messages in 1 thread, 0 duplicates merged, 0 skipped.\n"
+  expect results.threads.contains(
+    "#1 ann@x.org, 2004-03-01 10:00 UTC\n| that wrapped badly\n| Bring gloves.\n"
+  )
+  expect results.threads.contains("Reply to #1 (recorded)")
+}
+
+test "a smiley straight below the headers is text" with scenarios {
+  expect results_of("smiley").summary == "1 message in 1 thread, 1 duplicate merged, 0 skipped.\n"
+}
