@@ -29,6 +29,7 @@ LINES = [
     "--not-a-boundary-{}",
     "| #1 Reply to #2 (recorded) {}",
 ]
+BROKEN_LINES = ["wrapped badly {}", ":-) {}", "<cut{}@x>", "naïve {0}\n\tand indented {0}", "so it is: {}"]
 LONE_WORDS = "A Hi OK +1 Yes Anne bees HELP 2004 Hello Thanks McGregor Regards unsubscribe".split()
 PASTED_ENVELOPE = "From pasted@example.org Tue Mar  2 09:00:00 2004"
 DATED_ENVELOPES = [
@@ -47,9 +48,10 @@ class Part:
     body: bytes
     lines: list  # the text that should be shown, without its blank lines
     attachments: list = field(default_factory=list)
+    blank_line: str = "\n"
 
     def stored(self):
-        return f"{self.headers}\n".encode() + self.body
+        return f"{self.headers}{self.blank_line}".encode() + self.body
 
 
 def draw_text(rng):
@@ -67,6 +69,19 @@ def plain(rng):
     declared = rng.choice([charset, "us-ascii", "x-unknown"])
     headers = rng.choice(["", f"Content-Type: text/plain; charset={declared}\n"])
     return Part(headers, text.encode(charset), lines)
+
+
+def draw_broken(rng):
+    """Returns a line or two that are no header, and what should be shown of them."""
+    text = rng.choice(BROKEN_LINES).format(next(NUMBERS))
+    return text.replace("\t", "    ").split("\n"), text
+
+
+def unspaced(rng):
+    """Text that has lost the blank line above it."""
+    (first, broken), (lines, text) = draw_broken(rng), draw_text(rng)
+    headers = rng.choice(["", "Content-Type: text/plain\n"])
+    return Part(headers, f"{broken}\n{text}".encode(), first + lines, blank_line="")
 
 
 # What a mailer declared, what it really used, and something to say in it.
@@ -185,8 +200,11 @@ def unopened(rng):
 def forwarded(rng):
     inner = draw_part(rng)
     heading = [f"From: Bo {next(NUMBERS)}", "Subject: Passed on"]
-    body = "".join(f"{line}\n" for line in heading).encode() + inner.stored()
-    lines = ["----- Forwarded message -----", *heading, *inner.lines]
+    shown, broken = draw_broken(rng)
+    if not (inner.blank_line and "Content-Type" in inner.headers and rng.random() < 0.3):
+        shown, broken = [], None
+    body = "".join(f"{line}\n" for line in [*heading, broken] if line).encode() + inner.stored()
+    lines = ["----- Forwarded message -----", *heading, *shown, *inner.lines]
     return Part("Content-Type: message/rfc822\n", body, lines, inner.attachments)
 
 
@@ -197,7 +215,7 @@ def notice(rng):
     return Part(f"Content-Type: message/{kind}\n", "{}\n\n{}\n{}\n".format(*lines).encode(), lines)
 
 
-SHAPES = [plain, plain, foreign, encoded, page, picture, blank]
+SHAPES = [plain, plain, unspaced, foreign, encoded, page, picture, blank]
 SHAPES += [mixed, alternatives, unopened, forwarded, notice]
 
 
@@ -258,6 +276,11 @@ def draw_mail(rng, number):
     headers = headers[:2] + [each for each in headers[2:] if is_over_cap or rng.random() < 0.7]
     if not is_over_cap:  # The report can only name a skipped message whose ID comes early.
         rng.shuffle(headers)
+    id_at = headers.index(f"Message-ID: <{name}@x>")
+    if part.blank_line and id_at > 0 and rng.random() < 0.3:
+        shown, broken = draw_broken(rng)
+        headers.insert(rng.randint(1, id_at), broken)
+        part.lines = shown + part.lines
     stored = "".join(f"{each}\n" for each in headers).encode() + part.stored()
     return Mail(name, date if f"Date: {written}" in headers else "date unknown", part, stored, is_over_cap)
 
