@@ -2,7 +2,6 @@
 from __future__ import annotations
 
 import codecs
-import email.message
 import email.parser
 import itertools
 import mailbox
@@ -10,13 +9,12 @@ import os
 import re
 
 from mail_dates import unix_seconds
+from mime_parts import Part, TooComplex, parse
 from mime_text import body, decode_words, header
 from stet import Attachment, Caps, Entry, Finding, Mail, Place, Skip, SkipReason
 
 PEEK_BYTES = 64 << 10  # how much is read to tell whether something is mail
 SCAN_BYTES = 1 << 20  # how much of an mbox is searched at a time
-MAX_DEPTH = 100  # how deep MIME parts may nest
-MAX_PARAMETERS, MAX_PARAMETER_BYTES = 200, 8 << 10  # in a Content-Type or a Content-Disposition
 COMPRESSED = (b"\x1f\x8b", b"BZh", b"\xfd7zXZ", b"PK\x03\x04", b"\x28\xb5\x2f\xfd")
 ENVELOPE = re.compile(
     rb"From +(\S+( at \S+)? +)?(Mon|Tue|Wed|Thu|Fri|Sat|Sun) [A-Z][a-z]{2} +\d+ +\d+:\d\d(:\d\d)?"
@@ -228,46 +226,6 @@ def read_message(file, start, stop, caps, is_mbox):
         return skipped(SkipReason.unreadable(str(error)), message_id)
     except Exception as error:  # One message that defeats the parser mustn't lose the others.
         return unreadable(error, message_id)
-
-
-class TooComplex(Exception):
-    """Its text goes in the report."""
-
-
-class Part(email.message.Message):
-    """Refuses what no mailer writes, and the email module would take hours over."""
-
-    depth = 0
-
-    def attach(self, payload):
-        payload.depth = self.depth + 1
-        if payload.depth > MAX_DEPTH:
-            raise TooComplex(f"its parts are nested over {MAX_DEPTH} deep")
-        super().attach(payload)
-
-    def get_param(self, param, failobj=None, header="content-type", unquote=True):
-        value = str(self.get(header, ""))
-        if len(value) > MAX_PARAMETER_BYTES or value.count(";") > MAX_PARAMETERS:
-            raise TooComplex(f"its {header} header is too long")
-        return super().get_param(param, failobj, header, unquote)
-
-
-def parse(stored):
-    """The parser drops all that follows the end of a multipart which never began. So a message
-    that has one is read again, as if that part had named no boundary."""
-    message = email.parser.BytesParser(Part).parsebytes(stored)
-    multiparts = [part for part in message.walk() if part.get_content_maintype() == "multipart"]
-    opened = {part.get_boundary() for part in multiparts if part.is_multipart()}
-    unopened = {part.get_boundary() for part in multiparts} - opened - {None}
-    if not unopened:
-        return message
-
-    class Unbounded(Part):
-        def get_boundary(self, failobj=None):
-            boundary = super().get_boundary(failobj)
-            return failobj if boundary in unopened else boundary
-
-    return email.parser.BytesParser(Unbounded).parsebytes(stored)
 
 
 def decode(message, stored_size):
