@@ -4,10 +4,6 @@
 - **Should an envelope that was pasted into a post start a message?** Here it does, so what the poster
   wrote below it is shown under the pasted sender, or under none. Asking for a blank line above and
   headers below would stop some of these, and hide real messages in damaged files.
-- **Should damaged headers be guessed at?** Here they end at the first line that isn't one. So any
-  below a badly wrapped Subject are shown as text, and a first line such as "Note: ..." or ":-)"
-  with no blank line above it is lost. Showing unknown headers would keep that, and publish every
-  relay's too.
 
 ## Rules that must always hold
 1. Every message shows up exactly once, or is listed in the report, as skipped with a reason or as a
@@ -30,6 +26,13 @@
 - Lines may end in LF, CR LF or CR. Where files were joined, an envelope starts a message even after
   a byte-order mark, or in the middle of a line if it has a date and those headers. One that's
   indented, quoted with > or put after ": " doesn't.
+- A broken line is one that's no header, such as ":-)", with any indented lines below it. Headers run
+  on from it to the first blank line, if a Message-ID, In-Reply-To, References or Content-Type that
+  the message doesn't yet have is between them. The broken lines are then shown, undecoded, at the
+  top of the text. Otherwise the text starts at the broken line. In a MIME part or a forward, only
+  Content-Type counts. A line of spaces isn't blank.
+- Headers also run on past a line that begins with "From ", or an indented first line, if a From,
+  Date or Subject that's new is straight below. An envelope that a relay put among them isn't shown.
 - Links and special files in the archives are never opened, and are listed as skipped.
 - A date with no zone, or with a rare name for one, is UTC. BST is British time. A date that can't
   be read is unknown, and undated messages come last.

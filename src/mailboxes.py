@@ -2,29 +2,23 @@
 from __future__ import annotations
 
 import codecs
-import email.parser
 import itertools
 import mailbox
 import os
 import re
 
+from header_lines import ENVELOPE, HEADER, INDENTS, MAIL_HEADER, split_headers
 from mail_dates import unix_seconds
-from mime_parts import Part, TooComplex, parse
+from mime_parts import TooComplex, parse, parse_headers
 from mime_text import body, decode_words, header
 from stet import Attachment, Caps, Entry, Finding, Mail, Place, Skip, SkipReason
 
 PEEK_BYTES = 64 << 10  # how much is read to tell whether something is mail
 SCAN_BYTES = 1 << 20  # how much of an mbox is searched at a time
 COMPRESSED = (b"\x1f\x8b", b"BZh", b"\xfd7zXZ", b"PK\x03\x04", b"\x28\xb5\x2f\xfd")
-ENVELOPE = re.compile(
-    rb"From +(\S+( at \S+)? +)?(Mon|Tue|Wed|Thu|Fri|Sat|Sun) [A-Z][a-z]{2} +\d+ +\d+:\d\d(:\d\d)?"
-    rb"( +[-+A-Z\d]+)+( remote from \S+)?"  # the year, and any time zone
-)
 LINE = re.compile(rb"([^\r\n]*)(\r*\n|\r|\Z)")
 HIDDEN_FROM = re.compile(rb"From (?<=[^\n]From )(?<![\r\n]>From )")
 ONE_MESSAGE = re.compile(r"(/(cur|new)/[^/]+|(?i:\.eml))$")  # in a Maildir, or saved by itself
-HEADER_LINE = re.compile(rb"[!-9;-~]+:|[ \t]")
-MAIL_HEADER = re.compile(rb"(from|date|subject|message-id|received|return-path):", re.IGNORECASE)
 SENT_HEADER = re.compile(rb"(from|message-id|received|return-path):", re.IGNORECASE)
 
 
@@ -200,9 +194,15 @@ def has_mail_headers(head, wanted=MAIL_HEADER):
     for line in LINE.finditer(head):
         if wanted.match(line[1]):
             return True
-        if not HEADER_LINE.match(line[1]):
+        if not HEADER.match(line[1]) and not line[1].startswith(INDENTS):
             break
-    return False
+
+    if not HEADER.match(head):
+        return False
+
+    # They may run on below a broken line.
+    lines = list(itertools.takewhile(bool, (line[1] for line in LINE.finditer(head))))
+    return any(map(wanted.match, split_headers(lines).headers))
 
 
 def read_message(file, start, stop, caps, is_mbox):
@@ -214,11 +214,12 @@ def read_message(file, start, stop, caps, is_mbox):
         stored = stored.replace(b"\r", b"\n")
     if is_mbox:  # A byte-order mark at the end belongs to the file that was joined on.
         stored = stored.replace(b"\n>From ", b"\nFrom ").removesuffix(codecs.BOM_UTF8)
+    if stored.startswith(b"From "):
+        stored = stored[LINE.match(stored).end() :]
 
     message_id = ""
     try:
-        headers = email.parser.BytesHeaderParser(Part).parsebytes(stored[:PEEK_BYTES])
-        message_id = header(headers, "message-id")
+        message_id = header(parse_headers(stored[:PEEK_BYTES]), "message-id")
         if is_too_large:
             return skipped(SkipReason.message_too_large, message_id)
         return within_caps(decode(parse(stored), stop - start), caps)

@@ -1,6 +1,9 @@
 """Parses a stored message into its headers and MIME parts."""
+import email.feedparser
 import email.message
-import email.parser
+import itertools
+
+from header_lines import SOUGHT_IN_MESSAGE, SOUGHT_IN_PART, split_headers
 
 MAX_DEPTH = 100  # how deep MIME parts may nest
 MAX_PARAMETERS, MAX_PARAMETER_BYTES = 200, 8 << 10  # in a Content-Type or a Content-Disposition
@@ -14,6 +17,7 @@ class Part(email.message.Message):
     """Refuses what no mailer writes, and the email module would take hours over."""
 
     depth = 0
+    broken_lines = ""  # those among its headers
 
     def attach(self, payload):
         payload.depth = self.depth + 1
@@ -28,10 +32,53 @@ class Part(email.message.Message):
         return super().get_param(param, failobj, header, unquote)
 
 
+class Parser(email.feedparser.FeedParser):
+    """The email module stops reading headers at most broken lines, and silently drops the rest.
+    It has no public way to change that, so this overrides one of its steps."""
+
+    def read(self, stored):
+        self._input.push(as_parsed(stored))  # With no `feed`, it never has to wait for more.
+        return self.close()
+
+    def _parse_headers(self, lines):
+        """Is given the lines that the module takes for a part's headers. It has either consumed the
+        blank line below them, or stopped at a broken one and noted a defect."""
+        if self._cur.defects:
+            rest = itertools.takewhile(lambda line: line[0] not in "\r\n", self._input)
+            lines = self.sort_out([*lines, *rest])
+        elif would_drop_any(lines):
+            lines = self.sort_out(lines)
+        super()._parse_headers(lines)
+
+    def sort_out(self, lines):
+        """Returns the headers among these lines, and puts the others where they'll be shown."""
+        stored = [line.encode("ascii", "surrogateescape") for line in lines]
+        split = split_headers(stored, SOUGHT_IN_PART if self._cur.depth else SOUGHT_IN_MESSAGE)
+        self._cur.broken_lines = as_parsed(b"".join(split.broken))
+        if split.text:
+            for line in reversed([*split.text, b"\n"]):
+                self._input.unreadline(as_parsed(line))
+        return [as_parsed(line) for line in split.headers]
+
+
+def would_drop_any(lines):
+    return lines and (lines[0][0] in " \t" or any(line.startswith((":", "From ")) for line in lines))
+
+
+def as_parsed(data):
+    return data.decode("ascii", "surrogateescape")
+
+
+def parse_headers(stored):
+    parser = Parser(Part)
+    parser._set_headersonly()
+    return parser.read(stored)
+
+
 def parse(stored):
     """The parser drops all that follows the end of a multipart which never began. So a message
     that has one is read again, as if that part had named no boundary."""
-    message = email.parser.BytesParser(Part).parsebytes(stored)
+    message = Parser(Part).read(stored)
     multiparts = [part for part in message.walk() if part.get_content_maintype() == "multipart"]
     opened = {part.get_boundary() for part in multiparts if part.is_multipart()}
     unopened = {part.get_boundary() for part in multiparts} - opened - {None}
@@ -43,4 +90,4 @@ def parse(stored):
             boundary = super().get_boundary(failobj)
             return failobj if boundary in unopened else boundary
 
-    return email.parser.BytesParser(Unbounded).parsebytes(stored)
+    return Parser(Unbounded).read(stored)

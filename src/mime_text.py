@@ -36,12 +36,15 @@ def header(message, name):
     """Returns the first header with this name on one line, or "" if there's none."""
     for key, value in message.raw_items():
         if key.lower() == name:
-            data = value.encode("utf-8", "surrogateescape")
-            # Some mailers wrote headers in the text's charset. ISO 2022 is ASCII with escapes.
-            is_plain = data.isascii() and b"\x1b" not in data
-            charset = None if is_plain else message.get_content_charset()
-            return " ".join(to_text(data, charset).split())
+            return " ".join(header_text(message, value).split())
     return ""
+
+
+def header_text(message, value):
+    """Some mailers wrote headers in the text's charset. ISO 2022 is ASCII with escapes."""
+    data = value.encode("utf-8", "surrogateescape")
+    is_plain = data.isascii() and b"\x1b" not in data
+    return to_text(data, None if is_plain else message.get_content_charset())
 
 
 def decode_words(value):
@@ -68,6 +71,16 @@ def body(message):
 
 
 def add_part(part, texts, attachments):
+    add_broken_lines(part, texts)
+    add_content(part, texts, attachments)
+
+
+def add_broken_lines(part, texts):
+    if part.broken_lines:
+        texts.append(header_text(part, part.broken_lines).removesuffix("\n"))
+
+
+def add_content(part, texts, attachments):
     kind = part.get_content_type()
     if part.is_multipart():
         add_stray_text(part.preamble, texts)
@@ -180,7 +193,8 @@ def add_alternatives(parts, texts, attachments):
     plain, last = [], []
     for part in parts:
         version = []
-        add_part(part, version, attachments)
+        add_broken_lines(part, texts)
+        add_content(part, version, attachments)
         if any(text.strip() for text in version):
             last = version
             if part.get_content_type() == "text/plain":

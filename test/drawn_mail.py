@@ -29,7 +29,7 @@ LINES = [
     "--not-a-boundary-{}",
     "| #1 Reply to #2 (recorded) {}",
 ]
-BROKEN_LINES = ["wrapped badly {}", ":-) {}", "<cut{}@x>", "naïve {0}\n\tand indented {0}", "so it is: {}"]
+BROKEN_LINES = ["wrapped badly {}", ":-) {}", "<cut{}@x>", "{1} {0}\n\tand indented {0}", "so it is: {}"]
 LONE_WORDS = "A Hi OK +1 Yes Anne bees HELP 2004 Hello Thanks McGregor Regards unsubscribe".split()
 PASTED_ENVELOPE = "From pasted@example.org Tue Mar  2 09:00:00 2004"
 DATED_ENVELOPES = [
@@ -49,6 +49,7 @@ class Part:
     lines: list  # the text that should be shown, without its blank lines
     attachments: list = field(default_factory=list)
     blank_line: str = "\n"
+    language: tuple = ("utf-8", "naïve")  # the charset that its mailer used, and a word in it
 
     def stored(self):
         return f"{self.headers}{self.blank_line}".encode() + self.body
@@ -71,17 +72,17 @@ def plain(rng):
     return Part(headers, text.encode(charset), lines)
 
 
-def draw_broken(rng):
-    """Returns a line or two that are no header, and what should be shown of them."""
-    text = rng.choice(BROKEN_LINES).format(next(NUMBERS))
-    return text.replace("\t", "    ").split("\n"), text
+def draw_broken(rng, charset, words):
+    """Returns what should be shown of a line or two that are no header, and their bytes."""
+    text = rng.choice(BROKEN_LINES).format(next(NUMBERS), words)
+    return text.replace("\t", "    ").split("\n"), f"{text}\n".encode(charset)
 
 
 def unspaced(rng):
     """Text that has lost the blank line above it."""
-    (first, broken), (lines, text) = draw_broken(rng), draw_text(rng)
+    (first, broken), (lines, text) = draw_broken(rng, *Part.language), draw_text(rng)
     headers = rng.choice(["", "Content-Type: text/plain\n"])
-    return Part(headers, f"{broken}\n{text}".encode(), first + lines, blank_line="")
+    return Part(headers, broken + text.encode(), first + lines, blank_line="")
 
 
 # What a mailer declared, what it really used, and something to say in it.
@@ -103,7 +104,7 @@ def foreign(rng):
     lines = [f"{words} {next(NUMBERS)}" for _ in range(rng.randint(1, 3))]
     footer = rng.choice([[], [f"Ruchers de L'Haÿ {next(NUMBERS)}"]])
     body = "\n".join([*lines, ""]).encode(used) + "\n".join([*footer, ""]).encode("latin-1")
-    return Part(f"Content-Type: text/plain; charset={declared}\n", body, lines + footer)
+    return Part(f"Content-Type: text/plain; charset={declared}\n", body, lines + footer, language=(used, words))
 
 
 def base64_by_lines(data):
@@ -200,10 +201,9 @@ def unopened(rng):
 def forwarded(rng):
     inner = draw_part(rng)
     heading = [f"From: Bo {next(NUMBERS)}", "Subject: Passed on"]
-    shown, broken = draw_broken(rng)
-    if not (inner.blank_line and "Content-Type" in inner.headers and rng.random() < 0.3):
-        shown, broken = [], None
-    body = "".join(f"{line}\n" for line in [*heading, broken] if line).encode() + inner.stored()
+    is_broken = inner.blank_line and "Content-Type" in inner.headers and rng.random() < 0.3
+    shown, broken = draw_broken(rng, *inner.language) if is_broken else ([], b"")
+    body = "".join(f"{line}\n" for line in heading).encode() + broken + inner.stored()
     lines = ["----- Forwarded message -----", *heading, *shown, *inner.lines]
     return Part("Content-Type: message/rfc822\n", body, lines, inner.attachments)
 
@@ -276,12 +276,13 @@ def draw_mail(rng, number):
     headers = headers[:2] + [each for each in headers[2:] if is_over_cap or rng.random() < 0.7]
     if not is_over_cap:  # The report can only name a skipped message whose ID comes early.
         rng.shuffle(headers)
+    lines = [f"{each}\n".encode() for each in headers]
     id_at = headers.index(f"Message-ID: <{name}@x>")
     if part.blank_line and id_at > 0 and rng.random() < 0.3:
-        shown, broken = draw_broken(rng)
-        headers.insert(rng.randint(1, id_at), broken)
+        shown, broken = draw_broken(rng, *part.language)
+        lines.insert(rng.randint(1, id_at), broken)
         part.lines = shown + part.lines
-    stored = "".join(f"{each}\n" for each in headers).encode() + part.stored()
+    stored = b"".join(lines) + part.stored()
     return Mail(name, date if f"Date: {written}" in headers else "date unknown", part, stored, is_over_cap)
 
 

@@ -1,0 +1,60 @@
+"""Tells headers from text, in the lines above a message's first blank one."""
+import itertools
+import re
+from typing import NamedTuple
+
+ENVELOPE = re.compile(
+    rb"From +(\S+( at \S+)? +)?(Mon|Tue|Wed|Thu|Fri|Sat|Sun) [A-Z][a-z]{2} +\d+ +\d+:\d\d(:\d\d)?"
+    rb"( +[-+A-Z\d]+)+( remote from \S+)?"  # the year, and any time zone
+)
+HEADER = re.compile(rb"([!-9;-~]+):")
+MAIL_HEADER = re.compile(rb"(from|date|subject|message-id|received|return-path):", re.IGNORECASE)
+INDENTS = (b" ", b"\t")
+
+# The headers that are looked for below a broken line. IDs in a part or a forward link nothing.
+SOUGHT_IN_PART = {b"content-type"}
+SOUGHT_IN_MESSAGE = {b"content-type", b"message-id", b"in-reply-to", b"references"}
+
+
+class Split(NamedTuple):
+    headers: list
+    broken: list  # lines that are among the headers, and aren't headers
+    text: list  # the start of the text, if that has no blank line above it
+
+
+def split_headers(lines, sought=SOUGHT_IN_MESSAGE):
+    """Headers end at a broken line, unless one that's sought and hasn't been seen is below it."""
+    lines = without_relays(lines)
+    headers, broken = [], []
+    last = broken
+    for line in lines:
+        if not line.startswith(INDENTS):  # An indented line goes with the one above it.
+            last = headers if HEADER.match(line) else broken
+        last.append(line)
+
+    intact = lines.index(broken[0]) if broken else len(lines)
+    late = names(headers) - names(lines[:intact])
+    if late & sought or late & names(filter(MAIL_HEADER.match, above_prose(lines))):
+        return Split(headers, broken, [])
+    return Split(lines[:intact], [], lines[intact:])
+
+
+def names(lines):
+    return {match[1].lower() for match in map(HEADER.match, lines) if match}
+
+
+def above_prose(lines):
+    """Relays put "From " lines among headers, so neither those nor an indent show that text began."""
+    starts = (b"From ", *INDENTS)
+    return list(itertools.takewhile(lambda line: HEADER.match(line) or line.startswith(starts), lines))
+
+
+def without_relays(lines):
+    """Drops the envelopes that have headers below them. Those at the very top needn't have a date."""
+    end = min(last_match(HEADER, above_prose(lines)), last_match(MAIL_HEADER, lines))
+    above = itertools.dropwhile(lambda line: line.startswith(b"From "), lines[:end])
+    return [line for line in above if not ENVELOPE.fullmatch(line.rstrip())] + lines[end:]
+
+
+def last_match(pattern, lines):
+    return max((at for at, line in enumerate(lines) if pattern.match(line)), default=0)
