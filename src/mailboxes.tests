@@ -33,7 +33,8 @@ test "a line of text that begins with From doesn't cut a message in two" {
 
 test "nor does a sentence that has a date in it, or something like a header below it" {
   found = mails(layout("prose.mbox"))
-  expect found.map(mail => mail.subject) == ["Notices", "An odd envelope", ""]
+  expect found.map(mail => mail.subject) == ["Notices", "An odd envelope"]
+  expect found[1].text.ends_with("2004\n\nNo headers.\n")
   expect found[0].text.trim().lines() == [
     "From the minutes of Mon Mar 1 19:30 in the hall",
     "From the secretary",
@@ -41,6 +42,25 @@ test "nor does a sentence that has a date in it, or something like a header belo
     "From my inbox:",
     "From: Bo",
   ]
+}
+
+const pasted = "From bob@example.org Mon Mar  1 09:00:00 2004"
+
+test "an envelope needs a mail header before the next blank line or envelope, unless it's first" {
+  expect mails(layout("pasted.mbox")).first_items(3).map(mail => mail.text) == [
+    "First, with no headers.\n\n{pasted}\n\nFrom: too far below\n{pasted}\n",
+    "a stray line\nDATE: 1 Mar 2004 10:00:00\n\n",
+    "{pasted}\nIn-Reply-To: <1@x>\n\n",
+  ]
+  expect mails(layout("headless-log.mbox")).map(mail => mail.text)
+    == ["{pasted}\n Subject: Honey\n"]
+}
+
+test "what has lost its headers is still shown below a picture or a page" {
+  [picture, page] = mails(layout("pasted.mbox")).last_items(2) else panic("there are two")
+  expect picture.text == "{pasted}\n\nLost its headers.\n\n"
+  expect picture.attachments.map(each => each.size) == [3]
+  expect page.text == "Hi\n{pasted}\n\nLost its\n<b>headers.\n"
 }
 
 test "dates are in UTC, the year 101 is 2001, and an impossible date is unknown" {

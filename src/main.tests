@@ -66,3 +66,18 @@ test "a badly wrapped subject doesn't make its message missing" with scenarios {
 test "a smiley straight below the headers is text" with scenarios {
   expect results_of("smiley").summary == "1 message in 1 thread, 1 duplicate merged, 0 skipped.\n"
 }
+
+test "a pasted log stays whole, in the post that it was pasted into" with scenarios {
+  results = results_of("pasted-log")
+  expect results.summary == "2 messages in 1 thread, 0 duplicates merged, 0 skipped.\n"
+  expect results.threads.contains("""
+    #1 ann@x.org, 2004-03-01 10:00 UTC
+    | My log says
+    |
+    | From bob@x.org Mon Mar  1 09:00:00 2004
+    |  Subject: Honey
+    |   Folder: trash 1234
+    |
+    | Why was it dropped?
+    """)
+}
