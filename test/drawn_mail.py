@@ -32,6 +32,12 @@ LINES = [
 BROKEN_LINES = ["wrapped badly {}", ":-) {}", "<cut{}@x>", "{1} {0}\n\tand indented {0}", "so it is: {}"]
 LONE_WORDS = "A Hi OK +1 Yes Anne bees HELP 2004 Hello Thanks McGregor Regards unsubscribe".split()
 PASTED_ENVELOPE = "From pasted@example.org Tue Mar  2 09:00:00 2004"
+PASTED_LOGS = [  # None has a mail header before the next blank line.
+    "From log{0}@example.org Tue Mar  2 09:00:00 2004",
+    "From log{0}@example.org Tue Mar  2 09:00:00 2004\n Subject: Honey {0}\n  Folder: trash {0}",
+    "From log{0} Tue Mar  2 09:00 GMT 2004\nX-From: filter {0}\nand so on {0}",
+    "From log{0} Tue Mar  2 09:00:00 2004\nFrom log{0} Tue Mar  2 09:01:00 2004\n\nDate: Saturday {0}",
+]
 DATED_ENVELOPES = [
     b"From ann@example.org Mon Mar  1 10:00:00 2004\n",
     b"From ann at example.org  Mon Mar  1 10:00:00 2004\n",
@@ -58,6 +64,8 @@ class Part:
 def draw_text(rng):
     """Returns some lines, and the text that they make with blank lines among them."""
     paragraphs = [rng.choice(LINES).format(next(NUMBERS)) for _ in range(rng.randint(1, 5))]
+    if rng.random() < 0.1:
+        paragraphs.insert(rng.randint(1, len(paragraphs)), rng.choice(PASTED_LOGS).format(next(NUMBERS)))
     if rng.random() < 0.1:
         paragraphs.append(f"{PASTED_ENVELOPE}\nFrom: Pasted {next(NUMBERS)}")
     text = "".join(each + rng.choice(["\n\n", "\n\n\n"]) for each in paragraphs)
@@ -283,11 +291,15 @@ def draw_mail(rng, number):
         lines.insert(rng.randint(1, id_at), broken)
         part.lines = shown + part.lines
     stored = b"".join(lines) + part.stored()
+    if rng.random() < 0.1:  # The next message has lost all its headers.
+        lost = [PASTED_LOGS[0].format(next(NUMBERS)), f"Lost its headers {next(NUMBERS)}"]
+        stored += "\n{}\n\n{}\n".format(*lost).encode()
+        part.lines = part.lines + lost
     return Mail(name, date if f"Date: {written}" in headers else "date unknown", part, stored, is_over_cap)
 
 
 def in_mbox(rng, mail, envelopes=ENVELOPES):
-    """Many archivers escaped no "From " lines. Nothing could read one that left an envelope so."""
+    """Many archivers escaped no "From " lines. An envelope with headers has to be, or it's a message."""
     escaped = rng.choice([b"From ", PASTED_ENVELOPE.encode()])
     stored = mail.stored.replace(b"\n" + escaped, b"\n>" + escaped)
     return rng.choice(envelopes) + stored + b"\n" * rng.randint(0, 2)

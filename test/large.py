@@ -92,12 +92,24 @@ def joined_files():
     assert threads.count(" Ann, ") == threads.count(" Bo, ") == len(files)
 
 
+def late_headers():
+    """An envelope's first mail header, or the blank line above it, may be any distance below."""
+    files = {}
+    for shift in range(-70, -40):
+        padding = "X-Padding: ".ljust((64 << 10) + shift, "x")
+        files[str(shift)] = [mail("From: Ann", ""), mail(f"{padding}\nFrom: Bo", ""), mail(padding, "From: Cy")]
+    threads, _ = mend("late", files, 0)
+    assert threads.count(" Bo, ") == threads.count("| From: Cy\n") == len(files)
+    assert len(re.findall(r"^#\d+ ", threads, re.MULTILINE)) == 2 * len(files)
+
+
 def false_envelopes():
     """This takes a second or two, and minutes if each "From " costs a look at all that follows."""
     words = mail("From: Ann", "xFrom " * 170_000)
     headers = mail("From: Bo\n" + "X:From a Mon Mar  1 10:00:00 2004\n" * 50_000 + "Subject: Hi", "")
-    threads, _ = mend("false", {"words": [words], "headers": [headers]}, 0, timeout=60)
-    assert len(re.findall(r"^#\d+ ", threads, re.MULTILINE)) == 2
+    log = mail("From: Cy", "From a Mon Mar  1 10:00:00 2004\n" * 30_000)
+    threads, _ = mend("false", {"words": [words], "headers": [headers], "log": [log]}, 0, timeout=60)
+    assert len(re.findall(r"^#\d+ ", threads, re.MULTILINE)) == 3
 
 
 def slow_messages():
@@ -132,6 +144,7 @@ def repeated_syntax():
 long_archive()
 extremes()
 joined_files()
+late_headers()
 false_envelopes()
 repeated_syntax()
 slow_messages()
