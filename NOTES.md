@@ -1,9 +1,7 @@
 # Notes
 
 ## Open questions
-- **Should an envelope that was pasted into a post start a message?** Here it does, so what the poster
-  wrote below it is shown under the pasted sender, or under none. Asking for a blank line above and
-  headers below would stop some of these, and hide real messages in damaged files.
+None.
 
 ## Rules that must always hold
 1. Every message shows up exactly once, or is listed in the report, as skipped with a reason or as a
@@ -23,6 +21,10 @@
 - In an mbox, a line that begins with "From " starts a message if it has just a sender and an
   envelope's date. So does one that doesn't end in a colon, if the headers below it include From,
   Message-ID, Received or Return-Path. ">From " at the start of a line is shown as "From ".
+- An envelope with a message above it in its file also needs a line that begins with From:, Date:,
+  Subject:, Message-ID:, Received: or Return-Path:, in any case, before the next blank line or
+  envelope. Otherwise it and what follows are text of the message above, even if that ends in an
+  attachment. Inside a MIME part that a boundary ends, they belong to that part.
 - Lines may end in LF, CR LF or CR. Where files were joined, an envelope starts a message even after
   a byte-order mark, or in the middle of a line if it has a date and those headers. One that's
   indented, quoted with > or put after ": " doesn't.

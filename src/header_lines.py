@@ -9,6 +9,9 @@ ENVELOPE = re.compile(
 )
 HEADER = re.compile(rb"([!-9;-~]+):")
 MAIL_HEADER = re.compile(rb"(from|date|subject|message-id|received|return-path):", re.IGNORECASE)
+# Finds the next mail header, whose name is group 1, or else the blank line that comes before it.
+HEADER_OR_BLANK = re.compile(rb"\n[\r\n]|\r\r[^\r\n]|[\r\n]" + MAIL_HEADER.pattern, re.IGNORECASE)
+FROM_LINE = re.compile(rb"^From .*", re.MULTILINE)
 INDENTS = (b" ", b"\t")
 
 # The headers that are looked for below a broken line. IDs in a part or a forward link nothing.
@@ -27,15 +30,16 @@ def split_headers(lines, sought=SOUGHT_IN_MESSAGE):
     lines = without_relays(lines)
     headers, broken = [], []
     last = broken
-    for line in lines:
+    end = pasted_at(lines)
+    for line in lines[:end]:
         if not line.startswith(INDENTS):  # An indented line goes with the one above it.
             last = headers if HEADER.match(line) else broken
         last.append(line)
 
-    intact = lines.index(broken[0]) if broken else len(lines)
+    intact = lines.index(broken[0]) if broken else end
     late = names(headers) - names(lines[:intact])
     if late & sought or late & names(filter(MAIL_HEADER.match, above_prose(lines))):
-        return Split(headers, broken, [])
+        return Split(headers, broken, lines[end:])
     return Split(lines[:intact], [], lines[intact:])
 
 
@@ -53,7 +57,29 @@ def without_relays(lines):
     """Drops the envelopes that have headers below them. Those at the very top needn't have a date."""
     end = min(last_match(HEADER, above_prose(lines)), last_match(MAIL_HEADER, lines))
     above = itertools.dropwhile(lambda line: line.startswith(b"From "), lines[:end])
-    return [line for line in above if not ENVELOPE.fullmatch(line.rstrip())] + lines[end:]
+    return [line for line in above if not is_envelope(line)] + lines[end:]
+
+
+def pasted_at(lines):
+    """Returns the index of the first envelope with no mail header below it, which is always text."""
+    below = range(last_match(MAIL_HEADER, lines), len(lines))
+    return next((at for at in below if is_envelope(lines[at])), len(lines))
+
+
+def find_pasted(text, start):
+    """Returns the offset in a text of the next such envelope, or None."""
+    while line := FROM_LINE.search(text, start):
+        start = line.end()
+        if is_envelope(line[0]):
+            below = HEADER_OR_BLANK.search(text, start)
+            if not below or not below[1]:
+                return line.start()
+            start = below.end()
+    return None
+
+
+def is_envelope(line):
+    return ENVELOPE.fullmatch(line.rstrip())
 
 
 def last_match(pattern, lines):

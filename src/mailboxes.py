@@ -7,7 +7,7 @@ import mailbox
 import os
 import re
 
-from header_lines import ENVELOPE, HEADER, INDENTS, MAIL_HEADER, split_headers
+from header_lines import ENVELOPE, HEADER, HEADER_OR_BLANK, INDENTS, MAIL_HEADER, split_headers
 from mail_dates import unix_seconds
 from mime_parts import TooComplex, parse, parse_headers
 from mime_text import body, decode_words, header
@@ -89,7 +89,7 @@ def read_file(path, caps):
         elif text or not spans or preamble_end > PEEK_BYTES:
             yield 0, skipped(SkipReason.not_mail)
 
-        for position, (start, stop) in enumerate(spans, 1):
+        for position, (start, stop) in enumerate(without_pasted(file, spans), 1):
             yield position, read_message(file, start, stop, caps, is_mbox=True)
 
 
@@ -107,6 +107,27 @@ def mbox_spans(path, file, size):
         if starts_message(head) if ends_line(before) else has_headers_below(head):
             starts.append(cut)
     return list(itertools.pairwise([*starts, size]))
+
+
+def without_pasted(file, spans):
+    """Joins each span that has no mail header to the one above it, as its envelope was just pasted."""
+    joined = spans[:1]
+    for start, stop in spans[1:]:
+        if has_mail_header_line(file, start, stop):
+            joined.append((start, stop))
+        else:
+            joined[-1] = (joined[-1][0], stop)
+    return joined
+
+
+def has_mail_header_line(file, start, stop):
+    """Looks as far as the first blank line, whatever the other lines are."""
+    for offset in range(start, stop, PEEK_BYTES):
+        file.seek(offset)
+        chunk = file.read(min(PEEK_BYTES + len(b"return-path:"), stop - offset))
+        if found := HEADER_OR_BLANK.search(chunk):
+            return bool(found[1])
+    return False
 
 
 def mailbox_cuts(path, file, size):

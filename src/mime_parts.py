@@ -1,4 +1,5 @@
 """Parses a stored message into its headers and MIME parts."""
+import email.errors
 import email.feedparser
 import email.message
 import itertools
@@ -31,6 +32,24 @@ class Part(email.message.Message):
             raise TooComplex(f"its {header} header is too long")
         return super().get_param(param, failobj, header, unquote)
 
+    def is_closed(self):
+        """Whether a boundary marks where its last part ends."""
+        is_cut = any(isinstance(each, email.errors.CloseBoundaryNotFoundDefect) for each in self.defects)
+        return self.get_content_maintype() == "multipart" and not is_cut
+
+    def stored_end(self):
+        """Returns what's below its parts, or all of its body if it has none, without decoding it."""
+        return as_stored((self.epilogue or "") if self.is_multipart() else self._payload)
+
+    def cut_end(self, at):
+        """Removes and returns what's from this offset on in `stored_end`."""
+        end = as_parsed(self.stored_end())
+        if self.is_multipart():
+            self.epilogue = end[:at]
+        else:
+            self._payload = end[:at]
+        return end[at:]
+
 
 class Parser(email.feedparser.FeedParser):
     """The email module stops reading headers at most broken lines, and silently drops the rest.
@@ -52,8 +71,8 @@ class Parser(email.feedparser.FeedParser):
 
     def sort_out(self, lines):
         """Returns the headers among these lines, and puts the others where they'll be shown."""
-        stored = [line.encode("ascii", "surrogateescape") for line in lines]
-        split = split_headers(stored, SOUGHT_IN_PART if self._cur.depth else SOUGHT_IN_MESSAGE)
+        sought = SOUGHT_IN_PART if self._cur.depth else SOUGHT_IN_MESSAGE
+        split = split_headers([as_stored(line) for line in lines], sought)
         self._cur.broken_lines = as_parsed(b"".join(split.broken))
         if split.text:
             for line in reversed([*split.text, b"\n"]):
@@ -67,6 +86,10 @@ def would_drop_any(lines):
 
 def as_parsed(data):
     return data.decode("ascii", "surrogateescape")
+
+
+def as_stored(parsed):
+    return parsed.encode("ascii", "surrogateescape")
 
 
 def parse_headers(stored):

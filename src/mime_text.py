@@ -8,6 +8,7 @@ import itertools
 import re
 
 from charsets import to_text
+from header_lines import find_pasted
 from html_text import html_to_text
 
 ENCODED_WORD = r"=\?[!->@-~]+\?[bBqQ]\?[ ->@-~]*\?="
@@ -65,9 +66,29 @@ def decode_words(value):
 
 def body(message):
     """Returns a message's text, and a name, a size and a digest for each of its other parts."""
-    texts, attachments = [], []
+    texts, attachments, trailing = [], [], cut_trailing_text(message)
     add_part(message, texts, attachments)
+    add_stray_text(trailing, texts)
     return "\n".join(texts).replace("\r\n", "\n"), attachments
+
+
+def cut_trailing_text(message):
+    """A message that has lost its headers runs into the last part of the one above, if no boundary
+    ends that. Cuts it off and returns it, unless that part would show its lines anyway."""
+    part, is_version = message, False
+    while part.is_multipart() and not part.is_closed():
+        is_version = is_version or part.get_content_type() == "multipart/alternative"
+        part = part.get_payload()[-1]
+
+    kind, end = part.get_content_type(), part.stored_end()
+    cut = find_pasted(end, end.rfind(b"</") + 1 if kind == "text/html" else 0)
+    if cut is None:
+        return None
+
+    is_chosen = not is_version or (kind == "text/plain" and end[:cut].strip())
+    if is_chosen and kind != "text/html" and (part.is_multipart() or is_text(part)):
+        return None
+    return part.cut_end(cut)
 
 
 def add_part(part, texts, attachments):
@@ -96,9 +117,7 @@ def add_content(part, texts, attachments):
         add_stray_text(part.epilogue, texts)
         return
 
-    is_attached = part.get_content_disposition() == "attachment"
-    # A multipart only gets here if its boundary is broken, and then it's best shown as it is.
-    if not is_attached and kind.startswith(("text/", "multipart/")):
+    if is_text(part):
         data, unencoded = decode_text(part)
         text = to_text(data, part.get_content_charset())
         texts.append(html_to_text(text) if kind == "text/html" else text)
@@ -107,6 +126,12 @@ def add_content(part, texts, attachments):
     else:
         data = part.get_payload(decode=True) or b""
         attachments.append((attachment_name(part), len(data), hashlib.sha256(data).hexdigest()))
+
+
+def is_text(part):
+    """A multipart only gets here if its boundary is broken, and then it's best shown as it is."""
+    is_attached = part.get_content_disposition() == "attachment"
+    return not is_attached and part.get_content_type().startswith(("text/", "multipart/"))
 
 
 def attachment_name(part):

@@ -61,10 +61,10 @@ class Part:
         return f"{self.headers}{self.blank_line}".encode() + self.body
 
 
-def draw_text(rng):
+def draw_text(rng, may_have_log=True):
     """Returns some lines, and the text that they make with blank lines among them."""
     paragraphs = [rng.choice(LINES).format(next(NUMBERS)) for _ in range(rng.randint(1, 5))]
-    if rng.random() < 0.1:
+    if may_have_log and rng.random() < 0.1:
         paragraphs.insert(rng.randint(1, len(paragraphs)), rng.choice(PASTED_LOGS).format(next(NUMBERS)))
     if rng.random() < 0.1:
         paragraphs.append(f"{PASTED_ENVELOPE}\nFrom: Pasted {next(NUMBERS)}")
@@ -178,7 +178,8 @@ def multipart(rng, kind, parts, lines):
         above, text = rng.choice([draw_text(rng), ([], "This is a multi-part message in MIME format.\n")])
         body, lines = text.encode() + body, above + lines
     if rng.random() < 0.8:  # Otherwise the message was cut short.
-        below, footer = rng.choice([draw_text(rng), ([], "")])
+        # Below a version that isn't shown, a log can't be told from a message that lost its headers.
+        below, footer = rng.choice([draw_text(rng, may_have_log=kind != "related"), ([], "")])
         body, lines = body + f"--{boundary}--\n{footer}".encode(), lines + below
     headers = f'Content-Type: multipart/{kind};\n boundary="{boundary}"\n'
     return Part(headers, body, lines, [name for part in parts for name in part.attachments])

@@ -135,8 +135,8 @@ def repeated_syntax():
     kinds += [f"Content-Type: text/plain; charset={name}" for name in ("utf-7", "idna", "punycode")]
     in_text = ["9", "=", "<a ", "</", "<!--", "<style>", '<a b="', "&#", "--b ", "xn--9"]
 
-    mails = [mail(f'{name}: a;"{scrap * (60_000 // len(scrap))}', "") for name in names for scrap in in_headers]
-    mails += [mail(kind, scrap * (1_000_000 // len(scrap))) for kind in kinds for scrap in in_text]
+    mails = [mail(f'Received: by x\n{name}: a;"{scrap * (60_000 // len(scrap))}', "") for name in names for scrap in in_headers]
+    mails += [mail(f"Received: by x\n{kind}", scrap * (1_000_000 // len(scrap))) for kind in kinds for scrap in in_text]
     _, report = mend("syntax", {"list": mails}, 1, timeout=60)
     assert report.count("list, message ") == len(mails)
 
