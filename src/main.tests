@@ -81,3 +81,9 @@ test "a pasted log stays whole, in the post that it was pasted into" with scenar
     | Why was it dropped?
     """)
 }
+
+test "a sender's address in brackets joins no strangers" with scenarios {
+  results = results_of("address")
+  expect results.summary == "5 messages in 3 threads, 0 duplicates merged, 0 skipped.\n"
+  expect not results.threads.contains("MISSING") and results.report.contains("Gaps (0)")
+}

@@ -267,6 +267,34 @@ test "an address is still no parent once a later mailer has copied it into Refer
   expect links_of(threaded([mail("s", 2, "no.id r")])) == "s>r?"
 }
 
+test "a reply to a sender's address may still be guessed, however the sender is spelled" {
+  (sender, in_reply_to) = each(
+    ("Ann <ANN@x>", "<Ann@X>"),
+    ("ann at x (Ann)", "<ann@x>"),
+    ("ann at x (Ann)", "<ann at x>"),
+    ("(Ann) ann@x", "<ann@x>"),
+    ("Émile@x", "<émile@x>"),
+  )
+  asked = mail("a", 1, text: Body.swarm.text, sender: sender)
+  reply = mail("r", 2, "", "Re: Help with bees", Body.quoting_swarm.text)
+  expect links_of(threaded([asked, Mail { ..reply, in_reply_to }])) == "r>a"
+}
+
+test "an address is an ID if a shown message has that ID, or none has that sender" {
+  (others, links) = each(
+    ([mail("a", 1, sender: "ann@x"), mail("ann@x", 1)], "r>ann@x"),
+    ([mail("a", 1, sender: "ann@x"), mail("ann@x", 1, text: Body.too_long.text)], ""),
+    ([mail("a", 1), mail("b", 1, text: Body.too_long.text, sender: "ann@x")], "r>ann@x?"),
+  )
+  expect links_of(threaded(others + [mail("r", 2, "ann@x")])) == links
+}
+
+test "an address doesn't decide which copy is shown, or make two posts one" {
+  people = [mail("a", 1, sender: "ann@x"), mail("b", 1, sender: "bo@x")]
+  expect links_of(threaded(people + [mail("r", 2, "ann@x bo@x"), mail("r", 2, "a")])) == "r>a"
+  expect threaded(people + [mail("", 2, "ann@x"), mail("", 2, "bo@x")]).messages.size == 4
+}
+
 test "no version of a post starts a thread if another names a parent" (drafts: List<Draft>) {
   stripped = drafts.map(draft => Draft { ..draft, references: [:absent; 3], body: :honey })
   threads = mend(entries_of(mails_of(drafts + stripped)), caps).threads
