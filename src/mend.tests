@@ -267,6 +267,31 @@ test "an address is still no parent once a later mailer has copied it into Refer
   expect links_of(threaded([mail("s", 2, "no.id r")])) == "s>r?"
 }
 
+// Puts the sender's address wherever the IDs have a hole.
+fn with_addresses(ids: [Id]) -> Text {
+  ids.map(id => if id is :absent { "<Ann@Example.org>" } else { "<{id.word}>" }).join(" ")
+}
+
+test "senders' addresses among the IDs change nothing in the threads" (
+  drawn: List<(Draft, [Id; 2])>,
+) {
+  // Copies with no ID have to have the same headers to be merged, so these all have one.
+  posts = drawn.filter(((draft, _)) => draft.id != :absent)
+  plain = posts.map(((draft, answered)) => Mail {
+    ..draft.titled("Help with bees"),
+    references: bracketed(draft.references),
+    in_reply_to: bracketed(answered),
+  })
+
+  addressed = List.filled_by(posts.size, at => Mail {
+    ..plain[at],
+    references: with_addresses(posts[at].0.references),
+    in_reply_to: with_addresses(posts[at].1),
+  })
+
+  expect threads_text(addressed) == threads_text(plain)
+}
+
 test "a reply to a sender's address may still be guessed, however the sender is spelled" {
   (sender, in_reply_to) = each(
     ("Ann <ANN@x>", "<Ann@X>"),
