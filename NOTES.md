@@ -44,6 +44,9 @@ None.
 - In a sentence in In-Reply-To, brackets after a name or before "'s" may hold an address. They only
   count if just one message has that ID and the headers name nothing else, and never make a gap. The
   same goes for an ID with no brackets, and for <no.id>.
+- Brackets in In-Reply-To or References that hold the address of a shown message's sender, in any
+  case, are ignored unless a shown message has exactly that ID. They make no gap and no link, and
+  don't count when a copy is chosen. They still keep two posts with no ID from being merged.
 - Where References stop short of the parent, the parent is guessed to follow the last of them, if
   it's missing or its subject has "Re:". Where they're cut off and nothing names the parent, the
   message itself is.

@@ -1,7 +1,9 @@
 // Sorts what was read into messages to show, true duplicates and skips.
+import ./headers
 import ./mailboxes { Caps, Entry, Place, Skip }
-import ./message { Message, is_within }
+import ./message { Message, broken_cap, is_within }
 import ./order_lemmas { one_sorted_order, permutation_filter_map }
+import ./senders { Origin, Senders }
 
 // A message and where it was found.
 pub data Found { message: Message, place: Place }
@@ -19,6 +21,7 @@ pub fn Archive.gather(take entries: List<Entry>, caps: Caps) -> Archive {
   claim accounts_for(old entries, result.messages, result.duplicates, result.skipped)
   claim obeys_caps(old entries, caps, result.messages, result.skipped)
   claim are_copies(result.duplicates, old entries, caps, result.messages)
+  claim senders_of(old entries, caps) returns _
   claim result.messages == merge(admitted(old entries, caps).sorted()).0
 
   var (found, skipped) = screen(entries, caps)
@@ -65,18 +68,20 @@ fn screen(take entries: List<Entry>, caps: Caps) -> (List<Found>, List<Skipped>)
       == result.0.count(each => each.place == place) + result.1.count(each => each.place == place)
   }
 
+  claim senders_of(old entries, caps) returns _
   claim result.0 == admitted(old entries, caps)
   claim obeys_caps(old entries, caps, result.0, result.1)
 
+  senders = senders_of(entries, caps)
   var found = List<Found>(), skipped = List<Skipped>()
   for at, entry in take entries {
-    invariant found == admitted((old entries)[..at], caps)
+    invariant found == (old entries)[..at].filter_map(each => as_found(each, caps, senders))
     invariant every place: Place {
       (old entries)[..at].count(each => each.place == place)
         == found.count(each => each.place == place) + skipped.count(each => each.place == place)
     }
 
-    match admit(entry, caps) {
+    match admit(entry, caps, senders) {
       :admitted(message) => found.push(Found { message, place: entry.place })
       :refused(skip) => skipped.push(Skipped { place: entry.place, skip })
     }
@@ -85,14 +90,26 @@ fn screen(take entries: List<Entry>, caps: Caps) -> (List<Found>, List<Skipped>)
   (found, skipped)
 }
 
+// The senders of the messages that will be shown. They're sorted, so that the order of reading
+// can't matter.
+fn senders_of(entries: [Entry], caps: Caps) -> Senders {
+  Senders(entries.filter_map(entry => origin(entry, caps)).sorted())
+}
+
+fn origin(entry: Entry, caps: Caps) -> Origin? {
+  :mail(mail) = entry.finding else return none
+  if broken_cap(mail, caps) is not none { return none }
+  Origin { id: headers.own_id(mail.message_id), address: headers.address(mail.sender) }
+}
+
 type Admission = admitted(Message) | refused(Skip)
 
-fn admit(entry: Entry, caps: Caps) -> Admission {
+fn admit(entry: Entry, caps: Caps, senders: Senders) -> Admission {
   claim (result is :admitted(_)) == fits(entry, caps)
 
   match entry.finding {
     :skipped(skip) => refuse(skip, caps)
-    :mail(mail) => :admitted(Message.admit(mail, caps) catch reason {
+    :mail(mail) => :admitted(Message.admit(mail, caps, senders) catch reason {
       return refuse(Skip { reason, message_id: mail.message_id }, caps)
     })
   }
@@ -107,7 +124,10 @@ fn refuse(skip: Skip, caps: Caps) -> Admission {
 fn is_duplicate(a: Message, b: Message) -> Bool {
   if a.post != b.post { return false }
   if not a.post.id.is_empty() { return true }
-  not a.post.sent.is_unknown and a.ancestry == b.ancestry and a.tags == b.tags
+  not a.post.sent.is_unknown
+    and a.as_written == b.as_written
+    and a.ancestry == b.ancestry
+    and a.tags == b.tags
 }
 
 fn is_fuller(a: Message, b: Message) -> Bool {
@@ -170,16 +190,19 @@ spec fn is_copy(duplicate: Duplicate, all: [Found], kept: [Found]) -> Bool {
 spec fn says_same(merged: Message, kept: Message) -> Bool {
   merged.post == kept.post
     and if kept.post.id.size == 0 {
-      merged.tags == kept.tags and merged.ancestry == kept.ancestry
+      merged.tags == kept.tags
+        and merged.as_written == kept.as_written
+        and merged.ancestry == kept.ancestry
     }
 }
 
 spec fn admitted(entries: [Entry], caps: Caps) -> [Found] {
-  entries.filter_map(entry => as_found(entry, caps))
+  senders = senders_of(entries, caps)
+  entries.filter_map(entry => as_found(entry, caps, senders))
 }
 
-fn as_found(entry: Entry, caps: Caps) -> Found? {
-  if admit(entry, caps) is :admitted(message) {
+fn as_found(entry: Entry, caps: Caps, senders: Senders) -> Found? {
+  if admit(entry, caps, senders) is :admitted(message) {
     Found { message, place: entry.place }
   } else {
     none
@@ -190,6 +213,20 @@ pub proof fn order_is_ignored(a: List<Entry>, b: List<Entry>, caps: Caps) {
   require is_permutation(a, b)
   claim Archive.gather(a, caps).messages == Archive.gather(b, caps).messages
 
-  permutation_filter_map(a, b, entry => as_found(entry, caps))
-  one_sorted_order(admitted(a, caps), admitted(b, caps))
+  if senders_of(a, caps) returns senders and senders_of(b, caps) returns _ {
+    same_senders(a, b, caps)
+    permutation_filter_map(a, b, entry => as_found(entry, caps, senders))
+    one_sorted_order(admitted(a, caps), admitted(b, caps))
+  }
+}
+
+proof fn same_senders(a: List<Entry>, b: List<Entry>, caps: Caps) {
+  require is_permutation(a, b)
+  claim identical(senders_of(a, caps), senders_of(b, caps))
+
+  permutation_filter_map(a, b, entry => origin(entry, caps))
+  one_sorted_order(
+    a.filter_map(entry => origin(entry, caps)),
+    b.filter_map(entry => origin(entry, caps)),
+  )
 }

@@ -1,5 +1,6 @@
 // Reads IDs, addresses and topics out of headers, as twenty years of mailers wrote them.
 import unicode
+import ./senders { Senders }
 
 // Something in <brackets>, with the text on each side of it as far as the next brackets. `inside`
 // has none of the spaces that folding put there.
@@ -54,7 +55,7 @@ fn possible_ids(header: Str) -> List<Text> {
   ids.filter(id => not id.is_empty())
 }
 
-// What a message's reply headers say, leaving out its own ID.
+// What a message's reply headers say, leaving out its own ID and senders' addresses.
 pub data Ancestry {
   parent: Text = "",            // empty if they name none
   references: List<Text> = [],  // oldest first, and they may stop short of the parent
@@ -65,17 +66,18 @@ pub data Ancestry {
 Ancestry is Ordered
 
 // Where the headers disagree about the parent, In-Reply-To wins.
-pub fn ancestry(id: Str, references: Str, in_reply_to: Str) -> Ancestry {
+pub fn ancestry(id: Str, references: Str, in_reply_to: Str, senders: Senders) -> Ancestry {
   var listed = bracketed_ids(references)
   var answered = brackets(in_reply_to).filter(each => each.is_surely_id()).map(each => each.inside)
   names_itself = listed.has(id) or answered.has(id)
-  listed.retain(each => each != id and each != no_id)
+  listed.retain(each => each != id and each != no_id and not senders.is_address(each))
   listed.dedup()
-  answered.retain(each => each != id)
+  answered.retain(each => each != id and not senders.is_address(each))
 
   if listed.is_empty() and answered.is_empty() {
     return Ancestry {
-      mentioned: possible_ids(in_reply_to).filter(each => each != id),
+      mentioned: possible_ids(in_reply_to)
+        .filter(each => each != id and not senders.is_address(each)),
       names_itself,
     }
   }

@@ -8,7 +8,7 @@ test own_id {
 }
 
 fn named(references: Str, in_reply_to: Str) -> (Text, List<Text>) {
-  found = ancestry("own", references, in_reply_to)
+  found = ancestry("own", references, in_reply_to, Senders([]))
   (found.parent, found.references)
 }
 

@@ -2,6 +2,7 @@
 import time
 import ./headers { Ancestry }
 import ./mailboxes { Attachment, Caps, Mail, SkipReason }
+import ./senders { Senders }
 
 // When a message was sent. It isn't an optional, since messages sort by it, with the undated last.
 pub data Sent { is_unknown: Bool = false, unix_seconds: UnixSeconds = 0 }
@@ -20,6 +21,7 @@ pub data Post {
 // Messages sort by these fields in turn, so those that tell copies apart come first.
 pub data Message {
   post: Post,
+  as_written: Ancestry,  // if it has no ID, its ancestry with any addresses left in
   ancestry: Ancestry,
   tags: List<Text>,  // its subject's [tags], which may be the list's or the sender's
   has_reply_subject: Bool,
@@ -36,14 +38,18 @@ pub fn Sent.moment(self) -> Moment? {
 }
 
 // Python applies the same caps, but nothing that it hands over is taken on trust.
-pub fn Message.admit(mail: Mail, caps: Caps) -> Message {
+pub fn Message.admit(mail: Mail, caps: Caps, senders: Senders) -> Message {
   claim succeeds == is_within(mail, caps)
 
-  if mail.stored_size > caps.message { fail SkipReason.message_too_large }
-  if longest_header(mail) > caps.header { fail SkipReason.header_too_large }
-  if mail.text.size > caps.text { fail SkipReason.text_too_large }
+  if broken_cap(mail, caps) is some(reason) { fail reason }
+  understand(mail, senders)
+}
 
-  understand(mail)
+pub fn broken_cap(mail: Mail, caps: Caps) -> SkipReason? {
+  if mail.stored_size > caps.message { return :message_too_large }
+  if longest_header(mail) > caps.header { return :header_too_large }
+  if mail.text.size > caps.text { return :text_too_large }
+  none
 }
 
 pub spec fn is_within(mail: Mail, caps: Caps) -> Bool {
@@ -63,7 +69,7 @@ fn longest_header(mail: Mail) -> Int {
   max(max(ids, attachments), max(mail.sender.size, mail.subject.size))
 }
 
-fn understand(mail: Mail) -> Message {
+fn understand(mail: Mail, senders: Senders) -> Message {
   id = headers.own_id(mail.message_id)
   topic = headers.topic(mail.subject)
   Message {
@@ -75,7 +81,12 @@ fn understand(mail: Mail) -> Message {
       text: tidied(mail.text),
       attachments: mail.attachments,
     },
-    ancestry: headers.ancestry(id, mail.references, mail.in_reply_to),
+    as_written: if id.is_empty() {
+      headers.ancestry(id, mail.references, mail.in_reply_to, Senders([]))
+    } else {
+      Ancestry {}
+    },
+    ancestry: headers.ancestry(id, mail.references, mail.in_reply_to, senders),
     tags: topic.tags,
     has_reply_subject: topic.is_reply,
     sender: mail.sender,

@@ -1,15 +1,17 @@
 const caps = Caps { message: 100, header: 8, text: 10 }
 
+fn admitted(mail: Mail) -> Message { Message.admit(mail, caps, Senders([])) }
+
 test "each size is checked again, in bytes" {
   at_caps = Mail { stored_size: 100, subject: "éééé", text: "0123456789" }
-  expect Message.admit(at_caps, caps).subject == "éééé"
-  expect Message.admit(Mail { ..at_caps, stored_size: 101 }, caps) fails :message_too_large
-  expect Message.admit(Mail { ..at_caps, subject: "éééé!" }, caps) fails :header_too_large
-  expect Message.admit(Mail { ..at_caps, text: "0123456789!" }, caps) fails :text_too_large
+  expect admitted(at_caps).subject == "éééé"
+  expect admitted(Mail { ..at_caps, stored_size: 101 }) fails :message_too_large
+  expect admitted(Mail { ..at_caps, subject: "éééé!" }) fails :header_too_large
+  expect admitted(Mail { ..at_caps, text: "0123456789!" }) fails :text_too_large
 }
 
 test "a message isn't its own ancestor" {
-  message = Message.admit(Mail { message_id: "<b>", references: "<a> <b>" }, caps)
+  message = admitted(Mail { message_id: "<b>", references: "<a> <b>" })
   expect message.ancestry == Ancestry { parent: "a", references: ["a"], names_itself: true }
 }
 

@@ -1,5 +1,4 @@
 // The steps of the proof that the order of reading doesn't matter.
-import ./archive { Found }
 
 proof fn count_in_filter_map<T: Exact, U: Exact>(items: [T], f: fn(T) -> U?, wanted: U) {
   claim items.filter_map(f).count_of(wanted)
@@ -25,7 +24,7 @@ pub proof fn permutation_filter_map<T: Exact, U: Exact>(a: [T], b: [T], f: fn(T)
 }
 
 // Sorting compares every field, so different items never tie.
-pub proof fn one_sorted_order(a: List<Found>, b: List<Found>) {
+pub proof fn one_sorted_order<T: Ordered + Copy>(a: List<T>, b: List<T>) {
   require is_permutation(a, b)
   claim a.sorted() == b.sorted()
 
@@ -34,9 +33,11 @@ pub proof fn one_sorted_order(a: List<Found>, b: List<Found>) {
   in_order_once(a.sorted(), b.sorted())
 }
 
-proof fn is_in_order(items: List<Found>) { claim items.sorted().sorted((x, y) => x < y) }
+proof fn is_in_order<T: Ordered + Copy>(items: List<T>) {
+  claim items.sorted().sorted((x, y) => x < y)
+}
 
-proof fn in_order_once(a: [Found], b: [Found]) {
+proof fn in_order_once<T: Ordered>(a: [T], b: [T]) {
   require is_permutation(a, b), a.sorted((x, y) => x < y), b.sorted((x, y) => x < y)
   claim identical(a, b)
 
@@ -48,4 +49,4 @@ proof fn in_order_once(a: [Found], b: [Found]) {
   permutation_sorted(a, b, (x, y) => x < y)
 }
 
-proof fn never_tie(x: Found, y: Found) { claim x < y or y < x or identical(x, y) }
+proof fn never_tie<T: Ordered>(x: T, y: T) { claim x < y or y < x or identical(x, y) }
