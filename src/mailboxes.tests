@@ -228,6 +228,12 @@ test "a plain footer below encoded text is kept, and sloppy base64 is still read
   expect encoded("sloppy.eml").text == "The bees have all gone to the heather for August."
 }
 
+test "an encoded forward is decoded, and what doesn't decode is shown as it is" {
+  shown = "----- Forwarded message -----\nFrom: Bo\nSubject: Swarm\n\nIn the churchyard.\n"
+  expect encoded("forward.eml").text == "{shown}\n-- \nBees list\n"
+  expect encoded("undecoded.eml").text == shown
+}
+
 test "a bounce's status lines are its text" {
   expect encoded("bounce.eml").text == "Reporting-MTA: dns; x\n\nAction: failed\n"
 }

@@ -87,3 +87,9 @@ test "a sender's address in brackets joins no strangers" with scenarios {
   expect results.summary == "5 messages in 3 threads, 0 duplicates merged, 0 skipped.\n"
   expect not results.threads.contains("MISSING") and results.report.contains("Gaps (0)")
 }
+
+test "an encoded forward reads the same as a plain one" with scenarios {
+  results = results_of("encoded-forward")
+  expect results.summary == "1 message in 1 thread, 2 duplicates merged, 0 skipped.\n"
+  expect results.threads.contains("| A swarm is in the churchyard, and 1=1.\n")
+}
