@@ -207,6 +207,19 @@ def unopened(rng):
     return Part(headers, f"{first}--{boundary}--\n{second}".encode(), [*above, f"--{boundary}--", *below])
 
 
+def base64_with_crlf(data):
+    return base64.encodebytes(data.replace(b"\n", b"\r\n"))
+
+
+def maybe_encoded(rng, part):
+    """Encoding a whole message changes nothing in what should be shown."""
+    if rng.random() < 0.5:
+        name, encode = rng.choice([*ENCODINGS, ("base64", base64_with_crlf)])
+        part.headers += f"Content-Transfer-Encoding: {name}\n"
+        part.body = encode(part.body)
+    return part
+
+
 def forwarded(rng):
     inner = draw_part(rng)
     heading = [f"From: Bo {next(NUMBERS)}", "Subject: Passed on"]
@@ -214,14 +227,15 @@ def forwarded(rng):
     shown, broken = draw_broken(rng, *inner.language) if is_broken else ([], b"")
     body = "".join(f"{line}\n" for line in heading).encode() + broken + inner.stored()
     lines = ["----- Forwarded message -----", *heading, *shown, *inner.lines]
-    return Part("Content-Type: message/rfc822\n", body, lines, inner.attachments)
+    return maybe_encoded(rng, Part("Content-Type: message/rfc822\n", body, lines, inner.attachments))
 
 
 def notice(rng):
     """A bounce or a receipt, whose text looks like headers."""
     kind = rng.choice(["delivery-status", "disposition-notification", "partial"])
     lines = [f"Status: {next(NUMBERS)}", f"Action: failed {next(NUMBERS)}", f"Sorry {next(NUMBERS)}"]
-    return Part(f"Content-Type: message/{kind}\n", "{}\n\n{}\n{}\n".format(*lines).encode(), lines)
+    body = "{}\n\n{}\n{}\n".format(*lines).encode()
+    return maybe_encoded(rng, Part(f"Content-Type: message/{kind}\n", body, lines))
 
 
 SHAPES = [plain, plain, unspaced, foreign, encoded, page, picture, blank]

@@ -3,6 +3,7 @@
 
 An argument sets the number of messages in the long archive.
 """
+import base64
 import os
 import pathlib
 import random
@@ -84,6 +85,27 @@ def extremes():
     assert threads.count("[MISSING") == 8192 and "Loops broken (1)" in report
 
 
+def encoded_forwards():
+    """The caps are the same inside an encoded forward, and its depth counts from the top."""
+    plain = "Content-Type: message/rfc822\n\n"
+    quoted = "Content-Type: message/rfc822\nContent-Transfer-Encoding: quoted-printable\n\n"
+    heading = "----- Forwarded message -----\nFrom: \nSubject: \n\n"
+    room = (1 << 20) - len(heading)
+    inside = {
+        "nested-at-cap": (plain + quoted) * 49 + plain + "\nDeep.",
+        "nested-over-cap": (plain + quoted) * 50 + "\nDeep.",
+        "parameters-over-cap": "Content-Type: text/plain" + "; a=b" * 201 + "\n\n",
+        "text-at-cap": "\n" + "x" * room,
+        "text-over-cap": "\n" + "x" * (room + 1),
+    }
+    headers = "Content-Type: message/rfc822\nContent-Transfer-Encoding: base64"
+    files = {name: [mail(headers, base64.encodebytes(each.encode()).decode())] for name, each in inside.items()}
+    threads, report = mend("forwards", files, 1)
+    skipped = re.findall(r"^  ([a-z-]+), message 1: ", report, re.MULTILINE)
+    assert skipped == ["nested-over-cap", "parameters-over-cap", "text-over-cap"], skipped
+    assert "| Deep.\n" in threads and f"| {'x' * room}\n" in threads
+
+
 def joined_files():
     """An mbox is searched a MiB at a time, so this puts a hidden envelope at each offset near one."""
     first, second = mail("From: Ann\nContent-Type: image/png", ""), mail("From: Bo", "Text.")
@@ -143,6 +165,7 @@ def repeated_syntax():
 
 long_archive()
 extremes()
+encoded_forwards()
 joined_files()
 late_headers()
 false_envelopes()
