@@ -76,6 +76,8 @@ None.
   "This is a multi-part message in MIME format."
 - Where text claims to be base64 or uuencoded, lines that aren't are shown as they are, below it.
   So is a lone word that doesn't decode to text.
+- A forward or a bounce that's itself encoded is shown as it would be unencoded, under the same caps.
+  Its depth counts from the top of the message, and what doesn't decode is shown as it is.
 - Of a message's alternative versions, each different plain text is shown, or if there's none, the
   last other version that has any text. HTML loses its links' addresses.
 - Attachments are named and not copied, whichever version has them.

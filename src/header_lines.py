@@ -7,6 +7,7 @@ ENVELOPE = re.compile(
     rb"From +(\S+( at \S+)? +)?(Mon|Tue|Wed|Thu|Fri|Sat|Sun) [A-Z][a-z]{2} +\d+ +\d+:\d\d(:\d\d)?"
     rb"( +[-+A-Z\d]+)+( remote from \S+)?"  # the year, and any time zone
 )
+LINE = re.compile(rb"([^\r\n]*)(\r*\n|\r|\Z)")
 HEADER = re.compile(rb"([!-9;-~]+):")
 MAIL_HEADER = re.compile(rb"(from|date|subject|message-id|received|return-path):", re.IGNORECASE)
 # Finds the next mail header, whose name is group 1, or else the blank line that comes before it.
@@ -17,6 +18,12 @@ INDENTS = (b" ", b"\t")
 # The headers that are looked for below a broken line. IDs in a part or a forward link nothing.
 SOUGHT_IN_PART = {b"content-type"}
 SOUGHT_IN_MESSAGE = {b"content-type", b"message-id", b"in-reply-to", b"references"}
+
+
+def with_lf(stored):
+    """Ends a message's lines with LF. CR alone only ends one if it ends the first."""
+    stored = stored.replace(b"\r\n", b"\n")
+    return stored.replace(b"\r", b"\n") if LINE.match(stored)[2] == b"\r" else stored
 
 
 class Split(NamedTuple):

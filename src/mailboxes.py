@@ -7,7 +7,7 @@ import mailbox
 import os
 import re
 
-from header_lines import ENVELOPE, HEADER, HEADER_OR_BLANK, INDENTS, MAIL_HEADER, split_headers
+from header_lines import ENVELOPE, HEADER, HEADER_OR_BLANK, INDENTS, LINE, MAIL_HEADER, split_headers, with_lf
 from mail_dates import unix_seconds
 from mime_parts import TooComplex, parse, parse_headers
 from mime_text import body, decode_words, header
@@ -16,7 +16,6 @@ from stet import Attachment, Caps, Entry, Finding, Mail, Place, Skip, SkipReason
 PEEK_BYTES = 64 << 10  # how much is read to tell whether something is mail
 SCAN_BYTES = 1 << 20  # how much of an mbox is searched at a time
 COMPRESSED = (b"\x1f\x8b", b"BZh", b"\xfd7zXZ", b"PK\x03\x04", b"\x28\xb5\x2f\xfd")
-LINE = re.compile(rb"([^\r\n]*)(\r*\n|\r|\Z)")
 HIDDEN_FROM = re.compile(rb"From (?<=[^\n]From )(?<![\r\n]>From )")
 ONE_MESSAGE = re.compile(r"(/(cur|new)/[^/]+|(?i:\.eml))$")  # in a Maildir, or saved by itself
 SENT_HEADER = re.compile(rb"(from|message-id|received|return-path):", re.IGNORECASE)
@@ -229,10 +228,7 @@ def has_mail_headers(head, wanted=MAIL_HEADER):
 def read_message(file, start, stop, caps, is_mbox):
     file.seek(start)
     is_too_large = stop - start > caps.message
-    stored = file.read(min(stop - start, PEEK_BYTES) if is_too_large else stop - start)
-    stored = stored.replace(b"\r\n", b"\n")
-    if LINE.match(stored)[2] == b"\r":
-        stored = stored.replace(b"\r", b"\n")
+    stored = with_lf(file.read(min(stop - start, PEEK_BYTES) if is_too_large else stop - start))
     if is_mbox:  # A byte-order mark at the end belongs to the file that was joined on.
         stored = stored.replace(b"\n>From ", b"\nFrom ").removesuffix(codecs.BOM_UTF8)
     if stored.startswith(b"From "):

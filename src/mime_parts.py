@@ -4,8 +4,10 @@ import email.feedparser
 import email.message
 import itertools
 
-from header_lines import SOUGHT_IN_MESSAGE, SOUGHT_IN_PART, split_headers
+from header_lines import SOUGHT_IN_MESSAGE, SOUGHT_IN_PART, split_headers, with_lf
+from mime_text import decode_text, is_encoded
 
+ENCODED_MESSAGE = "application/x-encoded-message"
 MAX_DEPTH = 100  # how deep MIME parts may nest
 MAX_PARAMETERS, MAX_PARAMETER_BYTES = 200, 8 << 10  # in a Content-Type or a Content-Disposition
 
@@ -32,6 +34,12 @@ class Part(email.message.Message):
             raise TooComplex(f"its {header} header is too long")
         return super().get_param(param, failobj, header, unquote)
 
+    def get_content_type(self):
+        """The parser would look for a forward's headers in its encoded lines, so this hides its type
+        until it has been decoded."""
+        kind = super().get_content_type()
+        return ENCODED_MESSAGE if kind.startswith("message/") and is_encoded(self) else kind
+
     def is_closed(self):
         """Whether a boundary marks where its last part ends."""
         is_cut = any(isinstance(each, email.errors.CloseBoundaryNotFoundDefect) for each in self.defects)
@@ -54,6 +62,14 @@ class Part(email.message.Message):
 class Parser(email.feedparser.FeedParser):
     """The email module stops reading headers at most broken lines, and silently drops the rest.
     It has no public way to change that, so this overrides one of its steps."""
+
+    def __init__(self, kind, depth=0):
+        def new_part(policy):
+            part = kind(policy)
+            part.depth = depth  # until it's attached to another
+            return part
+
+        super().__init__(new_part)
 
     def read(self, stored):
         self._input.push(as_parsed(stored))  # With no `feed`, it never has to wait for more.
@@ -99,9 +115,30 @@ def parse_headers(stored):
 
 
 def parse(stored):
+    message = parse_parts(stored, depth=0)
+    for part in message.walk():  # This goes on into each forward that it decodes.
+        if part.get_content_type() == ENCODED_MESSAGE:
+            decode_forward(part)
+    return message
+
+
+def decode_forward(part):
+    """Gives an encoded message/* part the contents that it would have had unencoded."""
+    stored = part.stored_end()
+    data, unencoded = decode_text(part)
+    if not data:  # An archiver may have decoded it, and left the header.
+        data, unencoded = stored, b""
+
+    is_status = part.get_content_type() == "message/delivery-status"  # The rest are parsed alike.
+    heading = b"Content-Type: message/%b\n\n" % (b"delivery-status" if is_status else b"rfc822")
+    part.set_payload(parse_parts(heading + with_lf(data), part.depth).get_payload())
+    part.epilogue = as_parsed(unencoded)
+
+
+def parse_parts(stored, depth):
     """The parser drops all that follows the end of a multipart which never began. So a message
     that has one is read again, as if that part had named no boundary."""
-    message = Parser(Part).read(stored)
+    message = Parser(Part, depth).read(stored)
     multiparts = [part for part in message.walk() if part.get_content_maintype() == "multipart"]
     opened = {part.get_boundary() for part in multiparts if part.is_multipart()}
     unopened = {part.get_boundary() for part in multiparts} - opened - {None}
@@ -113,4 +150,4 @@ def parse(stored):
             boundary = super().get_boundary(failobj)
             return failobj if boundary in unopened else boundary
 
-    return Parser(Unbounded).read(stored)
+    return Parser(Unbounded, depth).read(stored)

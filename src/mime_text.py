@@ -142,6 +142,11 @@ def attachment_name(part):
     return decode_words(name.encode("utf-8", "replace").decode())
 
 
+def is_encoded(part):
+    encoding = header(part, "content-transfer-encoding").lower()
+    return encoding in ("base64", "quoted-printable") or "uue" in encoding
+
+
 def decode_text(part):
     """Returns a text part's decoded bytes, and any lines beside them that were never encoded.
 
