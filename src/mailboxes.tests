@@ -236,6 +236,7 @@ test "an encoded forward is decoded, and what doesn't decode is shown as it is" 
 
 test "a bounce's status lines are its text" {
   expect encoded("bounce.eml").text == "Reporting-MTA: dns; x\n\nAction: failed\n"
+  expect encoded("untidy-bounce.eml").text == "Action: failed\nSorry\n\nStatus: 5\n"
 }
 
 test "a few bytes that don't fit the charset garble nothing else" {

@@ -2,9 +2,8 @@
 import email.errors
 import email.feedparser
 import email.message
-import itertools
 
-from header_lines import SOUGHT_IN_MESSAGE, SOUGHT_IN_PART, split_headers, with_lf
+from header_lines import SOUGHT_IN_MESSAGE, SOUGHT_IN_PART, names, split_headers, with_lf
 from mime_text import decode_text, is_encoded
 
 ENCODED_MESSAGE = "application/x-encoded-message"
@@ -78,21 +77,32 @@ class Parser(email.feedparser.FeedParser):
     def _parse_headers(self, lines):
         """Is given the lines that the module takes for a part's headers. It has either consumed the
         blank line below them, or stopped at a broken one and noted a defect."""
-        if self._cur.defects:
-            rest = itertools.takewhile(lambda line: line[0] not in "\r\n", self._input)
-            lines = self.sort_out([*lines, *rest])
+        if self._cur.defects and not self.has_all_sought(lines):
+            lines = self.sort_out(*self.read_to_blank(lines))
         elif would_drop_any(lines):
-            lines = self.sort_out(lines)
+            lines = self.sort_out(lines, [] if self._cur.defects else ["\n"])
         super()._parse_headers(lines)
 
-    def sort_out(self, lines):
+    def has_all_sought(self, lines):
+        """If a part has its type, what's below isn't read ahead, which each level would do again."""
+        return self._cur.depth and SOUGHT_IN_PART <= names(map(as_stored, lines))
+
+    def read_to_blank(self, lines):
+        """Returns all the lines above the first blank one, and that one unless the part ends first."""
+        for line in self._input:
+            if line[0] in "\r\n":
+                return lines, [line]
+            lines.append(line)
+        return lines, []
+
+    def sort_out(self, lines, blank):
         """Returns the headers among these lines, and puts the others where they'll be shown."""
         sought = SOUGHT_IN_PART if self._cur.depth else SOUGHT_IN_MESSAGE
         split = split_headers([as_stored(line) for line in lines], sought)
         self._cur.broken_lines = as_parsed(b"".join(split.broken))
         if split.text:
-            for line in reversed([*split.text, b"\n"]):
-                self._input.unreadline(as_parsed(line))
+            for line in reversed([*map(as_parsed, split.text), *blank]):
+                self._input.unreadline(line)
         return [as_parsed(line) for line in split.headers]
 
 

@@ -141,10 +141,12 @@ def slow_messages():
         "charset": [mail("Content-Type: text/plain; charset=punycode", "a-" + "9" * 800_000)],
         "nested": [mail(nested, "\n" * 4_000_000)],
         "parameters": [mail('Content-Type: text/plain; a="' + ";" * 600_000, "")],
+        "unspaced": [mail(nested.replace("\n\n", "\n:\n") + "x\n" * 500_000, "")],
         "words": [mail("Subject: " + "=?utf-8?q?a?= " * 1_000_000, "")],
     }
     _, report = mend("slow", files, 1, timeout=60)
-    assert re.findall(r"^  (\w+), message 1: ", report, re.MULTILINE) == ["nested", "parameters", "words"]
+    skipped = re.findall(r"^  (\w+), message 1: ", report, re.MULTILINE)
+    assert skipped == ["nested", "parameters", "unspaced", "words"], skipped
 
 
 def repeated_syntax():
