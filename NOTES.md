@@ -14,6 +14,7 @@ None.
 6. Messages that say different things are never merged, even if they have the same ID.
 7. Nothing over the size caps gets in, whatever Python hands over.
 8. A reply stays under the ID that its own headers surely name, unless that link is cut from a loop.
+   A shown sender's address is no ID, unless a shown message has it for one.
 
 ## Other rules
 - A file that begins with headers is one message if it's in a folder named cur or new, or ends in

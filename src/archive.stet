@@ -213,6 +213,7 @@ pub proof fn order_is_ignored(a: List<Entry>, b: List<Entry>, caps: Caps) {
   require is_permutation(a, b)
   claim Archive.gather(a, caps).messages == Archive.gather(b, caps).messages
 
+  // Both orders give the same senders, so they admit the same messages, which sort just one way.
   if senders_of(a, caps) returns senders and senders_of(b, caps) returns _ {
     same_senders(a, b, caps)
     permutation_filter_map(a, b, entry => as_found(entry, caps, senders))

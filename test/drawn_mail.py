@@ -112,7 +112,8 @@ def foreign(rng):
     lines = [f"{words} {next(NUMBERS)}" for _ in range(rng.randint(1, 3))]
     footer = rng.choice([[], [f"Ruchers de L'Haÿ {next(NUMBERS)}"]])
     body = "\n".join([*lines, ""]).encode(used) + "\n".join([*footer, ""]).encode("latin-1")
-    return Part(f"Content-Type: text/plain; charset={declared}\n", body, lines + footer, language=(used, words))
+    headers = f"Content-Type: text/plain; charset={declared}\n"
+    return Part(headers, body, lines + footer, language=(used, words))
 
 
 def base64_by_lines(data):
@@ -314,7 +315,8 @@ def draw_mail(rng, number):
 
 
 def in_mbox(rng, mail, envelopes=ENVELOPES):
-    """Many archivers escaped no "From " lines. An envelope with headers has to be, or it's a message."""
+    """Many archivers escaped no "From " lines. An envelope with mail headers below it has to be
+    escaped, or nothing could tell it from a message."""
     escaped = rng.choice([b"From ", PASTED_ENVELOPE.encode()])
     stored = mail.stored.replace(b"\n" + escaped, b"\n>" + escaped)
     return rng.choice(envelopes) + stored + b"\n" * rng.randint(0, 2)

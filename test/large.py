@@ -99,7 +99,8 @@ def encoded_forwards():
         "text-over-cap": "\n" + "x" * (room + 1),
     }
     headers = "Content-Type: message/rfc822\nContent-Transfer-Encoding: base64"
-    files = {name: [mail(headers, base64.encodebytes(each.encode()).decode())] for name, each in inside.items()}
+    encoded = {name: base64.encodebytes(each.encode()).decode() for name, each in inside.items()}
+    files = {name: [mail(headers, text)] for name, text in encoded.items()}
     threads, report = mend("forwards", files, 1)
     skipped = re.findall(r"^  ([a-z-]+), message 1: ", report, re.MULTILINE)
     assert skipped == ["nested-over-cap", "parameters-over-cap", "text-over-cap"], skipped
@@ -119,7 +120,8 @@ def late_headers():
     files = {}
     for shift in range(-70, -40):
         padding = "X-Padding: ".ljust((64 << 10) + shift, "x")
-        files[str(shift)] = [mail("From: Ann", ""), mail(f"{padding}\nFrom: Bo", ""), mail(padding, "From: Cy")]
+        real, pasted = mail(f"{padding}\nFrom: Bo", ""), mail(padding, "From: Cy")
+        files[str(shift)] = [mail("From: Ann", ""), real, pasted]
     threads, _ = mend("late", files, 0)
     assert threads.count(" Bo, ") == threads.count("| From: Cy\n") == len(files)
     assert len(re.findall(r"^#\d+ ", threads, re.MULTILINE)) == 2 * len(files)
@@ -159,8 +161,9 @@ def repeated_syntax():
     kinds += [f"Content-Type: text/plain; charset={name}" for name in ("utf-7", "idna", "punycode")]
     in_text = ["9", "=", "<a ", "</", "<!--", "<style>", '<a b="', "&#", "--b ", "xn--9"]
 
-    mails = [mail(f'Received: by x\n{name}: a;"{scrap * (60_000 // len(scrap))}', "") for name in names for scrap in in_headers]
-    mails += [mail(f"Received: by x\n{kind}", scrap * (1_000_000 // len(scrap))) for kind in kinds for scrap in in_text]
+    filled = [(f'{name}: a;"{scrap * (60_000 // len(scrap))}', "") for name in names for scrap in in_headers]
+    filled += [(kind, scrap * (1_000_000 // len(scrap))) for kind in kinds for scrap in in_text]
+    mails = [mail(f"Received: by x\n{header}", text) for header, text in filled]
     _, report = mend("syntax", {"list": mails}, 1, timeout=60)
     assert report.count("list, message ") == len(mails)
 
