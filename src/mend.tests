@@ -169,6 +169,17 @@ test "a loop loses a guess before a link that a header records" {
 
 fn threaded(mails: [Mail]) -> Forest { mend(entries_of(mails), caps).threads.forest }
 
+// A title can change the order of messages that have one date and ID, and so their nodes.
+fn links_by_position(forest: Forest) -> List<(Int, Int)> {
+  var links = List<(Int, Int)>()
+  for child, found in forest.messages {
+    parent = forest.parent(child) else continue
+    links.push((found.place.position, forest.messages[parent].place.position))
+  }
+
+  links.sorted()
+}
+
 test "a short title joins no posts that different titles wouldn't" (drawn: List<Draft>) {
   title = each("Help", "Help  me", "[Bee keepers list] RE: Help", "[Bee keepers list]", "")
   drafts = drawn.map(draft => Draft { ..draft, references: [:absent; 3] })
@@ -177,7 +188,7 @@ test "a short title joins no posts that different titles wouldn't" (drawn: List<
     draft.titled("{title} {draft.body.text} {draft.id.word} {draft.day else -1}")
   }))
 
-  expect alike.links.map(link => link?.parent) == apart.links.map(link => link?.parent)
+  expect links_by_position(alike) == links_by_position(apart)
 }
 
 test "a reply that names two unrelated posts doesn't put one under the other" {
