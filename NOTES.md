@@ -1,7 +1,9 @@
 # Notes
 
 ## Open questions
-None.
+1. Where does an address begin and end, when it's written with " at "? I took the whole word and the
+   longest domain. So if ann@x.org is a sender, "joann at x.org" and "ann at x.org.uk" are other
+   people's and stay, and so does "ann at x.org.Thanks". "mary.ann at x.org" is hidden, to be safe.
 
 ## Rules that must always hold
 1. Every message shows up exactly once, or is listed in the report, as skipped with a reason or as a
@@ -10,11 +12,19 @@ None.
 3. Two unrelated posts are never joined just because they have the same title. Two posts titled Help
    are only joined by a guess if they would be under different titles too.
 4. A link is called recorded only if a header says so. Any other link is marked as a guess.
-5. Reading the files in a different order gives me the same threads.
+5. Reading the files in a different order gives me the same threads, and the same site.
 6. Messages that say different things are never merged, even if they have the same ID.
 7. Nothing over the size caps gets in, whatever Python hands over.
 8. A reply stays under the ID that its own headers surely name, unless that link is cut from a loop.
    A shown sender's address is no ID, unless a shown message has it for one.
+9. Nothing in the site gives away a domain after "@" or "%40", or a shown sender's after " at ", even
+   in a page's source or a file's name. Hiding changes nothing about what's merged or linked.
+10. Every message in threads.txt is on exactly one page, and every guess is marked there.
+11. Whatever a message holds is shown as plain characters. Pages run no scripts and load nothing.
+12. A message's link stays the same, so long as its thread starts with the same message or gap.
+    Threads never share a page, nor messages a link.
+13. A run with --site leaves no page of an earlier run that it doesn't write, and removes no other
+    file. A run without it doesn't touch the site.
 
 ## Other rules
 - A file that begins with headers is one message if it's in a folder named cur or new, or ends in
@@ -85,3 +95,21 @@ None.
 - A tab becomes four spaces, and other control characters become U+FFFD.
 - Each result replaces the old file whole, but they're saved one after the other. After a failure or
   a kill, run the command again, or the two may be from different runs.
+
+### The site
+- A thread's first sender is that of the first message on its page. Gaps don't count as messages.
+  Threads with one date are listed in the order of threads.txt.
+- Pages have the labels of threads.txt, such as #12 and G1, and their indent also stops at 12 levels.
+- A line is quoted if it begins with ">", after any spaces. So is all that's below a divider such as
+  "-----Original Message-----", unless the text there begins with ">".
+- A link is made from what a message says, so editing its ID, date, address, subject or text in the
+  archive changes it. Messages that are alike in all that and aren't merged get -2, -3 and so on.
+- An accent or a vowel sign is part of a domain's run. " at " may be in any case too. The word before
+  it may follow anything but a letter from A to Z or a digit.
+- A file is an earlier run's page if it's named like one and still has the "generator" line at its
+  top. So a copy under another name stays. A file with the name of one of this run's pages, such as
+  index.html, is replaced, and a link or a folder there is a page that can't be saved.
+- A special file named site, such as a pipe, is refused as a file is.
+- The text files are saved first, then old pages are removed, and then the new ones are saved.
+  Neither line is printed if any of that fails. After a failure, a kill or a power cut, run the command
+  again before you upload.
