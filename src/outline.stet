@@ -4,6 +4,11 @@ import ./forest { Forest, Node }
 // A thread starts at each row whose depth is 0.
 pub data Row { node: Node, depth: Size }
 
+// Deeper replies stay at this level, so that they fit on a page. Each still names its parent.
+const max_indent = 12
+
+pub fn Row.indent(self) -> Size { min(@depth, max_indent) }
+
 // The forest has to have no loops. A gap with no parent and no replies is left out.
 pub fn rows(forest: Forest) -> List<Row> {
   claim every message in 0..forest.messages.size { result.count(row => row.node == message) == 1 }

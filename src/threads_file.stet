@@ -1,39 +1,22 @@
 // Writes threads.txt. It names no archive file, so it depends on the messages alone.
 import ./forest { Forest, Gap, Link }
 import ./mend { Threads }
-import ./message { Message }
 import ./outline { Row }
-import ./wording { label, safe, safe_or }
-
-// Deeper replies stay at this level, so that they fit on a page. Each still names its parent.
-const max_indent = 12
-
-// What a thread's title says. A reply's subject is only shown if it says something else.
-data Title { topic: Text = "", tags: Set<Text> = Set() }
-
-fn Title.covers(self, message: Message) -> Bool {
-  message.post.topic == @topic and message.tags.all(tag => @tags.has(tag))
-}
+import ./titles { Title }
+import ./wording { label, safe }
 
 pub fn write<E>(threads: Threads, add: fn([u8]) fails E) {
   var title = Title {}
   for at, row in threads.rows {
     if row.depth == 0 {
-      first = first_message(threads.forest, threads.rows[at..])
-      title = Title { topic: first.post.topic, tags: Set.of(first.tags) }
-      add("{"=".repeat(78)}\n{safe_or(first.subject, "(no subject)")}\n\n")
+      title = Title.of(threads.forest, threads.rows[at..])
+      add("{"=".repeat(78)}\n{title.text}\n\n")
     }
 
-    indent = "    ".repeat(min(row.depth, max_indent))
+    indent = "    ".repeat(row.indent())
     for line in lines(threads.forest, row, title) { add("{indent}{line}\n") }
     add("\n")
   }
-}
-
-fn first_message(forest: Forest, thread: [Row]) -> read Message {
-  row = thread.first_where(row => forest.gap(row.node) is none)
-    else panic("every thread has a message")
-  forest.messages[row.node].message
 }
 
 fn lines(forest: Forest, row: Row, title: Title) -> List<Text> {
@@ -47,15 +30,13 @@ fn lines(forest: Forest, row: Row, title: Title) -> List<Text> {
   if forest.gap(row.node) is not none { return shown }
 
   message = forest.messages[row.node].message
-  if not title.covers(message) { shown.push("Subject: {safe_or(message.subject, "(none)")}") }
+  if title.subject_line(message) is some(line) { shown.push(line) }
 
   for line in message.post.text.lines() {
     shown.push(if line.is_empty() { "|" } else { "| {safe(line)}" })
   }
 
-  for each in message.post.attachments {
-    shown.push("Attachment, not shown: {safe(each.name)} ({each.size.with_noun("byte", "bytes")})")
-  }
+  for each in message.post.attachments { shown.push(wording.attachment(each)) }
 
   shown
 }
@@ -63,7 +44,7 @@ fn lines(forest: Forest, row: Row, title: Title) -> List<Text> {
 fn heading(forest: Forest, row: Row) -> Text {
   if forest.gap(row.node) is some(gap) { return gap_heading(gap) }
   message = forest.messages[row.node].message
-  "{safe_or(message.sender, "(sender unknown)")}, {wording.date(message.post.sent)}"
+  "{wording.sender(message)}, {wording.date(message.post.sent)}"
 }
 
 fn gap_heading(gap: Gap) -> Text {

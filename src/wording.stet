@@ -1,8 +1,9 @@
-// Words that the threads and the report share.
+// Words that the threads, the report and the site share.
 import printf
 import time
 import ./forest { Forest, Node }
-import ./message { Sent }
+import ./mailboxes { Attachment }
+import ./message { Message, Sent }
 
 // Messages are #1, #2 and so on, and gaps are G1, G2 and so on.
 pub fn label(forest: Forest, node: Node) -> Text {
@@ -14,6 +15,12 @@ pub fn safe(text: Str) -> Text { printf.replace_control_chars(text.replace("\t",
 
 pub fn safe_or(text: Str, if_empty: Str) -> Text {
   if text.is_empty() { if_empty } else { safe(text) }
+}
+
+pub fn sender(message: Message) -> Text { safe_or(message.sender, "(sender unknown)") }
+
+pub fn attachment(file: Attachment) -> Text {
+  "Attachment, not shown: {safe(file.name)} ({file.size.with_noun("byte", "bytes")})"
 }
 
 pub fn date(sent: Sent) -> Text {
