@@ -61,6 +61,25 @@ pub fn parts_of(text: Str) -> Parts {
   Parts { own, quoted, has_attribution }
 }
 
+// Says which lines a reader should see as quoted, at any level. Some mailers mark the lines below
+// their divider too, and then the writer may answer between them.
+pub fn are_quoted(lines: [Str]) -> List<Bool> {
+  var quoted = lines.map(line => is_marked(line))
+  for at, line in lines {
+    if quoted[at] or not is_divider(line.trim_start(), lines.get(at + 1) else "") { continue }
+
+    first = lines[at + 1..].first_where(each => not each.is_blank() and not is_copied_header(each))
+    if not is_marked(first else "") {
+      for edit is_quoted in quoted[at..] { is_quoted = true }
+      break
+    }
+  }
+
+  quoted
+}
+
+fn is_marked(line: Str) -> Bool { without_marks(line).0 > 0 }
+
 const quote_marks = ascii_set("> \t")
 
 fn without_marks(line: Str) -> (Size, Str) {

@@ -100,3 +100,16 @@ test "a passage is six whole words, in their order" {
   )
   expect sources([original, mail("b", 2, text: "> {altered}")]) == []
 }
+
+fn quoting(text: Str) -> Text {
+  are_quoted(text.lines()).map(is_quoted => if is_quoted { "q" } else { "-" }).join("")
+}
+
+expect quoting("Ann wrote:\n> One\n  >> Two\n\n2 > 1") == "-qq--"
+expect quoting("> -----Original Message-----\n> One\nYes.") == "qq-"
+
+test "all that's below a divider is quoted, unless the mailer marked its quotes" {
+  divider = each("-----Original Message-----", "________________")
+  expect quoting("Yes.\n{divider}\nFrom: Bo\n\nOne\n> Two\nThree") == "-qqqqqq"
+  expect quoting("Yes.\n{divider}\nFrom: Bo\n\n> One\nNo.\n> Two") == "----q-q"
+}
