@@ -10,7 +10,7 @@ pub type Mask { addresses: Set<Text>, sizes: Set<Size> }
 pub data Masked { text: Text, count: Size }
 
 // `senders` are From headers.
-pub fn Mask.new(senders: [Str]) -> Mask {
+pub fn Mask.new(senders: [Text]) -> Mask {
   var addresses = Set<Text>()
   for sender in senders {
     addresses.extend(addresses_in(headers.address(sender)))

@@ -1,0 +1,107 @@
+// Writes the site's pages. They're built as Html, which escapes any text that's put in it.
+import markup
+import ./contents { Thread }
+import ./forest { Gap, Link, Node }
+import ./message { Message }
+import ./quotes
+import ./site { Site, index_file, year_file }
+import ./titles { Title }
+import ./wording { label }
+
+const head: Html = embed "head.html"
+
+fn page(title: Str, way_back: Html, body: [Html]) -> Html {
+  """
+    <!doctype html>
+    <html lang="en">
+    <meta charset="utf-8">
+    <title>{title}</title>
+    {head}{way_back}
+    <main>
+    <h1>{title}</h1>
+    {body}</main>
+    </html>
+
+    """
+}
+
+fn year_name(year: Int?) -> Text {
+  if year is some(number) { "{number}" } else { "Undated" }
+}
+
+pub fn thread_page(site: Site, thread: Thread) -> Html {
+  title = Title.of(site.forest, thread.rows)
+  year = thread.year()
+  way_back: Html = """
+    <nav><a href="./{index_file}">All years</a> › <a href="./{year_file(year)}">{year_name(year)}</a></nav>
+    """
+
+  var body = List<Html>()
+  for at, row in thread.rows {
+    next_indent = thread.rows.get(at + 1)?.indent() else 0
+    body.push("{article(site, row.node, title)}{nesting(row.indent(), next_indent)}")
+  }
+
+  page(site.hidden(title.text), way_back, body)
+}
+
+// Opens or closes the boxes that replies are in, to get from one indent to the next.
+fn nesting(from: Size, to: Size) -> List<Html> {
+  tag: Html = if to > from { "<div class=\"replies\">\n" } else { "</div>\n" }
+  List.filled((to - from).abs(), tag)
+}
+
+fn article(site: Site, node: Node, title: Title) -> Html {
+  anchor = site.anchor(node)
+  own_link: Html = "<a href=\"#{anchor}\" title=\"Lasting link\">{label(site.forest, node)}</a>"
+  reply: Html = if site.forest.links[node] is some(link) { link_line(site, link) } else { "" }
+  if site.forest.gap(node) is some(gap) {
+    return """
+      <article id="{anchor}" class="gap">
+      <h2>{own_link} {gap_heading(gap)}</h2>
+      {reply}</article>
+
+      """
+  }
+
+  message = site.forest.messages[node].message
+  subject: Html = if title.subject_line(message) is some(line) { note(site, line) } else { "" }
+  attachments = message.post.attachments.map(each => note(site, wording.attachment(each)))
+  """
+    <article id="{anchor}">
+    <h2>{own_link} <bdi>{site.hidden(wording.sender(message))}</bdi></h2>
+    {note(site, wording.date(message.post.sent))}{reply}{subject}<div class="text">{text(site, message)}</div>
+    {attachments}</article>
+
+    """
+}
+
+fn note(site: Site, line: Str) -> Html { "<p class=\"note\">{site.hidden(line)}</p>\n" }
+
+// The ID is left out, since it may be an address.
+fn gap_heading(gap: Gap) -> Text {
+  if gap.holders.is_empty() { return "[MISSING message]" }
+  "[UNCERTAIN: one of the {gap.holders.size} messages that share an ID]"
+}
+
+fn link_line(site: Site, link: Link) -> Html {
+  parent: Html = "<a href=\"#{site.anchor(link.parent)}\">{label(site.forest, link.parent)}</a>"
+  match link.basis {
+    :own_headers => "<p class=\"note\">Reply to {parent} (recorded)</p>\n"
+    :references_of(witness, _) =>
+      "<p class=\"note\">Follows {parent} (recorded by {label(site.forest, witness)})</p>\n"
+    :guessed(_) => "<p class=\"guess\"><strong>Probably a reply to {parent} (GUESS)</strong></p>\n"
+  }
+}
+
+fn text(site: Site, message: Message) -> List<Html> {
+  lines = site.lines(message)
+  var blocks = List<Html>(), start = 0
+  for run in quotes.are_quoted(message.post.text.lines()).chunks_by(is_quoted => is_quoted) {
+    block = lines[start..start + run.size].map(line => "{line.text}\n").join("")
+    blocks.push(if run[0] { "<blockquote>{block}</blockquote>" } else { "{block}" })
+    start += run.size
+  }
+
+  blocks
+}

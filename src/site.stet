@@ -1,0 +1,47 @@
+// What the site has in it, and what its pages are called.
+import ./addresses { Mask, Masked }
+import ./contents { Thread, Year }
+import ./forest { Forest, Node }
+import ./link_names
+import ./mend { Threads }
+import ./message { Message }
+import ./wording { safe }
+
+pub type Site {
+  pub readonly forest: read Forest,
+  pub readonly threads: List<Thread>,
+  pub readonly years: List<Year>,
+  pub readonly names: List<Text>,  // each node's lasting name
+  mask: Mask,
+}
+
+pub fn Site.new(mended: Threads) -> Site {
+  threads = contents.threads(mended.forest, mended.rows)
+  Site {
+    forest: mended.forest,
+    years: contents.years(threads),
+    threads,
+    names: link_names.names(mended.forest),
+    mask: Mask(mended.forest.messages.map(found => safe(found.message.sender))),
+  }
+}
+
+// All that a message holds has to pass through this or `lines` on its way to a page.
+pub fn Site.hidden(self, text: Str) -> Text { @mask.hide(text).text }
+
+pub fn Site.lines(self, message: Message) -> List<Masked> {
+  message.post.text.lines().map(line => @mask.hide(safe(line)))
+}
+
+// A thread's year isn't in its page's name, since an older message may turn up and change it.
+pub fn Site.thread_file(self, thread: Thread) -> Text {
+  "thread-{@names[thread.rows[0].node]}.html"
+}
+
+pub fn Site.anchor(self, node: Node) -> Text { "m-{@names[node]}" }
+
+pub const index_file = "index.html"
+
+pub fn year_file(year: Int?) -> Text {
+  if year is some(number) { "year-{number}.html" } else { "undated.html" }
+}
