@@ -9,7 +9,8 @@ a { color: var(--link) }
 h1 { font-size: 1.5rem; line-height: 1.25 }
 h2 { font-size: 1rem; margin: 0 }
 p { margin: 0 }
-article { padding: .6rem 0; border-top: 1px solid var(--line) }
+ul { padding: 0; list-style: none }
+li, article { padding: .6rem 0; border-top: 1px solid var(--line) }
 article:target { background: var(--tint) }
 .replies { padding-left: clamp(.3rem, 1.4vw, 1.1rem); border-left: 1px solid var(--line) }
 .note { color: var(--soft); font-size: .9rem }

@@ -1,6 +1,6 @@
 // Writes the site's pages. They're built as Html, which escapes any text that's put in it.
 import markup
-import ./contents { Thread }
+import ./contents { Thread, Year }
 import ./forest { Gap, Link, Node }
 import ./message { Message }
 import ./quotes
@@ -29,20 +29,49 @@ fn year_name(year: Int?) -> Text {
   if year is some(number) { "{number}" } else { "Undated" }
 }
 
+pub fn index_page(site: Site) -> Html {
+  if site.years.is_empty() {
+    return page("Conversations", "", ["<p>There are no threads.</p>\n"])
+  }
+
+  items = site.years.map(year => year_item(year))
+  page("Conversations", "", ["<ul>\n{items}</ul>\n"])
+}
+
+fn year_item(year: Year) -> Html {
+  count = year.threads.size.with_noun("thread")
+  "<li>{year_link(year.number)} <span class=\"note\">{count}</span></li>\n"
+}
+
+fn year_link(year: Int?) -> Html { "<a href=\"./{year_file(year)}\">{year_name(year)}</a>" }
+
+fn index_link() -> Html { "<a href=\"./{index_file}\">All years</a>" }
+
+pub fn year_page(site: Site, year: Year) -> Html {
+  items = year.threads.map(thread => thread_item(site, thread))
+  page(year_name(year.number), "<nav>{index_link()}</nav>", ["<ul>\n{items}</ul>\n"])
+}
+
+fn thread_item(site: Site, thread: Thread) -> Html {
+  title = site.hidden(Title.of(site.forest, thread.rows).text)
+  sender = site.hidden(wording.sender(titles.first_message(site.forest, thread.rows)))
+  count = thread.message_count.with_noun("message")
+  """
+    <li><a href="./{site.thread_file(thread)}">{title}</a>
+    <p class="note"><bdi>{sender}</bdi> · {wording.date(thread.sent)} · {count}</p></li>
+
+    """
+}
+
 pub fn thread_page(site: Site, thread: Thread) -> Html {
   title = Title.of(site.forest, thread.rows)
-  year = thread.year()
-  way_back: Html = """
-    <nav><a href="./{index_file}">All years</a> › <a href="./{year_file(year)}">{year_name(year)}</a></nav>
-    """
-
   var body = List<Html>()
   for at, row in thread.rows {
     next_indent = thread.rows.get(at + 1)?.indent() else 0
     body.push("{article(site, row.node, title)}{nesting(row.indent(), next_indent)}")
   }
 
-  page(site.hidden(title.text), way_back, body)
+  page(site.hidden(title.text), "<nav>{index_link()} › {year_link(thread.year())}</nav>", body)
 }
 
 // Opens or closes the boxes that replies are in, to get from one indent to the next.

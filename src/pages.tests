@@ -3,9 +3,11 @@ import ./helpers { entries_of, mail }
 import ./mailboxes { Attachment, Caps, Mail }
 import ./mend
 
+fn threads_of(mails: [Mail]) -> mend.Threads { mend.mend(entries_of(mails), Caps {}).threads }
+
 // The page of the first thread.
 fn page_of(mails: [Mail]) -> Text {
-  threads = mend.mend(entries_of(mails), Caps {}).threads
+  threads = threads_of(mails)
   site = Site(threads)
   thread_page(site, site.threads[0]).into_text()
 }
@@ -112,4 +114,32 @@ test "addresses are hidden in senders, subjects, quotes and attachments' names" 
 test "control characters are replaced before addresses are looked for" {
   source = page_of([mail("a", 1, text: "\u{1b}[2J\tb\u{1}o at y.org", sender: "b\u{2}o@y.org")])
   expect seen(source).ends_with("\u{fffd}[2J    b\u{fffd}o at …")
+}
+
+test "the index lists the years, and each year lists its threads" {
+  threads = threads_of([
+    mail("a", none, "lost", subject: "Ask <b>cy@x.org</b>", sender: "Bo <bo@y.org>"),
+    mail("b", 1, "a"),
+    mail("c", 2, subject: "", sender: ""),
+    mail("d", 800),
+    mail("e", none),
+  ])
+  site = Site(threads)
+  expect seen(index_page(site).text())
+    == "Conversations\n1970 2 threads\n1972 1 thread\nUndated 1 thread"
+  expect seen(year_page(site, site.years[0]).text()) == """
+    All years
+    1970
+    Ask <b>cy@…</b>
+    Bo <bo@…> · 1970-01-02 00:00 UTC · 2 messages
+    (no subject)
+    (sender unknown) · 1970-01-03 00:00 UTC · 1 message
+    """
+  expect seen(year_page(site, site.years[2]).text())
+    == "All years\nUndated\nHelp with bees\nann@… · date unknown · 1 message"
+}
+
+test "an empty site has an index that says so" {
+  threads = threads_of([])
+  expect seen(index_page(Site(threads)).text()) == "Conversations\nThere are no threads."
 }
