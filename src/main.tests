@@ -1,4 +1,5 @@
 // These tests run the real main on a simulated machine. Python reads a copy of testdata/.
+import io
 import server/scenarios { CommandResult, read_file, run_command }
 
 fn with_tool(scene: fn()) {
@@ -92,4 +93,109 @@ test "an encoded forward reads the same as a plain one" with scenarios {
   results = results_of("encoded-forward")
   expect results.summary == "1 message in 1 thread, 2 duplicates merged, 0 skipped.\n"
   expect results.threads.contains("| A swarm is in the churchyard, and 1=1.\n")
+}
+
+fn with_cases(names: [Str], scene: fn()) {
+  paths = names.map(name => "testdata/cases/{name}/keep")
+  scenarios.run(main, autostart: false, files: paths.map(path => (path[..], "".bytes)), scene)
+}
+
+fn publish(name: Str) -> CommandResult { run_command("testdata/cases/{name} out --site") }
+
+fn printed(first_line: Str, second_line: Str) -> CommandResult {
+  CommandResult { stdout: "{first_line}\n{second_line}\n" }
+}
+
+fn site_file(name: Str) -> Text { read_file("out/site/{name}") else panic("{name} is saved") }
+
+// Each file's name, and then what it holds.
+fn whole_site() -> Text {
+  io.list_names("out/site").map(name => "{name}\n{site_file(name)}").join("")
+}
+
+test "the site has a page for each thread and each year, and an index" with scenarios {
+  with_cases(["site-years"], () => {
+    expect publish("site-years") == printed(
+      "3 messages in 2 threads, 0 duplicates merged, 0 skipped.",
+      "Wrote 5 pages, and hid 0 addresses in the text.",
+    )
+    expect io.list_names("out/site").filter(name => not name.starts_with("thread-"))
+      == ["index.html", "year-2004.html", "year-2005.html"]
+  })
+}
+
+test "addresses are counted in the text of shown messages, and hidden everywhere" with scenarios {
+  with_cases(["site-addresses"], () => {
+    expect publish("site-addresses") == printed(
+      "1 message in 1 thread, 1 duplicate merged, 0 skipped.",
+      "Wrote 3 pages, and hid 4 addresses in the text.",
+    )
+    expect whole_site().contains("<h1>Ask cy@…</h1>") and not whole_site().contains("x.org")
+    expect whole_site().contains("Jars are 3@1.50 from root@localhost or @home.")
+  })
+}
+
+test "after at, only a sender's address is hidden" with scenarios {
+  with_cases(["site-pipermail"], () => {
+    expect publish("site-pipermail") == printed(
+      "2 messages in 2 threads, 0 duplicates merged, 0 skipped.",
+      "Wrote 4 pages, and hid 1 address in the text.",
+    )
+    expect whole_site().contains("Look at x.org for plans, or ask dev at y.org.")
+    expect whole_site().contains("[mailto:Ann at …]") and whole_site().contains("ann at … (Ann)")
+  })
+}
+
+test "threads with one title, one ID or one text have a page each" with scenarios {
+  with_cases(["site-alike"], () => {
+    expect publish("site-alike") == printed(
+      "4 messages in 4 threads, 0 duplicates merged, 0 skipped.",
+      "Wrote 7 pages, and hid 0 addresses in the text.",
+    )
+    expect io.list_names("out/site").size == 7
+  })
+}
+
+test "a script tag is shown as typed" with scenarios {
+  with_cases(["site-smoker"], () => {
+    expect publish("site-smoker") == printed(
+      "4 messages in 2 threads, 0 duplicates merged, 0 skipped.",
+      "Wrote 5 pages, and hid 0 addresses in the text.",
+    )
+    expect whole_site().contains("&lt;script&gt;alert(1)&lt;/script&gt; &amp;amp; more")
+  })
+}
+
+test "an archive with no mail still has an index" with scenarios {
+  with_cases(["site-no-mail"], () => {
+    lines = printed(
+      "0 messages in 0 threads, 0 duplicates merged, 1 skipped.",
+      "Wrote 1 page, and hid 0 addresses in the text.",
+    )
+    expect publish("site-no-mail") == CommandResult { ..lines, exit_code: 1 }
+  })
+}
+
+test "if site is a file, nothing is written" with scenarios {
+  refusal = "mend-threads: out/site has to be a folder, and not a file or a link\n"
+  with_cases(["site-no-smoker"], () => {
+    scenarios.write_file("out/site", "My notes.\n")
+    expect publish("site-no-smoker") == CommandResult { exit_code: 2, stderr: refusal }
+    expect io.list_names("out") == ["site"] and read_file("out/site") == "My notes.\n"
+    expect run_command("testdata/cases/site-no-smoker out").exit_code == 0
+  })
+}
+
+test "without the option, the site is neither made nor touched" with scenarios {
+  with_cases(["site-smoker", "site-years"], () => {
+    expect run_command("testdata/cases/site-smoker out").exit_code == 0
+    expect io.list_names("out") == ["report.txt", "threads.txt"]
+
+    texts = (read_file("out/threads.txt"), read_file("out/report.txt"))
+    expect publish("site-smoker").exit_code == 0
+    expect (read_file("out/threads.txt"), read_file("out/report.txt")) == texts
+
+    published = whole_site()
+    expect run_command("testdata/cases/site-years out").exit_code == 0 and whole_site() == published
+  })
 }

@@ -4,13 +4,21 @@ import ./contents { Thread, Year }
 import ./forest { Gap, Link, Node }
 import ./message { Message }
 import ./quotes
-import ./site { Site, index_file, year_file }
+import ./site { Page, Site, index_file, year_file }
 import ./titles { Title }
 import ./wording { label }
 
 const head: Html = embed "head.html"
 
-fn page(title: Str, way_back: Html, body: [Html]) -> Html {
+pub fn render(site: Site, page: Page) -> Html {
+  match page {
+    :thread(at) => thread_page(site, site.threads[at])
+    :year(at) => year_page(site, site.years[at])
+    :index => index_page(site)
+  }
+}
+
+fn document(title: Str, way_back: Html, body: [Html]) -> Html {
   """
     <!doctype html>
     <html lang="en">
@@ -29,13 +37,13 @@ fn year_name(year: Int?) -> Text {
   if year is some(number) { "{number}" } else { "Undated" }
 }
 
-pub fn index_page(site: Site) -> Html {
+fn index_page(site: Site) -> Html {
   if site.years.is_empty() {
-    return page("Conversations", "", ["<p>There are no threads.</p>\n"])
+    return document("Conversations", "", ["<p>There are no threads.</p>\n"])
   }
 
   items = site.years.map(year => year_item(year))
-  page("Conversations", "", ["<ul>\n{items}</ul>\n"])
+  document("Conversations", "", ["<ul>\n{items}</ul>\n"])
 }
 
 fn year_item(year: Year) -> Html {
@@ -47,9 +55,9 @@ fn year_link(year: Int?) -> Html { "<a href=\"./{year_file(year)}\">{year_name(y
 
 fn index_link() -> Html { "<a href=\"./{index_file}\">All years</a>" }
 
-pub fn year_page(site: Site, year: Year) -> Html {
+fn year_page(site: Site, year: Year) -> Html {
   items = year.threads.map(thread => thread_item(site, thread))
-  page(year_name(year.number), "<nav>{index_link()}</nav>", ["<ul>\n{items}</ul>\n"])
+  document(year_name(year.number), "<nav>{index_link()}</nav>", ["<ul>\n{items}</ul>\n"])
 }
 
 fn thread_item(site: Site, thread: Thread) -> Html {
@@ -63,7 +71,7 @@ fn thread_item(site: Site, thread: Thread) -> Html {
     """
 }
 
-pub fn thread_page(site: Site, thread: Thread) -> Html {
+fn thread_page(site: Site, thread: Thread) -> Html {
   title = Title.of(site.forest, thread.rows)
   var body = List<Html>()
   for at, row in thread.rows {
@@ -71,7 +79,7 @@ pub fn thread_page(site: Site, thread: Thread) -> Html {
     body.push("{article(site, row.node, title)}{nesting(row.indent(), next_indent)}")
   }
 
-  page(site.hidden(title.text), "<nav>{index_link()} › {year_link(thread.year())}</nav>", body)
+  document(site.hidden(title.text), "<nav>{index_link()} › {year_link(thread.year())}</nav>", body)
 }
 
 // Opens or closes the boxes that replies are in, to get from one indent to the next.

@@ -33,6 +33,30 @@ pub fn Site.lines(self, message: Message) -> List<Masked> {
   message.post.text.lines().map(line => @mask.hide(safe(line)))
 }
 
+pub fn Site.summary(self) -> Text {
+  hidden = @forest.messages.sum(found => @lines(found.message).sum(line => line.count))
+  addresses = hidden.with_noun("address", "addresses")
+  "Wrote {@pages().size.with_noun("page")}, and hid {addresses} in the text."
+}
+
+// A page has the position of its thread or its year.
+pub type Page = thread(Size) | year(Size) | index
+
+// Each page comes before those that list it.
+pub fn Site.pages(self) -> List<Page> {
+  List.filled_by(@threads.size, at => Page.thread(at))
+    + List.filled_by(@years.size, at => Page.year(at))
+    + [Page.index]
+}
+
+pub fn Site.file_name(self, page: Page) -> Text {
+  match page {
+    :thread(at) => @thread_file(@threads[at])
+    :year(at) => year_file(@years[at].number)
+    :index => index_file
+  }
+}
+
 // A thread's year isn't in its page's name, since an older message may turn up and change it.
 pub fn Site.thread_file(self, thread: Thread) -> Text {
   "thread-{@names[thread.rows[0].node]}.html"

@@ -48,5 +48,28 @@ expect_text err 'inside the other'
 mkdir -p blocked/threads.txt
 expect_exit 3 "$PROGRAM" archives blocked
 
+# A site that's a link is refused wherever it leads, and so is a pipe. Nothing at all is written.
+for target in ../archives ../results missing ''; do
+  rm -rf linked
+  mkdir linked
+  if [ -n "$target" ]; then ln -s "$target" linked/site; else mkfifo linked/site; fi
+  expect_exit 2 "$PROGRAM" archives linked --site
+  expect_text err linked/site
+  test "$(ls -A linked)" = site
+done
+
+mkdir -p unsaved/site/index.html
+expect_exit 3 "$PROGRAM" archives unsaved --site
+expect_text err index.html
+test ! -s out
+
+touch file
+expect_exit 3 "$PROGRAM" archives file --site
+
+# OUT itself may be a link.
+ln -s results elsewhere
+expect_exit 1 "$PROGRAM" archives elsewhere --site
+expect_text results/site/index.html Undated
+
 expect_exit 0 "$PROGRAM" --help
 expect_text out usage

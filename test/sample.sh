@@ -14,7 +14,7 @@ for path in sorted(pathlib.Path("archives").glob("**/*")):
 # The sample has two things in it that aren't mail, so the exit code is 1.
 mend() {
   code=0
-  "$PROGRAM" archives "$1" || code=$?
+  "$PROGRAM" archives "$@" || code=$?
   test "$code" = 1
 }
 
@@ -31,12 +31,22 @@ mend hard
 code=0
 "$PROGRAM" archives soft || code=$?
 test "$code" = 3
+
+# Nor may one in the site.
+mkdir -p hard/site soft-page/site
+ln archives/2004.mbox hard/site/index.html
+ln -s ../../archives/2004.mbox soft-page/site/index.html
+mend hard --site
+code=0
+"$PROGRAM" archives soft-page --site || code=$?
+test "$code" = 3
 fingerprint | cmp - before
 
-# Other names, in the opposite order, give the same threads.
+# Other names, in the opposite order, give the same threads and the same site.
 mv archives/2004.mbox archives/z
 mv archives/2013.mbox "archives/$(printf 'y\377')"
 mv archives/pipermail archives/b
 mv archives/rescued archives/a
-mend renamed
+mend renamed --site
 diff -u results/threads.txt renamed/threads.txt
+diff -ru hard/site renamed/site

@@ -1,0 +1,1 @@
+The tapes are in the attic.
