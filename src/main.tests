@@ -199,3 +199,42 @@ test "without the option, the site is neither made nor touched" with scenarios {
     expect run_command("testdata/cases/site-years out").exit_code == 0 and whole_site() == published
   })
 }
+
+test "running again removes the pages that aren't written again" with scenarios {
+  with_cases(["site-smoker", "site-no-smoker", "site-alike"], () => {
+    expect publish(each("site-smoker", "site-alike")).exit_code == 0
+    expect publish("site-no-smoker") == printed(
+      "2 messages in 1 thread, 0 duplicates merged, 0 skipped.",
+      "Wrote 3 pages, and hid 0 addresses in the text.",
+    )
+    expect io.list_names("out/site").size == 3 and not whole_site().lower_ascii().contains("smoker")
+  })
+}
+
+test "the owner's files stay, even if they look like pages" with scenarios {
+  with_cases(["site-smoker", "site-no-smoker"], () => {
+    expect publish("site-smoker").exit_code == 0
+    page = site_file("year-2007.html")
+    kept: List<(Text, Text)> = [
+      ("robots.txt", "User-agent: *"),
+      ("year-1999.html", "The tapes were lost."),
+      ("thread-0123456789abcdef0123.html", "Mine."),
+      ("year-2007-copy.html", page),
+      ("404.html", page),
+      ("undated.html/year-2007.html", page),
+    ]
+    for (name, text) in kept { scenarios.write_file("out/site/{name}", text) }
+
+    expect publish("site-no-smoker").exit_code == 0 and read_file("out/site/year-2007.html") is none
+    for (name, text) in kept { expect site_file(name) == text }
+  })
+}
+
+test "an old page that can't be removed is reported" with scenarios {
+  with_cases(["site-smoker", "site-no-smoker"], () => {
+    expect publish("site-smoker").exit_code == 0
+    scenarios.main_host().edit_disk(disk => disk.denied = ["out/site/year-2007.html"])
+    ran = publish("site-no-smoker")
+    expect ran.exit_code == 3 and ran.stdout == "" and ran.stderr.contains("year-2007.html")
+  })
+}

@@ -10,6 +10,9 @@ import ./wording { label }
 
 const head: Html = embed "head.html"
 
+// Tells a page that this program wrote, in any release, from one that the site's owner did.
+pub const signature: Html = `<meta name="generator" content="mend-threads">`
+
 pub fn render(site: Site, page: Page) -> Html {
   match page {
     :thread(at) => thread_page(site, site.threads[at])
@@ -23,6 +26,7 @@ fn document(title: Str, way_back: Html, body: [Html]) -> Html {
     <!doctype html>
     <html lang="en">
     <meta charset="utf-8">
+    {signature}
     <title>{title}</title>
     {head}{way_back}
     <main>

@@ -69,3 +69,13 @@ pub const index_file = "index.html"
 pub fn year_file(year: Int?) -> Text {
   if year is some(number) { "year-{number}.html" } else { "undated.html" }
 }
+
+// Whether a page of some site could have this name.
+pub fn is_page_name(file: Str) -> Bool {
+  stem = file.strip_suffix(".html") else return false
+  match stem.cut('-') {
+    ("thread", some(name)) => link_names.is_name(name)
+    ("year", some(number)) => number.parse_digits(10) is not none
+    else => file == index_file or file == year_file(none)
+  }
+}

@@ -1,7 +1,7 @@
 // Keeps the site's pages in OUT/site, beside whatever else its owner has put there.
 import io
 import ./pages
-import ./site { Site }
+import ./site { Site, is_page_name }
 
 // Whether something other than a folder has the site's name. A link could lead anywhere.
 pub fn is_blocked(out: Path) -> Bool {
@@ -16,10 +16,25 @@ pub fn publish(site: Site, out: Path) {
   results.make_folders("site")
   folder = results.subfolder("site")
 
+  // This comes first, so that a post that was taken out is gone even if the disk then fills up.
+  remove_old_pages(folder, Set.of(site.pages().map(page => site.file_name(page))))
+
   // Syncing each of many thousand pages would take far longer than one sync at the end.
   for page in site.pages() {
     folder.save(site.file_name(page), pages.render(site, page).text(), durable: false)
   }
 
   folder.sync_tree()
+}
+
+fn remove_old_pages(folder: io.Folder, current: Set<Text>) {
+  for name in folder.list_names() {
+    if not current.has(name) and is_page(folder, name) { folder.remove(name, durable: false) }
+  }
+}
+
+fn is_page(folder: io.Folder, name: Str) -> Bool {
+  is_page_name(name)
+    and folder.stat(name)?.kind == :file
+    and folder.read(name).contains(pages.signature.text())
 }
