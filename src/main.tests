@@ -238,3 +238,13 @@ test "an old page that can't be removed is reported" with scenarios {
     expect ran.exit_code == 3 and ran.stdout == "" and ran.stderr.contains("year-2007.html")
   })
 }
+
+test "a run that's interrupted leaves nothing that the next doesn't clear" with scenarios {
+  with_cases(["site-smoker", "site-no-smoker"], () => {
+    expect publish("site-no-smoker").exit_code == 0
+    expected = whole_site()
+    simulate(() => { _ = publish("site-smoker") })
+    expect publish("site-no-smoker").exit_code == 0
+    expect whole_site() == expected
+  })
+}

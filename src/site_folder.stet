@@ -1,7 +1,11 @@
 // Keeps the site's pages in OUT/site, beside whatever else its owner has put there.
+import file_changes
 import io
 import ./pages
 import ./site { Site, is_page_name }
+
+// Like any new file, and not private, since a web server has to read it.
+const readable = file_changes.SaveOptions { mode: 0o666 }
 
 // Whether something other than a folder has the site's name. A link could lead anywhere.
 pub fn is_blocked(out: Path) -> Bool {
@@ -16,15 +20,23 @@ pub fn publish(site: Site, out: Path) {
   results.make_folders("site")
   folder = results.subfolder("site")
 
-  // This comes first, so that a post that was taken out is gone even if the disk then fills up.
+  // These come first, so that a post that was taken out is gone even if the disk then fills up. A
+  // run that was killed may have left pages under hidden, temporary names.
+  _ = file_changes.remove_temps("{out}/site")
   remove_old_pages(folder, Set.of(site.pages().map(page => site.file_name(page))))
+  folder.sync()
 
-  // Syncing each of many thousand pages would take far longer than one sync at the end.
-  for page in site.pages() {
-    folder.save(site.file_name(page), pages.render(site, page).text(), durable: false)
-  }
-
-  folder.sync_tree()
+  // A batch shares its syncs, and never leaves a torn page that the next run couldn't recognize.
+  file_changes.save_many((edit batch) => {
+    for page in site.pages() {
+      batch.stage(
+        folder,
+        site.file_name(page),
+        readable,
+        add => add(pages.render(site, page).text()),
+      )
+    }
+  })
 }
 
 fn remove_old_pages(folder: io.Folder, current: Set<Text>) {
