@@ -94,12 +94,11 @@ fn nesting(from: Size, to: Size) -> List<Html> {
 
 fn article(site: Site, node: Node, title: Title) -> Html {
   anchor = site.anchor(node)
-  own_link: Html = "<a href=\"#{anchor}\" title=\"Lasting link\">{label(site.forest, node)}</a>"
   reply: Html = if site.forest.links[node] is some(link) { link_line(site, link) } else { "" }
   if site.forest.gap(node) is some(gap) {
     return """
       <article id="{anchor}" class="gap">
-      <h2>{own_link} {gap_heading(gap)}</h2>
+      <h2>{label(site.forest, node)} {gap_heading(gap)}</h2>
       {reply}</article>
 
       """
@@ -110,8 +109,9 @@ fn article(site: Site, node: Node, title: Title) -> Html {
   attachments = message.post.attachments.map(each => note(site, wording.attachment(each)))
   """
     <article id="{anchor}">
-    <h2>{own_link} <bdi>{site.hidden(wording.sender(message))}</bdi></h2>
-    {note(site, wording.date(message.post.sent))}{reply}{subject}<div class="text">{text(site, message)}</div>
+    <h2>{label(site.forest, node)} <bdi>{site.hidden(wording.sender(message))}</bdi></h2>
+    <p class="note">{wording.date(message.post.sent)} · <a href="#{anchor}">Lasting link</a></p>
+    {reply}{subject}<div class="text">{text(site, message)}</div>
     {attachments}</article>
 
     """

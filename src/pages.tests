@@ -49,20 +49,20 @@ test "a thread is nested, with its gaps, links and quotes marked" {
     All years › 1970
     Help with bees
     #1 ann@…
-    1970-01-02 00:00 UTC
+    1970-01-02 00:00 UTC · Lasting link
     My bees are hanging in a tree.
     \{
     G1 [MISSING message]
     Follows #1 (recorded by #2)
     \{
     #2 (sender unknown)
-    1970-01-03 00:00 UTC
+    1970-01-03 00:00 UTC · Lasting link
     Reply to G1 (recorded)
     Subject: Dues
     Attachment, not shown: a.png (3 bytes)
     }
     #3 ann@…
-    1970-01-04 00:00 UTC
+    1970-01-04 00:00 UTC · Lasting link
     Probably a reply to #1 (GUESS)
     «> My bees are hanging
     > in a tree.
