@@ -92,8 +92,22 @@ fn Mask.is_sender(self, word: Str, domain: [Char]) -> Bool {
 // Returns the end of the longest domain that starts here: two or more runs joined by dots, of which
 // the last begins with a letter.
 fn domain_end(chars: [Char], start: Size) -> Size? {
+  require start <= chars.size
+  claim if result is some(end) { is_domain(chars, start, end) }
+  claim every end in 0..=chars.size {
+    if is_domain(chars, start, end) { end <= (result else 0) }
+  }
+
   var longest: Size? = none, run_start = start
   for at in start..chars.size {
+    invariant start <= run_start <= at and are_runs(chars, start, at)
+    invariant run_start == start or chars[run_start - 1] == '.'
+    invariant every each in run_start..at { chars[each] != '.' }
+    invariant if longest is some(end) { end <= at and is_domain(chars, start, end) }
+    invariant every end in 0..=at {
+      if is_domain(chars, start, end) { end <= (longest else 0) }
+    }
+
     if is_in_run(chars[at]) {
       if run_start > start and unicode.is_letter(chars[run_start]) { longest = at + 1 }
     } else if chars[at] == '.' and at > run_start {
@@ -104,6 +118,21 @@ fn domain_end(chars: [Char], start: Size) -> Size? {
   }
 
   longest
+}
+
+spec fn is_domain(chars: [Char], start: Int, end: Int) -> Bool {
+  0 <= start < end <= chars.size and are_runs(chars, start, end) and any last in start + 1..end {
+    chars[last - 1] == '.'
+      and unicode.is_letter(chars[last])
+      and every at in last..end { chars[at] != '.' }
+  }
+}
+
+// Each dot comes straight after a run.
+spec fn are_runs(chars: [Char], start: Int, end: Int) -> Bool {
+  0 <= start and end <= chars.size and every at in start..end {
+    is_in_run(chars[at]) or (chars[at] == '.' and at > start and chars[at - 1] != '.')
+  }
 }
 
 // Many alphabets write accents or vowels as marks on a letter.

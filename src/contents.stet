@@ -13,6 +13,9 @@ pub data Year { number: Int?, threads: List<Thread> }
 pub fn Thread.year(self) -> Int? { @sent.moment().map(moment => Int(time.date(moment).year)) }
 
 pub fn threads(forest: Forest, rows: [Row]) -> List<Thread> {
+  // No row is lost, repeated or moved.
+  claim result.flat_map(thread => thread.rows) == rows
+
   split(rows).map(thread => {
     dates = thread.filter_map(row => forest.messages.get(row.node)?.message.post.sent)
     sent = dates.min() else panic("every thread has a message")
@@ -21,8 +24,12 @@ pub fn threads(forest: Forest, rows: [Row]) -> List<Thread> {
 }
 
 fn split(rows: [Row]) -> List<List<Row>> {
+  claim result.flat_map(part => part) == rows
+
   var parts = List<List<Row>>()
-  for row in rows {
+  for at, row in rows {
+    invariant parts.flat_map(part => part) == rows[..at]
+
     if row.depth == 0 { parts.push([]) }
     parts[parts.size - 1].push(row)
   }

@@ -11,8 +11,15 @@ const digest_bytes = 10
 
 // Returns a name for each node. Those that would share one get "-2", "-3" and so on after it.
 pub fn names(forest: Forest) -> List<Text> {
+  claim result.size == forest.links.size
+  claim every a in 0..result.size {
+    every b in 0..a { result[a] != result[b] }
+  }
+
   var named = List<Text>(), taken = Set<Text>(), counts = Map<Text, Int>()
   for node in 0..forest.links.size {
+    invariant every name in named { taken.has(name) }
+
     digest = digest_of(identity(forest, node))
     var name = copy digest
     while taken.has(name) {

@@ -126,6 +126,8 @@ fn gap_heading(gap: Gap) -> Text {
 }
 
 fn link_line(site: Site, link: Link) -> Html {
+  claim result.text().ends_with("(GUESS)</strong></p>\n") == (link.basis is :guessed(_))
+
   parent: Html = "<a href=\"#{site.anchor(link.parent)}\">{label(site.forest, link.parent)}</a>"
   match link.basis {
     :own_headers => "<p class=\"note\">Reply to {parent} (recorded)</p>\n"

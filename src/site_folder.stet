@@ -9,6 +9,8 @@ const readable = file_changes.SaveOptions { mode: 0o666 }
 
 // Whether something other than a folder has the site's name. A link could lead anywhere.
 pub fn is_blocked(out: Path) -> Bool {
+  claim never uses files except [io.stat_no_follow]
+
   // If OUT itself is no folder, saving the text files fails and says so.
   found = io.stat_no_follow("{out}/site") catch io.Error { reason: :not_folder, .. } { none }
   found is some(stat) and stat.kind != :folder
@@ -16,6 +18,17 @@ pub fn is_blocked(out: Path) -> Bool {
 
 // An io.Folder follows no link, so one that's left in the site can't lead a save into the archives.
 pub fn publish(site: Site, out: Path) {
+  claim never uses files except [
+    files.read,
+    io.Folder.open_to_edit,
+    io.Folder.make_folders,
+    io.Folder.sync,
+    file_changes.remove_temps,
+    remove_old_pages,
+    file_changes.save_many,
+    file_changes.SaveBatch.stage,
+  ]
+
   results = io.Folder.open_to_edit(out)
   results.make_folders("site")
   folder = results.subfolder("site")
@@ -40,12 +53,23 @@ pub fn publish(site: Site, out: Path) {
 }
 
 fn remove_old_pages(folder: io.Folder, current: Set<Text>) {
+  claim never uses files except [files.read, io.Folder.remove]
+  claim before io.Folder.remove(_, removed, _) {
+    not current.has(removed) and is_page(_, removed) returned true
+  }
+
   for name in folder.list_names() {
     if not current.has(name) and is_page(folder, name) { folder.remove(name, durable: false) }
   }
 }
 
 fn is_page(folder: io.Folder, name: Str) -> Bool {
+  claim if succeeds and result {
+    is_page_name(name) and any io.Folder.read(_, file, _) returned source {
+      file == name and source.contains(pages.signature.text())
+    }
+  }
+
   is_page_name(name)
     and folder.stat(name)?.kind == :file
     and folder.read(name).contains(pages.signature.text())
