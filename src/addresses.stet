@@ -1,6 +1,7 @@
 // Hides the domains of addresses, so that "ann@x.org" is published as "ann@…".
 import unicode
 import ./headers
+import ./domains
 
 // The senders' addresses, without case. Only these are hidden after " at ", since most such phrases
 // aren't addresses. Their `sizes` save looking up every ending of a long word.
@@ -30,7 +31,7 @@ fn addresses_in(untidy: Str) -> List<Text> {
   untidy.split_in(separators).filter_map(word => {
     (name, rest) = word.trim_chars(quote_marks).cut_last('@')
     chars = (try rest).char_list()
-    spelled(name, chars[..try domain_end(chars, 0)])
+    spelled(name, chars[..try domains.domain_end(chars, 0)])
   })
 }
 
@@ -43,29 +44,55 @@ fn text_of(chars: [Char]) -> Text {
 }
 
 pub fn Mask.hide(self, text: Str) -> Masked {
-  chars = text.char_list()
+  (shown, count) = @hide_in(text.char_list())
+  Masked { text: text_of(shown), count }
+}
+
+fn Mask.hide_in(self, chars: [Char]) -> (List<Char>, Size) {
+  // No domain is left after "@" or "%40", not even one that hiding another has put together.
+  claim domains.is_clean(result.0)
+
   var shown = List<Char>(), count: Size = 0, at: Size = 0
+  spec var copied = 0  // how many characters have been copied since the last "…"
   while at < chars.size {
+    invariant 0 <= copied <= at <= chars.size and copied <= shown.size
+    invariant shown[shown.size - copied..] == chars[at - copied..at]
+    invariant copied == shown.size or shown[shown.size - copied - 1] == '…'
+    invariant every start in at - copied..at {
+      every end in 0..=chars.size { not domains.is_exposed(chars, start, end) }
+    }
+
+    invariant domains.is_clean(shown)
+
     if @hidden_end(chars, at) is some(end) {
+      proof domains.ellipsis_exposes_nothing(shown)
       shown.push('…')
+      spec copied = 0
       count += 1
       at = end
     } else {
+      proof domains.copy_exposes_nothing(shown, chars, at, copied)
       shown.push(chars[at])
+      spec copied += 1
       at += 1
     }
   }
 
-  Masked { text: text_of(shown), count }
+  (shown, count)
 }
 
 // If a domain that has to be hidden starts here, returns where it ends.
 fn Mask.hidden_end(self, chars: [Char], start: Size) -> Size? {
+  claim if result is some(end) { start < end <= chars.size }
+  claim if result is none {
+    every end in 0..=chars.size { not domains.is_exposed(chars, start, end) }
+  }
+
   before = chars[..start]
-  if before is [.., '@'] | [.., '%', '4', '0'] { return domain_end(chars, start) }
+  if before is [.., '@'] | [.., '%', '4', '0'] { return domains.domain_end(chars, start) }
   if before is not [.., ' ', 'a' | 'A', 't' | 'T', ' '] { return none }
 
-  end = try domain_end(chars, start)
+  end = try domains.domain_end(chars, start)
   if @is_sender(last_word(before[..start - 4]), chars[start..end]) { end } else { none }
 }
 
@@ -87,58 +114,4 @@ fn Mask.is_sender(self, word: Str, domain: [Char]) -> Bool {
   }
 
   false
-}
-
-// Returns the end of the longest domain that starts here: two or more runs joined by dots, of which
-// the last begins with a letter.
-fn domain_end(chars: [Char], start: Size) -> Size? {
-  require start <= chars.size
-  claim if result is some(end) { is_domain(chars, start, end) }
-  claim every end in 0..=chars.size {
-    if is_domain(chars, start, end) { end <= (result else 0) }
-  }
-
-  var longest: Size? = none, run_start = start
-  for at in start..chars.size {
-    invariant start <= run_start <= at and are_runs(chars, start, at)
-    invariant run_start == start or chars[run_start - 1] == '.'
-    invariant every each in run_start..at { chars[each] != '.' }
-    invariant if longest is some(end) { end <= at and is_domain(chars, start, end) }
-    invariant every end in 0..=at {
-      if is_domain(chars, start, end) { end <= (longest else 0) }
-    }
-
-    if is_in_run(chars[at]) {
-      if run_start > start and unicode.is_letter(chars[run_start]) { longest = at + 1 }
-    } else if chars[at] == '.' and at > run_start {
-      run_start = at + 1
-    } else {
-      break
-    }
-  }
-
-  longest
-}
-
-spec fn is_domain(chars: [Char], start: Int, end: Int) -> Bool {
-  0 <= start < end <= chars.size and are_runs(chars, start, end) and any last in start + 1..end {
-    chars[last - 1] == '.'
-      and unicode.is_letter(chars[last])
-      and every at in last..end { chars[at] != '.' }
-  }
-}
-
-// Each dot comes straight after a run.
-spec fn are_runs(chars: [Char], start: Int, end: Int) -> Bool {
-  0 <= start and end <= chars.size and every at in start..end {
-    is_in_run(chars[at]) or (chars[at] == '.' and at > start and chars[at - 1] != '.')
-  }
-}
-
-// Many alphabets write accents or vowels as marks on a letter.
-fn is_in_run(char: Char) -> Bool {
-  char == '-'
-    or unicode.is_letter(char)
-    or unicode.is_digit(char)
-    or unicode.category(char) is :nonspacing_mark | :spacing_mark
 }
