@@ -1,7 +1,7 @@
 // Hides the domains of addresses, so that "ann@x.org" is published as "ann@…".
 import unicode
-import ./headers
 import ./domains
+import ./headers
 
 // The senders' addresses, without case. Only these are hidden after " at ", since most such phrases
 // aren't addresses. Their `sizes` save looking up every ending of a long word.

@@ -76,6 +76,10 @@ fn thread_item(site: Site, thread: Thread) -> Html {
 }
 
 fn thread_page(site: Site, thread: Thread) -> Html {
+  // Each row is laid out once, in its turn.
+  claim article.calls.size == thread.rows.size
+  claim before article(_, node, _) { thread.rows.get(article.calls.size)?.node == node }
+
   title = Title.of(site.forest, thread.rows)
   var body = List<Html>()
   for at, row in thread.rows {
@@ -93,6 +97,10 @@ fn nesting(from: Size, to: Size) -> List<Html> {
 }
 
 fn article(site: Site, node: Node, title: Title) -> Html {
+  claim if site.forest.links[node] is some(link) {
+    result.text().contains(link_line(site, link).text())
+  }
+
   anchor = site.anchor(node)
   reply: Html = if site.forest.links[node] is some(link) { link_line(site, link) } else { "" }
   if site.forest.gap(node) is some(gap) {

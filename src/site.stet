@@ -16,6 +16,8 @@ pub type Site {
 }
 
 pub fn Site.new(mended: Threads) -> Site {
+  claim result.threads.flat_map(thread => thread.rows) == mended.rows
+
   threads = contents.threads(mended.forest, mended.rows)
   Site {
     forest: mended.forest,
@@ -44,6 +46,8 @@ pub type Page = thread(Size) | year(Size) | index
 
 // Each page comes before those that list it.
 pub fn Site.pages(self) -> List<Page> {
+  claim every at in 0..@threads.size { result.count(page => page == :thread(at)) == 1 }
+
   List.filled_by(@threads.size, at => Page.thread(at))
     + List.filled_by(@years.size, at => Page.year(at))
     + [Page.index]

@@ -29,6 +29,11 @@ pub fn publish(site: Site, out: Path) {
     file_changes.SaveBatch.stage,
   ]
 
+  // No page of this site is removed.
+  claim before remove_old_pages(_, current) {
+    every page in site.pages() { current.has(site.file_name(page)) }
+  }
+
   results = io.Folder.open_to_edit(out)
   results.make_folders("site")
   folder = results.subfolder("site")
