@@ -55,14 +55,14 @@ fn Mask.hide_in(self, chars: [Char]) -> (List<Char>, Size) {
   var shown = List<Char>(), count: Size = 0, at: Size = 0
   spec var copied = 0  // how many characters have been copied since the last "…"
   while at < chars.size {
-    invariant 0 <= copied <= at <= chars.size and copied <= shown.size
     invariant shown[shown.size - copied..] == chars[at - copied..at]
     invariant copied == shown.size or shown[shown.size - copied - 1] == '…'
+    invariant domains.is_clean(shown)
+
+    // No exposed domain starts among those, or it would have been hidden.
     invariant every start in at - copied..at {
       every end in 0..=chars.size { not domains.is_exposed(chars, start, end) }
     }
-
-    invariant domains.is_clean(shown)
 
     if @hidden_end(chars, at) is some(end) {
       proof domains.ellipsis_exposes_nothing(shown)

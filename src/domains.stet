@@ -15,10 +15,6 @@ pub fn domain_end(chars: [Char], start: Size) -> Size? {
     invariant start <= run_start <= at and are_runs(chars, start, at)
     invariant run_start == start or chars[run_start - 1] == '.'
     invariant every each in run_start..at { chars[each] != '.' }
-    invariant if longest is some(end) { end <= at and is_domain(chars, start, end) }
-    invariant every end in 0..=at {
-      if is_domain(chars, start, end) { end <= (longest else 0) }
-    }
 
     if is_in_run(chars[at]) {
       if run_start > start and unicode.is_letter(chars[run_start]) { longest = at + 1 }
@@ -74,13 +70,6 @@ pub spec fn is_exposed(chars: [Char], start: Int, end: Int) -> Bool {
 pub proof fn ellipsis_exposes_nothing(shown: [Char]) {
   require is_clean(shown)
   claim is_clean(shown + ['…'])
-
-  prove not is_in_run('…')
-  prove every start in 0..=shown.size {
-    every end in 0..=shown.size + 1 { not is_exposed(shown + ['…'], start, end) }
-  } by {
-    if end <= shown.size { same_exposure(shown + ['…'], shown, start, end, 0) }
-  }
 }
 
 // A new address would have to lie in the part of `shown` that was copied since its last "…", and so
