@@ -102,8 +102,9 @@
 - Pages have the labels of threads.txt, such as #12 and G1, and their indent also stops at 12 levels.
 - A line is quoted if it begins with ">", after any spaces. So is all that's below a divider such as
   "-----Original Message-----", unless the text there begins with ">".
-- A link is made from what a message says, so editing its ID, date, address, subject or text in the
-  archive changes it. Messages that are alike in all that and aren't merged get -2, -3 and so on.
+- A link is made from what a message says, so editing its ID, date, address, subject, text or
+  attachments in the archive changes it. With no ID, its reply headers count too. Messages that are
+  alike in all that and aren't merged get -2, -3 and so on.
 - An accent or a vowel sign is part of a domain's run. " at " may be in any case too. The word before
   it may follow anything but a letter from A to Z or a digit.
 - A file is an earlier run's page if it's named like one and still has the "generator" line at its
@@ -111,5 +112,5 @@
   index.html, is replaced, and a link or a folder there is a page that can't be saved.
 - A special file named site, such as a pipe, is refused as a file is.
 - The text files are saved first, then old pages are removed, and then the new ones are saved.
-  Neither line is printed if any of that fails. After a failure, a kill or a power cut, run the command
-  again before you upload.
+  Neither line is printed if any of that fails. After a failure, a kill or a power cut, run the
+  command again before you upload. That also removes any hidden, half-saved pages.
