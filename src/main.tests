@@ -240,6 +240,7 @@ test "an old page that can't be removed is reported" with scenarios {
 }
 
 test "a run that's interrupted leaves nothing that the next doesn't clear" with scenarios {
+  set_time_limit(120s)
   with_cases(["site-smoker", "site-no-smoker"], () => {
     expect publish("site-no-smoker").exit_code == 0
     expected = whole_site()
