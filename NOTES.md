@@ -1,9 +1,11 @@
 # Notes
 
 ## Open questions
-1. Where does an address begin and end, when it's written with " at "? I took the whole word and the
-   longest domain. So if ann@x.org is a sender, "joann at x.org" and "ann at x.org.uk" are other
-   people's and stay, and so does "ann at x.org.Thanks". "mary.ann at x.org" is hidden, to be safe.
+1. Which date has a message whose merged copies have different envelopes? I took the earliest, even
+   if another copy is the one that's shown.
+2. May an envelope's date go into a lasting link? I left it out, so that published links still work.
+   The price is that posts with no ID and no Date, which differ only in their envelopes, are told
+   apart by -2, -3 and so on, oldest first. If an older one turns up, it takes the first one's link.
 
 ## Rules that must always hold
 1. Every message shows up exactly once, or is listed in the report, as skipped with a reason or as a
@@ -25,6 +27,8 @@
     Threads never share a page, nor messages a link.
 13. A run with --site leaves no page of an earlier run that it doesn't write, and removes no other
     file. A run without it doesn't touch the site.
+14. A message whose Date can be read keeps that date, whatever its envelope says.
+15. A date that came from an envelope is never shown as if its sender had written it.
 
 ## Other rules
 - A file that begins with headers is one message if it's in a folder named cur or new, or ends in
@@ -47,8 +51,16 @@
 - Headers also run on past a line that begins with "From ", or an indented first line, if a From,
   Date or Subject that's new is straight below. An envelope that a relay put among them isn't shown.
 - Links and special files in the archives are never opened, and are listed as skipped.
-- A date with no zone, or with a rare name for one, is UTC. BST is British time. A date that can't
-  be read is unknown, and undated messages come last.
+- A date with no zone, or with a rare name for one, is UTC. BST is British time.
+- A message whose Date is missing or can't be read takes its envelope's date, with any zone that's
+  before or after the year. It's undated, and comes last, if it has no envelope, or that has no date
+  that can be read, or one whose year is before 1971.
+- Only the line that starts a message is its envelope. Its date may also be written as in
+  "Mon, 1 Mar 2004 10:00:00 GMT". Its year is the one that's written, whatever the zone, and a year of
+  two digits is from 1950 to 2049.
+- An envelope's date counts like any other for order, years and guesses, and so for versions of one
+  post. It's shown with "(on arrival)", and listed in the report under "Dates taken from envelopes",
+  which is left out if there are none.
 - Threads and replies are oldest first. The indent stops growing after 12 levels.
 - Where In-Reply-To and References disagree about the parent, In-Reply-To wins. If it names several
   messages, the first is the parent, and References to the others and their ancestors don't count.
@@ -65,7 +77,8 @@
   a later one's. "Follows" means that References put the two side by side, and a mailer may have
   left out messages between them.
 - Of true duplicates, the copy that names the most ancestors is shown, and only its reply headers
-  count. Copies with no ID also need a known date, and the same reply headers and [tags].
+  count. Copies with no ID also need a Date that can be read, and the same reply headers and [tags].
+  Envelopes never decide what's a duplicate. With no Date, the copies' earliest envelope dates them.
 - A reply's subject is shown if it differs from its thread's title, or has a [tag] that the title
   lacks.
 - A reply to an ID that different messages share is guessed to be to the one that it quotes most,
@@ -98,15 +111,18 @@
 
 ### The site
 - A thread's first sender is that of the first message on its page. Gaps don't count as messages.
-  Threads with one date are listed in the order of threads.txt.
+  Threads with one date are listed in the order of threads.txt. A thread's date has "(on arrival)"
+  unless one of its messages has just that time for its Date.
 - Pages have the labels of threads.txt, such as #12 and G1, and their indent also stops at 12 levels.
 - A line is quoted if it begins with ">", after any spaces. So is all that's below a divider such as
   "-----Original Message-----", unless the text there begins with ">".
-- A link is made from what a message says, so editing its ID, date, address, subject, text or
+- A link is made from what a message says, so editing its ID, Date, address, subject, text or
   attachments in the archive changes it. With no ID, its reply headers count too. Messages that are
   alike in all that and aren't merged get -2, -3 and so on.
 - An accent or a vowel sign is part of a domain's run. " at " may be in any case too. The word before
   it may follow anything but a letter from A to Z or a digit.
+- An address with " at " is the whole word and the longest domain. So if ann@x.org is a sender,
+  "joann at x.org", "ann at x.org.uk" and "ann at x.org.Thanks" stay. "mary.ann at x.org" is hidden.
 - A file is an earlier run's page if it's named like one and still has the "generator" line at its
   top. So a copy under another name stays. A file with the name of one of this run's pages, such as
   index.html, is replaced, and a link or a folder there is a page that can't be saved.
