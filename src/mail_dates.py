@@ -1,7 +1,8 @@
-"""Reads Date headers. The email module misreads PM and many zones, so those are respelled first."""
+"""Reads the dates in Date headers and envelopes. The email module misreads PM and many zones, so
+those are respelled first."""
 import email.utils
 import re
-from datetime import datetime, timezone
+from datetime import datetime, timedelta, timezone
 
 ZONE_HOURS = {
     name: hours
@@ -29,6 +30,18 @@ ZONE = re.compile(
     r"(?P<year> \d{4})? ?\(?((GMT|UTC?)? ?(?P<sign>[-+])(?P<hours>\d\d?):?(?P<minutes>\d\d)?"
     rf"|(?P<name>{'|'.join(ZONE_HOURS)})(?P<summer> DST)?)\b\)?( ?\([^()]*\))?"
 )
+ENVELOPE_DATES = [
+    # As in "Mar  1 10:00:00 2004". A zone before the year is part of `time`, and one after it is `rest`.
+    re.compile(
+        r"\s(?P<month>[A-Za-z]{3})\s+(?P<day>\d\d?)\s+(?P<time>\d\d?:\S+(\s+\S+){0,3}?)"
+        r"\s+(?P<year>\d{2,4})\b(?P<rest>.*)"
+    ),
+    # As in "1 Mar 2004 10:00:00".
+    re.compile(
+        r"\s(?P<day>\d\d?)\s+(?P<month>[A-Za-z]{3})\s+(?P<year>\d{2,4})\s+(?P<time>\d\d?:\S+)(?P<rest>.*)"
+    ),
+]
+FIRST_ENVELOPE_YEAR = 1971  # Exporters write 1965 or 1970 when they don't know.
 
 
 def unix_seconds(date):
@@ -37,11 +50,27 @@ def unix_seconds(date):
         year, month, day, hour, minute, second, *_, offset = email.utils.parsedate_tz(respelled(date))
         year += 1900 if year < 1000 else 0  # Some mailers wrote the year 2001 as 101.
         moment = datetime(year, month, day, hour, minute, tzinfo=timezone.utc)
+        moment += timedelta(seconds=second - (offset or 0))  # It fails past the year 9999.
     except (TypeError, ValueError, IndexError, OverflowError):
         return None
     if not 0 <= second <= 60 or abs(offset or 0) >= 24 * 3600:
         return None
-    return int(moment.timestamp()) + second - (offset or 0)
+    return int(moment.timestamp())
+
+
+def envelope_seconds(envelope):
+    """Puts an envelope's date in the order of a Date, so that its zone is read in the same way."""
+    found = next(filter(None, (pattern.search(envelope) for pattern in ENVELOPE_DATES)), None)
+    if not found:
+        return None
+
+    year = int(found["year"])
+    if len(found["year"]) < 4:  # The email module would take 65 for 2065, and 0001 for 2001.
+        year += 2000 if year < 50 else 1900
+    if year < FIRST_ENVELOPE_YEAR:
+        return None
+    time_and_zone = " ".join(f"{found['time']} {found['rest']}".split())
+    return unix_seconds(f"{found['day']} {found['month']} {year} {time_and_zone}")
 
 
 def respelled(date):

@@ -8,7 +8,7 @@ import os
 import re
 
 from header_lines import ENVELOPE, HEADER, HEADER_OR_BLANK, INDENTS, LINE, MAIL_HEADER, split_headers, with_lf
-from mail_dates import unix_seconds
+from mail_dates import envelope_seconds, unix_seconds
 from mime_parts import TooComplex, parse, parse_headers
 from mime_text import body, decode_words, header
 from stet import Attachment, Caps, Entry, Finding, Mail, Place, Skip, SkipReason
@@ -231,23 +231,25 @@ def read_message(file, start, stop, caps, is_mbox):
     stored = with_lf(file.read(min(stop - start, PEEK_BYTES) if is_too_large else stop - start))
     if is_mbox:  # A byte-order mark at the end belongs to the file that was joined on.
         stored = stored.replace(b"\n>From ", b"\nFrom ").removesuffix(codecs.BOM_UTF8)
+    envelope = ""
     if stored.startswith(b"From "):
-        stored = stored[LINE.match(stored).end() :]
+        envelope, stored = first_line(stored).decode("latin-1"), stored[LINE.match(stored).end() :]
 
     message_id = ""
     try:
         message_id = header(parse_headers(stored[:PEEK_BYTES]), "message-id")
         if is_too_large:
             return skipped(SkipReason.message_too_large, message_id)
-        return within_caps(decode(parse(stored), stop - start), caps)
+        return within_caps(decode(parse(stored), envelope, stop - start), caps)
     except TooComplex as error:
         return skipped(SkipReason.unreadable(str(error)), message_id)
     except Exception as error:  # One message that defeats the parser mustn't lose the others.
         return unreadable(error, message_id)
 
 
-def decode(message, stored_size):
+def decode(message, envelope, stored_size):
     text, attachments = body(message)
+    sent = unix_seconds(header(message, "date"))
     return Mail(
         stored_size=stored_size,
         message_id=header(message, "message-id"),
@@ -255,7 +257,8 @@ def decode(message, stored_size):
         references=header(message, "references"),
         sender=decode_words(header(message, "from")),
         subject=decode_words(header(message, "subject")),
-        unix_seconds=unix_seconds(header(message, "date")),
+        unix_seconds=sent,
+        envelope_seconds=envelope_seconds(envelope) if sent is None else None,
         text=text,
         attachments=[Attachment(*each) for each in attachments],
     )

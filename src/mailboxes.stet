@@ -26,7 +26,8 @@ pub data Mail {
   references: Text = "",
   sender: Text = "",
   subject: Text = "",
-  unix_seconds: Int? = none,
+  unix_seconds: Int? = none,      // its Date
+  envelope_seconds: Int? = none,  // or else the date in the "From " line that starts it
   text: Text = "",
   attachments: List<Attachment> = [],
 }

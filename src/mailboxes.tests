@@ -74,6 +74,21 @@ test "a date may have PM, and its zone may be spelled oddly" {
   expect mails(layout("clocks.mbox")).filter_map(mail => mail.unix_seconds) == [1_078_135_200; 4]
 }
 
+test "an envelope's date is read with its zone, unless it's impossible or from before 1971" {
+  // Each subject is the date that its envelope should give.
+  found = mails(layout("envelopes.mbox"))
+  expect found.size == 28
+  for mail in found {
+    date = mail.envelope_seconds.map(seconds => "{Moment.from_seconds(seconds)}") else "none"
+    expect date == mail.subject and mail.unix_seconds is none
+  }
+}
+
+test "a message with no envelope takes no date from another" {
+  expect mails(layout("headless.mbox")).map(mail => mail.envelope_seconds is none) == [true, false]
+  expect mails(layout("Maildir/cur/1.host"))[0].envelope_seconds is none
+}
+
 test "a byte-order mark and CR LF hide no message" {
   expect mails(layout("windows.mbox")).map(mail => mail.subject) == ["First", "Second"]
 }
