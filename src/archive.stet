@@ -22,12 +22,12 @@ pub fn Archive.gather(take entries: List<Entry>, caps: Caps) -> Archive {
   claim obeys_caps(old entries, caps, result.messages, result.skipped)
   claim are_copies(result.duplicates, old entries, caps, result.messages)
   claim senders_of(old entries, caps) returns _
-  claim result.messages == merge(admitted(old entries, caps).sorted()).0
+  claim result.messages == merge(by_date(admitted(old entries, caps).sorted())).0
 
   var (found, skipped) = screen(entries, caps)
   found.sort()
   skipped.sort_by(each => each.place)
-  (messages, duplicates) = merge(found)
+  (messages, duplicates) = merge(by_date(found))
   Archive { messages, duplicates, skipped }
 }
 
@@ -120,7 +120,7 @@ fn refuse(skip: Skip, caps: Caps) -> Admission {
 }
 
 // Without an ID, a short reply such as "Thanks" could have been sent twice, so it takes the same
-// date, reply headers and tags to show that it wasn't.
+// Date, reply headers and tags to show that it wasn't.
 fn is_duplicate(a: Message, b: Message) -> Bool {
   if a.post != b.post { return false }
   if not a.post.id.is_empty() { return true }
@@ -135,7 +135,30 @@ fn is_fuller(a: Message, b: Message) -> Bool {
     > (b.ancestry.ancestor_count(), b.ancestry.mentioned.size)
 }
 
-// Sorting has put duplicates side by side. Of each run, this keeps the copy with the most
+// Sorting has put duplicates side by side. They stay that way, since they all get one date.
+fn by_date(take sorted: List<Found>) -> List<Found> {
+  var found = share_arrivals(sorted)
+  found.sort_by(each => each.message.date().when)
+  found
+}
+
+// Copies of a message may have reached different archives at different times, so each is given the
+// earliest. That's passed down a run of them, and then back up it.
+fn share_arrivals(take found: List<Found>) -> List<Found> {
+  for at in 1..found.size { take_earlier_arrival(edit found, at, at - 1) }
+  for at in reverse 1..found.size { take_earlier_arrival(edit found, at - 1, at) }
+  found
+}
+
+fn take_earlier_arrival(edit found: [Found], at: Size, beside: Size) {
+  arrived = found[beside].message.arrived
+  if arrived < found[at].message.arrived
+      and is_duplicate(found[at].message, found[beside].message) {
+    found[at].message.arrived = arrived
+  }
+}
+
+// Duplicates have to be side by side. Of each run, this keeps the copy with the most
 // ancestors, since some archivers drop the References header.
 fn merge(take sorted: List<Found>) -> (List<Found>, List<Duplicate>) {
   claim every place: Place {

@@ -1,4 +1,4 @@
-import ./helpers { archive_of, entries_of, mail }
+import ./helpers { archive_of, arriving, entries_of, mail }
 import ./mailboxes { Attachment, Mail }
 
 test "copies that differ only in spelling are merged, and the fullest is kept" {
@@ -63,4 +63,43 @@ test "without an ID, no word of a subject or an address can differ between copie
   })
 
   expect archive_of(mails).duplicates.map(each => each.place.position) == [3]
+}
+
+fn days_of(archive: Archive) -> List<Text> {
+  archive.messages.map(found => {
+    date = found.message.date()
+    day: Text = if date.when.is_unknown { "?" } else { "{date.when.unix_seconds / 86_400}" }
+    "{found.message.post.id}:{day}{if date.is_on_arrival { "*" } else { "" }}"
+  })
+}
+
+test "messages are in order of their Dates, or else of their envelopes" {
+  archive = archive_of([
+    mail("a", none),
+    arriving(0, mail("b", 3)),
+    mail("e", 2),
+    arriving(2, mail("d", none)),
+    mail("c", 2),
+    arriving(1, mail("f", none)),
+  ])
+  expect days_of(archive) == ["f:1*", "c:2", "d:2*", "e:2", "b:3", "a:?"]
+}
+
+test "copies with no Date are merged whatever their envelopes say, and take the earliest" {
+  days: [Int?; 3] = each([1, 3, none], [3, 1, none], [none, 3, 1], [3, none, 1])
+  archive = archive_of([
+    arriving(days[0], mail("a", none)),
+    arriving(days[1], mail("a", none, "x y")),
+    arriving(days[2], mail("a", none, "z")),
+    mail("b", 2),
+  ])
+  expect days_of(archive) == ["a:1*", "b:2"] and archive.messages[0].place.position == 2
+  expect archive.duplicates.map(each => each.original) == [0, 0]
+}
+
+test "an envelope never makes two messages duplicates" {
+  unnamed = mail("", none)
+  expect days_of(archive_of([arriving(2, unnamed), arriving(1, unnamed), arriving(1, unnamed)]))
+    == [":1*", ":1*", ":2*"]
+  expect days_of(archive_of([arriving(1, mail("a", none)), mail("a", 1)])) == ["a:1", "a:1*"]
 }

@@ -1,25 +1,27 @@
 // Cuts the rows into threads, and files those by year.
 import time
 import ./forest { Forest }
-import ./message { Sent }
+import ./message { Date }
 import ./outline { Row }
 
-// `sent` is the date of its earliest dated message.
-pub data Thread { rows: List<Row>, sent: Sent, message_count: Size }
+// `date` is that of its earliest dated message.
+pub data Thread { rows: List<Row>, date: Date, message_count: Size }
 
 // `number` is none for the undated threads.
 pub data Year { number: Int?, threads: List<Thread> }
 
-pub fn Thread.year(self) -> Int? { @sent.moment().map(moment => Int(time.date(moment).year)) }
+pub fn Thread.year(self) -> Int? {
+  @date.when.moment().map(moment => Int(time.date(moment).year))
+}
 
 pub fn threads(forest: Forest, rows: [Row]) -> List<Thread> {
   // No row is lost, repeated or moved.
   claim result.flat_map(thread => thread.rows) == rows
 
   split(rows).map(thread => {
-    dates = thread.filter_map(row => forest.messages.get(row.node)?.message.post.sent)
-    sent = dates.min() else panic("every thread has a message")
-    Thread { rows: thread, sent, message_count: dates.size }
+    dates = thread.filter_map(row => forest.messages.get(row.node)?.message.date())
+    date = dates.min() else panic("every thread has a message")
+    Thread { rows: thread, date, message_count: dates.size }
   })
 }
 
@@ -40,6 +42,6 @@ fn split(rows: [Row]) -> List<List<Row>> {
 // The years and their threads are oldest first. That may not be the order of threads.txt, since a
 // reply can be dated before the message that starts its thread.
 pub fn years(all: [Thread]) -> List<Year> {
-  by_year = all.sorted_by(thread => thread.sent).group_by(thread => thread.year())
+  by_year = all.sorted_by(thread => thread.date.when).group_by(thread => thread.year())
   by_year.map((number, filed) => Year { number, threads: filed })
 }

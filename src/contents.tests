@@ -1,4 +1,4 @@
-import ./helpers { entries_of, mail, name_of }
+import ./helpers { arriving, entries_of, mail, name_of }
 import ./mailboxes { Caps, Mail }
 import ./mend
 
@@ -38,4 +38,9 @@ test "a year turns at midnight in UTC, however far off it is" {
   seconds = [-1, 0, 253_402_300_799, 253_402_300_800]
   mails = seconds.map(at => Mail { ..mail("{at}", none), unix_seconds: at })
   expect filed(mails) == ["1969 -1:1", "1970 0:1", "9999 253402300799:1", "0 253402300800:1"]
+}
+
+test "an envelope's date files a thread like any other, even in a tie" {
+  mails = [arriving(1, mail("a", none)), mail("r", 400, "a"), mail("b", 1), mail("u", none)]
+  expect filed(mails) == ["1970 a:2 b:1", "0 u:1"]
 }

@@ -22,6 +22,11 @@ pub fn mail(
   }
 }
 
+// The same mail, with this day in its envelope.
+pub fn arriving(day: Int?, sent: Mail) -> Mail {
+  Mail { ..sent, envelope_seconds: day.map(number => number * 86_400) }
+}
+
 pub fn entries_of(mails: [Mail]) -> List<Entry> {
   List.filled_by(mails.size, at => Entry {
     place: Place { file: "list.mbox", position: at + 1 },

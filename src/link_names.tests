@@ -1,4 +1,4 @@
-import ./helpers { entries_of, mail }
+import ./helpers { arriving, entries_of, mail }
 import ./mailboxes { Attachment, Caps, Mail }
 import ./mend
 
@@ -28,6 +28,11 @@ test "a name doesn't depend on which copy is shown" {
 
   respelled = mail("", 2, subject: "HELP WITH BEES", sender: "Ann <ann@example.org>")
   expect names_of([mail("", 2), respelled]) == names_of([mail("", 2)])
+}
+
+test "a name doesn't depend on an envelope" {
+  sent = mail(each("", "a"), none)
+  expect names_of([arriving(1, sent)]) == names_of([sent])
 }
 
 test "a name doesn't depend on who else has posted" {

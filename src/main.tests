@@ -150,9 +150,9 @@ test "threads with one title, one ID or one text have a page each" with scenario
   with_cases(["site-alike"], () => {
     expect publish("site-alike") == printed(
       "4 messages in 4 threads, 0 duplicates merged, 0 skipped.",
-      "Wrote 7 pages, and hid 0 addresses in the text.",
+      "Wrote 6 pages, and hid 0 addresses in the text.",
     )
-    expect io.list_names("out/site").size == 7
+    expect io.list_names("out/site").size == 6
   })
 }
 
@@ -160,9 +160,66 @@ test "a script tag is shown as typed" with scenarios {
   with_cases(["site-smoker"], () => {
     expect publish("site-smoker") == printed(
       "4 messages in 2 threads, 0 duplicates merged, 0 skipped.",
-      "Wrote 5 pages, and hid 0 addresses in the text.",
+      "Wrote 4 pages, and hid 0 addresses in the text.",
     )
     expect whole_site().contains("&lt;script&gt;alert(1)&lt;/script&gt; &amp;amp; more")
+  })
+}
+
+fn listing_pages() -> List<Text> {
+  io.list_names("out/site").filter(name => name.starts_with("year-") or name == "undated.html")
+}
+
+test "a message with no Date is dated by its envelope, and marked" with scenarios {
+  with_cases(["envelope-no-date"], () => {
+    expect publish("envelope-no-date") == printed(
+      "2 messages in 2 threads, 0 duplicates merged, 0 skipped.",
+      "Wrote 4 pages, and hid 0 addresses in the text.",
+    )
+    expect read_file("out/threads.txt") is some(threads)
+      and threads.contains("#1 Bo <bo@y.org>, 2004-03-01 10:00 UTC (on arrival)\n")
+    expect whole_site().count("2004-03-01 10:00 UTC (on arrival)") == 2
+  })
+}
+
+test "an envelope's zone may be before or after its year" with scenarios {
+  with_cases(["envelope-zones"], () => {
+    expect publish("envelope-zones") == printed(
+      "3 messages in 3 threads, 0 duplicates merged, 0 skipped.",
+      "Wrote 5 pages, and hid 0 addresses in the text.",
+    )
+    expect site_file("year-2004.html").count("2004-01-01 04:30 UTC (on arrival)") == 2
+  })
+}
+
+test "a Date that can be read is kept, whatever the envelope says" with scenarios {
+  with_cases(["envelope-outranked"], () => {
+    expect publish("envelope-outranked") == printed(
+      "2 messages in 2 threads, 0 duplicates merged, 0 skipped.",
+      "Wrote 5 pages, and hid 0 addresses in the text.",
+    )
+    expect site_file("year-2003.html").contains("2003-11-01 10:00 UTC · ")
+    expect not whole_site().contains("arrival")
+  })
+}
+
+test "with no usable envelope, a message stays undated" with scenarios {
+  with_cases(["envelope-unusable"], () => {
+    expect publish("envelope-unusable") == printed(
+      "4 messages in 4 threads, 0 duplicates merged, 0 skipped.",
+      "Wrote 6 pages, and hid 0 addresses in the text.",
+    )
+    expect listing_pages() == ["undated.html"] and not whole_site().contains("arrival")
+  })
+}
+
+test "an envelope's date gives a thread its year" with scenarios {
+  with_cases(["envelope-year"], () => {
+    expect publish("envelope-year") == printed(
+      "3 messages in 2 threads, 0 duplicates merged, 0 skipped.",
+      "Wrote 5 pages, and hid 0 addresses in the text.",
+    )
+    expect listing_pages() == ["year-2003.html", "year-2004.html"]
   })
 }
 
@@ -201,8 +258,9 @@ test "without the option, the site is neither made nor touched" with scenarios {
 }
 
 test "running again removes the pages that aren't written again" with scenarios {
-  with_cases(["site-smoker", "site-no-smoker", "site-alike"], () => {
-    expect publish(each("site-smoker", "site-alike")).exit_code == 0
+  first = each("site-smoker", "site-alike", "site-years", "envelope-unusable")
+  with_cases([first, "site-no-smoker"], () => {
+    expect publish(first).exit_code == 0
     expect publish("site-no-smoker") == printed(
       "2 messages in 1 thread, 0 duplicates merged, 0 skipped.",
       "Wrote 3 pages, and hid 0 addresses in the text.",
@@ -212,39 +270,39 @@ test "running again removes the pages that aren't written again" with scenarios 
 }
 
 test "the owner's files stay, even if they look like pages" with scenarios {
-  with_cases(["site-smoker", "site-no-smoker"], () => {
-    expect publish("site-smoker").exit_code == 0
-    page = site_file("year-2007.html")
+  with_cases(["site-years", "site-no-smoker"], () => {
+    expect publish("site-years").exit_code == 0
+    page = site_file("year-2005.html")
     kept: List<(Text, Text)> = [
       ("robots.txt", "User-agent: *"),
       ("year-1999.html", "The tapes were lost."),
       ("thread-0123456789abcdef0123.html", "Mine."),
-      ("year-2007-copy.html", page),
+      ("year-2005-copy.html", page),
       ("404.html", page),
-      ("undated.html/year-2007.html", page),
+      ("undated.html/year-2005.html", page),
     ]
     for (name, text) in kept { scenarios.write_file("out/site/{name}", text) }
 
-    expect publish("site-no-smoker").exit_code == 0 and read_file("out/site/year-2007.html") is none
+    expect publish("site-no-smoker").exit_code == 0 and read_file("out/site/year-2005.html") is none
     for (name, text) in kept { expect site_file(name) == text }
   })
 }
 
 test "an old page that can't be removed is reported" with scenarios {
-  with_cases(["site-smoker", "site-no-smoker"], () => {
-    expect publish("site-smoker").exit_code == 0
-    scenarios.main_host().edit_disk(disk => disk.denied = ["out/site/year-2007.html"])
+  with_cases(["site-years", "site-no-smoker"], () => {
+    expect publish("site-years").exit_code == 0
+    scenarios.main_host().edit_disk(disk => disk.denied = ["out/site/year-2005.html"])
     ran = publish("site-no-smoker")
-    expect ran.exit_code == 3 and ran.stdout == "" and ran.stderr.contains("year-2007.html")
+    expect ran.exit_code == 3 and ran.stdout == "" and ran.stderr.contains("year-2005.html")
   })
 }
 
 test "a run that's interrupted leaves nothing that the next doesn't clear" with scenarios {
   set_time_limit(120s)
-  with_cases(["site-smoker", "site-no-smoker"], () => {
+  with_cases(["site-years", "site-no-smoker"], () => {
     expect publish("site-no-smoker").exit_code == 0
     expected = whole_site()
-    simulate(() => { _ = publish("site-smoker") })
+    simulate(() => { _ = publish("site-years") })
     expect publish("site-no-smoker").exit_code == 0
     expect whole_site() == expected
   })

@@ -8,14 +8,17 @@ import ./senders { Senders }
 pub data Sent { is_unknown: Bool = false, unix_seconds: UnixSeconds = 0 }
 type UnixSeconds = Int where time.min_millis / 1000 <= it <= time.max_millis / 1000
 
+// The date that a message goes by. It's on arrival if it came from an envelope.
+pub data Date { when: Sent, is_on_arrival: Bool = false }
+
 // What was posted, without the spellings that differ from one archive's copy to another's.
 pub data Post {
-  sent: Sent,
   id: Text,  // empty if there's none
   address: Text,
   topic: Text,
   text: Text,
   attachments: List<Attachment>,
+  sent: Sent,  // its Date header, and never its envelope
 }
 
 // Messages sort by these fields in turn, so those that tell copies apart come first.
@@ -27,14 +30,21 @@ pub data Message {
   has_reply_subject: Bool,
   sender: Text,
   subject: Text,
+  arrived: Sent,  // its envelope's date
 }
 
 Sent is Ordered
+Date is Ordered
 Post is Ordered
 Message is Ordered
 
 pub fn Sent.moment(self) -> Moment? {
   if @is_unknown { none } else { Moment.from_seconds(@unix_seconds) }
+}
+
+pub fn Message.date(self) -> Date {
+  if not @post.sent.is_unknown { return Date { when: @post.sent } }
+  Date { when: @arrived, is_on_arrival: not @arrived.is_unknown }
 }
 
 // Python applies the same caps, but nothing that it hands over is taken on trust.
@@ -74,12 +84,12 @@ fn understand(mail: Mail, senders: Senders) -> Message {
   topic = headers.topic(mail.subject)
   Message {
     post: Post {
-      sent: sent_at(mail.unix_seconds),
       id,
       address: headers.address(mail.sender),
       topic: topic.name,
       text: tidied(mail.text),
       attachments: mail.attachments,
+      sent: sent_at(mail.unix_seconds),
     },
     as_written: if id.is_empty() {
       headers.ancestry(id, mail.references, mail.in_reply_to, Senders([]))
@@ -91,6 +101,7 @@ fn understand(mail: Mail, senders: Senders) -> Message {
     has_reply_subject: topic.is_reply,
     sender: mail.sender,
     subject: mail.subject,
+    arrived: sent_at(mail.envelope_seconds),
   }
 }
 

@@ -70,7 +70,7 @@ fn thread_item(site: Site, thread: Thread) -> Html {
   count = thread.message_count.with_noun("message")
   """
     <li><a href="./{site.thread_file(thread)}">{title}</a>
-    <p class="note"><bdi>{sender}</bdi> · {wording.date(thread.sent)} · {count}</p></li>
+    <p class="note"><bdi>{sender}</bdi> · {wording.date(thread.date)} · {count}</p></li>
 
     """
 }
@@ -118,7 +118,7 @@ fn article(site: Site, node: Node, title: Title) -> Html {
   """
     <article id="{anchor}">
     <h2>{label(site.forest, node)} <bdi>{site.hidden(wording.sender(message))}</bdi></h2>
-    <p class="note">{wording.date(message.post.sent)} · <a href="#{anchor}">Lasting link</a></p>
+    <p class="note">{wording.date(message.date())} · <a href="#{anchor}">Lasting link</a></p>
     {reply}{subject}<div class="text">{text(site, message)}</div>
     {attachments}</article>
 

@@ -1,5 +1,5 @@
 import html
-import ./helpers { entries_of, mail }
+import ./helpers { arriving, entries_of, mail }
 import ./mailboxes { Attachment, Caps, Mail }
 import ./mend
 
@@ -137,6 +137,17 @@ test "the index lists the years, and each year lists its threads" {
     """
   expect seen(year_page(site, site.years[2]).text())
     == "All years\nUndated\nHelp with bees\nann@… · date unknown · 1 message"
+}
+
+test "an envelope's date is marked on a thread's page, and in its year's list" {
+  (day, listed) = each((3, "01-03 00:00 UTC (on arrival)"), (2, "01-03 00:00 UTC"))
+  mails = [mail("a", day), arriving(2, mail("b", none, "a"))]
+  expect seen(page_of(mails)).contains("\n1970-01-03 00:00 UTC (on arrival) · Lasting link\n")
+  expect seen(page_of(mails)).count("on arrival") == 1
+
+  threads = threads_of(mails)
+  site = Site(threads)
+  expect seen(year_page(site, site.years[0]).text()).ends_with("1970-{listed} · 2 messages")
 }
 
 test "an empty site has an index that says so" {

@@ -44,7 +44,7 @@ fn lines(forest: Forest, row: Row, title: Title) -> List<Text> {
 fn heading(forest: Forest, row: Row) -> Text {
   if forest.gap(row.node) is some(gap) { return gap_heading(gap) }
   message = forest.messages[row.node].message
-  "{wording.sender(message)}, {wording.date(message.post.sent)}"
+  "{wording.sender(message)}, {wording.date(message.date())}"
 }
 
 fn gap_heading(gap: Gap) -> Text {

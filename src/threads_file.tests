@@ -1,4 +1,4 @@
-import ./helpers { entries_of, mail }
+import ./helpers { arriving, entries_of, mail }
 import ./mailboxes { Attachment, Caps, Mail }
 import ./mend
 
@@ -60,4 +60,13 @@ test "a reply's subject is shown if it adds a tag" {
   replies = subjects.map(subject => mail(subject, 2, "a", subject))
   text = written([mail("a", 1, subject: "[Bees] Picnic")] + replies)
   expect text.count("Subject: ") == 1 and text.contains("Subject: [Bees] [CANCELLED] Picnic\n")
+}
+
+test "an envelope's date is marked, and orders the replies" {
+  text = written([arriving(9, mail("a", 1)), mail("b", 3, "a"), arriving(2, mail("c", none, "a"))])
+  expect text.lines().filter(line => line.contains("@")) == [
+    "#1 ann@example.org, 1970-01-02 00:00 UTC",
+    "    #2 ann@example.org, 1970-01-03 00:00 UTC (on arrival)",
+    "    #3 ann@example.org, 1970-01-04 00:00 UTC",
+  ]
 }

@@ -3,7 +3,7 @@ import printf
 import time
 import ./forest { Forest, Node }
 import ./mailboxes { Attachment }
-import ./message { Message, Sent }
+import ./message { Date, Message }
 
 // Messages are #1, #2 and so on, and gaps are G1, G2 and so on.
 pub fn label(forest: Forest, node: Node) -> Text {
@@ -23,8 +23,9 @@ pub fn attachment(file: Attachment) -> Text {
   "Attachment, not shown: {safe(file.name)} ({file.size.with_noun("byte", "bytes")})"
 }
 
-pub fn date(sent: Sent) -> Text {
-  moment = sent.moment() else return "date unknown"
+pub fn date(shown: Date) -> Text {
+  moment = shown.when.moment() else return "date unknown"
   clock = time.time_of_day(moment)
-  "{time.date(moment)} {clock.hour.zero_pad(2)}:{clock.minute.zero_pad(2)} UTC"
+  text = "{time.date(moment)} {clock.hour.zero_pad(2)}:{clock.minute.zero_pad(2)} UTC"
+  if shown.is_on_arrival { "{text} (on arrival)" } else { text }
 }

@@ -45,7 +45,9 @@ DATED_ENVELOPES = [
     b"From 1234@xxx Mon Mar 01 10:00:00 +0000 2004\n",
     b"From ann@example.org Mon Mar  1 10:00:00 2004\n>From relay Mon Mar  1 09:59:00 2004\n",
 ]
-ENVELOPES = DATED_ENVELOPES + [b"From MAILER-DAEMON\n", b"From \n", b"From Ann Okafor, 1 March 2004\n"]
+BARE_ENVELOPES = [b"From MAILER-DAEMON\n", b"From \n", b"From Ann Okafor, 1 March 2004\n"]
+UNUSABLE_DATES = [b"Thu Jan  1 00:00:00 1970", b"Fri Jan 01 00:00 GMT 1965", b"Mon Feb 30 10:00:00 2004"]
+UNUSABLE_ENVELOPES = [b"From - %s\n" % date for date in UNUSABLE_DATES]
 
 
 @dataclass
@@ -275,6 +277,13 @@ def draw_date(rng):
     return written.format(rng.choice(ZONES[hours])), f"{sent:%Y-%m-%d %H:%M} UTC"
 
 
+def draw_envelope(rng, arrived):
+    hours, zone = rng.choice([(0, ""), (0, " GMT"), (2, " MET DST"), (5.5, " +0530"), (-5, " EST")])
+    form = rng.choice(["%a %b %d %H:%M:%S{} %Y", "%a %b %e %H:%M %Y{}", "%a %b %e %H:%M:%S{} %Y remote from x"])
+    sender = rng.choice(["ann@example.org", "ann at example.org ", "-"])
+    return f"From {sender} {(arrived + timedelta(hours=hours)).strftime(form).format(zone)}\n".encode()
+
+
 @dataclass
 class Mail:
     name: str  # its sender, and the start of its ID
@@ -282,6 +291,7 @@ class Mail:
     part: Part
     stored: bytes
     is_over_cap: bool
+    arrived: datetime | None  # If its envelope dates it, it has that however it's packed.
 
 
 def draw_mail(rng, number):
@@ -311,15 +321,21 @@ def draw_mail(rng, number):
         lost = [PASTED_LOGS[0].format(next(NUMBERS)), f"Lost its headers {next(NUMBERS)}"]
         stored += "\n{}\n\n{}\n".format(*lost).encode()
         part.lines = part.lines + lost
-    return Mail(name, date if f"Date: {written}" in headers else "date unknown", part, stored, is_over_cap)
+    date, arrived = date if f"Date: {written}" in headers else "date unknown", None
+    if date == "date unknown" and rng.random() < 0.5:
+        arrived = datetime(2004, 2, rng.randint(1, 29), rng.randrange(24))
+        date = f"{arrived:%Y-%m-%d %H:%M} UTC (on arrival)"
+    return Mail(name, date, part, stored, is_over_cap, arrived)
 
 
-def in_mbox(rng, mail, envelopes=ENVELOPES):
+def in_mbox(rng, mail, bare_envelopes=BARE_ENVELOPES):
     """Many archivers escaped no "From " lines. An envelope with mail headers below it has to be
     escaped, or nothing could tell it from a message."""
     escaped = rng.choice([b"From ", PASTED_ENVELOPE.encode()])
     stored = mail.stored.replace(b"\n" + escaped, b"\n>" + escaped)
-    return rng.choice(envelopes) + stored + b"\n" * rng.randint(0, 2)
+    dated = UNUSABLE_ENVELOPES + (DATED_ENVELOPES if mail.date != "date unknown" else [])
+    envelope = draw_envelope(rng, mail.arrived) if mail.arrived else rng.choice(dated + bare_envelopes)
+    return envelope + stored + b"\n" * rng.randint(0, 2)
 
 
 def as_saved(rng, data):
@@ -340,15 +356,15 @@ def draw_file(rng, waiting):
     if kind == "alone":
         mail = waiting.pop()
         name = rng.choice(["{}.eml", "{}.EML", "{}/cur/1.host:2,S", "{}/new/1"]).format(name)
-        return name, as_saved(rng, mail.stored), [mail], False
+        return name, as_saved(rng, in_mbox(rng, mail) if mail.arrived else mail.stored), [mail], False
 
     mails = [waiting.pop() for _ in range(min(rng.randint(1, 12), len(waiting)))]
     if kind == "joined":  # Someone put several files together, with nothing between them.
-        files = [as_saved(rng, in_mbox(rng, mail, DATED_ENVELOPES)) for mail in mails]
+        files = [as_saved(rng, in_mbox(rng, mail, bare_envelopes=[])) for mail in mails]
         return name, b"".join(files), mails, False
 
     data = b"".join(in_mbox(rng, mail) for mail in mails)
-    if kind == "headless":
+    if kind == "headless" and not mails[0].arrived:
         data = re.sub(rb"\A(>?From .*\n)+", b"", data)
     elif kind == "preamble":
         data = rng.choice([b"The list's archive\n", b"From the list's archive\n\n"]) + data

@@ -117,7 +117,7 @@ def check(name, files, senders=()):
     site = pathlib.Path("out/site")
     expected, count = expected_threads(pathlib.Path("out/threads.txt").read_text(), frozenset(senders))
     years = collections.defaultdict(list)
-    for thread in sorted(expected, key=lambda thread: listing(*thread)[0]):
+    for thread in sorted(expected, key=lambda thread: listing(*thread)[0].removesuffix(" (on arrival)")):
         date = listing(*thread)[0]
         years["Undated" if date == "date unknown" else date[:4]].append(thread)
 

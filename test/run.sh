@@ -69,7 +69,7 @@ expect_exit 3 "$PROGRAM" archives file --site
 # OUT itself may be a link.
 ln -s results elsewhere
 expect_exit 1 "$PROGRAM" archives elsewhere --site
-expect_text results/site/index.html Undated
+expect_text results/site/index.html year-2004.html
 
 expect_exit 0 "$PROGRAM" --help
 expect_text out usage

@@ -13,8 +13,8 @@ Different messages with one ID, all kept (1)
 
 Gaps (3)
   G1 stands for <sheet@dev.example>, which isn't in the archives
-  G3 stands for <anniversary@ann.example>, which isn't in the archives
   G2 stands for <1@localhost>, which could be any of #9, #10
+  G3 stands for <anniversary@ann.example>, which isn't in the archives
 
 Links recorded by another message (1)
   G1 follows #3 in the References of #4
@@ -28,7 +28,7 @@ Likely replies left unlinked (1)
 
 Loops broken (2)
   #7 -> #8 -> #7 was a loop of replies, so #7 no longer follows #8
-  #12 named its own ID as an ancestor, which was ignored
+  #13 named its own ID as an ancestor, which was ignored
 
 Where each message came from (13)
   #1 <swarm@ann.example> is 2004.mbox, message 1
@@ -42,5 +42,5 @@ Where each message came from (13)
   #9 <1@localhost> is 2013.mbox, message 3
   #10 <1@localhost> is 2013.mbox, message 4
   #11 <cake@ann.example> is rescued/cur/1371024000.old-laptop, message 1
-  #12 <years@mei.example> is rescued/cur/1711962000.old-laptop, message 1
-  #13 <count@pat.example> is 2013.mbox, message 5
+  #12 <count@pat.example> is 2013.mbox, message 5
+  #13 <years@mei.example> is rescued/cur/1711962000.old-laptop, message 1

@@ -75,20 +75,20 @@ Re: Help
     | Honey & ginger, as ever.
 
 ==============================================================================
-Re: [Bees] Twenty years of this list
-
-G3 [MISSING message <anniversary@ann.example>]
-
-    #12 Mei Tanaka <mei@example.org>, 2024-04-01 09:00 UTC
-    Reply to G3 (recorded)
-    | I was six when that swarm landed in our pear tree. I have nine hives now.
-
-==============================================================================
 Re:
 
 G2 [UNCERTAIN: one of the 2 messages with the ID <1@localhost>]
 
-    #13 Pat <pat@example.net>, date unknown
+    #12 Pat <pat@example.net>, 2013-06-12 08:00 UTC (on arrival)
     Reply to G2 (recorded)
     | Yes please.
+
+==============================================================================
+Re: [Bees] Twenty years of this list
+
+G3 [MISSING message <anniversary@ann.example>]
+
+    #13 Mei Tanaka <mei@example.org>, 2024-04-01 09:00 UTC
+    Reply to G3 (recorded)
+    | I was six when that swarm landed in our pear tree. I have nine hives now.
 
