@@ -1,6 +1,6 @@
 // How much it takes to guess that one message replies to another.
 import ./headers
-import ./message { Post }
+import ./message { Message }
 
 pub const window_days = 90
 
@@ -19,12 +19,13 @@ pub data Evidence {
 }
 
 // Whether this gives the subjects and dates that these two posts really have.
-pub spec fn Evidence.compares(self, reply: Post, parent: Post) -> Bool {
-  is_dated = not reply.sent.is_unknown and not parent.sent.is_unknown
-  seconds = reply.sent.unix_seconds - parent.sent.unix_seconds
-  is_equal = reply.topic == parent.topic
+pub spec fn Evidence.compares(self, reply: Message, parent: Message) -> Bool {
+  (asked, answered) = (parent.date().when, reply.date().when)
+  is_dated = not answered.is_unknown and not asked.is_unknown
+  seconds = answered.unix_seconds - asked.unix_seconds
+  is_equal = reply.post.topic == parent.post.topic
   (@subjects is :different) == (not is_equal)
-    and (@subjects is :same) == (is_equal and headers.word_count(reply.topic) >= 3)
+    and (@subjects is :same) == (is_equal and headers.word_count(reply.post.topic) >= 3)
     and match @timing {
       :soon_after => is_dated and 0 <= seconds <= 90 * 86_400
       :long_after => is_dated and seconds > 90 * 86_400

@@ -85,7 +85,7 @@ spec fn is_mentioned(messages: [Found], child: Int, parent: Int) -> Bool {
 spec fn is_about(found: Evidence, messages: [Found], child: Int, parent: Int) -> Bool {
   0 <= child < messages.size
     and 0 <= parent < messages.size
-    and found.compares(messages[child].message.post, messages[parent].message.post)
+    and found.compares(messages[child].message, messages[parent].message)
     and quote_rules.is_source(messages, child, parent, found.matched_words)
     and (quote_rules.has_quote(messages, child, found.quoted_words, true)
       or (quote_rules.has_quote(messages, child, found.quoted_words, false)
@@ -96,7 +96,7 @@ spec fn is_about(found: Evidence, messages: [Found], child: Int, parent: Int) ->
 spec fn could_answer(messages: [Found], child: Int, parent: Int) -> Bool {
   if not (0 <= child < messages.size and 0 <= parent < messages.size) { return false }
 
-  (asked, answered) = (messages[parent].message.post.sent, messages[child].message.post.sent)
+  (asked, answered) = (messages[parent].message.date().when, messages[child].message.date().when)
   asked.is_unknown or answered.is_unknown or asked.unix_seconds <= answered.unix_seconds
 }
 
@@ -134,11 +134,11 @@ spec fn may_follow_references(messages: [Found], gaps: [Gap], child: Int, witnes
 pub spec fn is_first_version(messages: [Found], node: Int) -> Bool {
   if not 0 <= node < messages.size { return false }
 
-  first = messages[node].message.post
-  every other in holders_of(messages, first.id) {
+  first = messages[node].message
+  every other in holders_of(messages, first.post.id) {
     node <= other
-      and messages[other].message.post.sent == first.sent
-      and messages[other].message.post.address == first.address
+      and messages[other].message.date().when == first.date().when
+      and messages[other].message.post.address == first.post.address
   }
 }
 
@@ -231,14 +231,14 @@ pub fn Forest.names_parent(self, node: Node) -> Bool {
 
 // Whether two messages are one, or versions of one post, as when a list added a footer to a copy.
 pub fn Forest.is_same_post(self, a: Node, b: Node) -> Bool {
-  first = @messages[a].message.post
-  second = @messages[b].message.post
-  has_identity = not first.id.is_empty() and not first.sent.is_unknown
+  first = @messages[a].message
+  second = @messages[b].message
+  has_identity = not first.post.id.is_empty() and not first.date().when.is_unknown
   a == b
     or (has_identity
-      and first.id == second.id
-      and first.sent == second.sent
-      and first.address == second.address)
+      and first.post.id == second.post.id
+      and first.date().when == second.date().when
+      and first.post.address == second.post.address)
 }
 
 // Returns the node that an ID leads to. If it doesn't lead to exactly one message, that's a gap,

@@ -111,8 +111,8 @@ fn by_sender_and_date(forest: Forest) -> List<List<Node>> {
   var groups = List<List<Node>>()
   for _, holders in forest.holders {
     for group in holders.chunks_by(node => {
-      post = forest.messages[node].message.post
-      (post.sent, post.address)
+      message = forest.messages[node].message
+      (message.date().when, message.post.address)
     }) {
       if group.size > 1 { groups.push(group) }
     }
@@ -150,8 +150,8 @@ fn by_quotation(forest: Forest, node: Node, quotation: Quotation) -> Link {
 }
 
 fn timing(forest: Forest, parent: Node, reply: Node) -> Timing {
-  asked = forest.messages[parent].message.post.sent
-  answered = forest.messages[reply].message.post.sent
+  asked = forest.messages[parent].message.date().when
+  answered = forest.messages[reply].message.date().when
   evidence.timing(asked.moment(), answered.moment())
 }
 

@@ -1,4 +1,4 @@
-import ./helpers { forest_of, links_of, mail }
+import ./helpers { arriving, forest_of, links_of, mail }
 import ./mailboxes { Mail }
 import ./recorded
 
@@ -119,4 +119,19 @@ test "a version that has lost its reply headers doesn't take the replies out of 
     mail("b", 2, "a", "Re: Help with bees", "Yes.\nAn advert"),
   ]
   expect guessed([mail("a", 1), mail("c", 3, "a b")] + versions) == ("b>a b>a c>b", [])
+}
+
+test "an envelope's date allows a guess, or rules one out, as a Date would" {
+  asked = each(mail("a", 100, text: swarm), arriving(100, mail("a", none, text: swarm)))
+  answer = Mail { ..reply(0, "> {swarm}"), unix_seconds: none }
+  expect guessed([asked, arriving(each(100, 190), answer)]) == ("r>a", [])
+  expect guessed([asked, arriving(99, answer)]) is ("", [:doubted(_, _, :sent_before)])
+  expect guessed([asked, arriving(191, answer)]) is ("", [:doubted(_, _, :sent_long_after)])
+}
+
+test "an envelope's date can show that two messages are versions of one post" {
+  footed = arriving(2, mail("b", none, text: "Yes.\nAn advert"))
+  stranger = mail("b", 2, sender: "bo@x")
+  expect guessed([footed, mail("b", 2, text: "Yes."), mail("c", 3, "b")]).0 == "c>b"
+  expect guessed([mail("a", 1), footed, stranger, mail("b", 2, "a", text: "Yes.")]).0 == "b>a b>a"
 }

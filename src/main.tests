@@ -95,6 +95,13 @@ test "an encoded forward reads the same as a plain one" with scenarios {
   expect results.threads.contains("| A swarm is in the churchyard, and 1=1.\n")
 }
 
+test "an envelope's date lets a short quote count, and a late one not" with scenarios {
+  expect results_of("envelope-prompt").summary
+    == "2 messages in 1 thread, 0 duplicates merged, 0 skipped.\n"
+  expect results_of("envelope-late").summary
+    == "2 messages in 2 threads, 0 duplicates merged, 0 skipped.\n"
+}
+
 fn with_cases(names: [Str], scene: fn()) {
   paths = names.map(name => "testdata/cases/{name}/keep")
   scenarios.run(main, autostart: false, files: paths.map(path => (path[..], "".bytes)), scene)

@@ -51,13 +51,13 @@ spec fn only_wrote(messages: [Found], writer: Int, passage: u64, count: Int) -> 
 pub spec fn are_versions(messages: [Found], a: Int, b: Int) -> Bool {
   if not (0 <= a < messages.size and 0 <= b < messages.size) { return false }
 
-  (first, second) = (messages[a].message.post, messages[b].message.post)
+  (first, second) = (messages[a].message, messages[b].message)
   a == b
-    or (first.id.size > 0
-      and not first.sent.is_unknown
-      and first.id == second.id
-      and first.sent == second.sent
-      and first.address == second.address)
+    or (first.post.id.size > 0
+      and not first.date().when.is_unknown
+      and first.post.id == second.post.id
+      and first.date().when == second.date().when
+      and first.post.address == second.post.address)
 }
 
 pub spec fn written(messages: [Found], node: Int) -> [u64] {
