@@ -38,7 +38,7 @@ fn sections(mended: Mended, caps: Caps) -> List<Section> {
   })
 
   loose = mended.threads.loose.map(each => loose_line(forest, each))
-  [
+  var all: List<Section> = [
     Section { title: "Skipped", lines: mended.skipped.map(each => skip_line(each, caps)) },
     Section { title: "Duplicates merged", lines: duplicates },
     Section { title: "Different messages with one ID, all kept", lines: shared_ids(forest) },
@@ -47,8 +47,15 @@ fn sections(mended: Mended, caps: Caps) -> List<Section> {
     Section { title: "Links guessed", lines: guessed_links(forest) },
     Section { title: "Likely replies left unlinked", lines: loose },
     Section { title: "Loops broken", lines: loops(forest, mended.threads.cuts) },
-    Section { title: "Where each message came from", lines: sources(forest) },
   ]
+
+  arrivals = envelope_dates(forest)
+  if not arrivals.is_empty() {
+    all.push(Section { title: "Dates taken from envelopes", lines: arrivals })
+  }
+
+  all.push(Section { title: "Where each message came from", lines: sources(forest) })
+  all
 }
 
 fn place(found: Place) -> Text {
@@ -184,6 +191,18 @@ fn loops(forest: Forest, cuts: [Cut]) -> List<Text> {
   for node, found in forest.messages {
     if found.message.ancestry.names_itself {
       lines.push("{label(forest, node)} named its own ID as an ancestor, which was ignored")
+    }
+  }
+
+  lines
+}
+
+fn envelope_dates(forest: Forest) -> List<Text> {
+  var lines = List<Text>()
+  for node, found in forest.messages {
+    date = found.message.date()
+    if date.is_on_arrival {
+      lines.push("{label(forest, node)} is dated {wording.date(date)}")
     }
   }
 

@@ -1,4 +1,4 @@
-import ./helpers { entries_of, mail }
+import ./helpers { arriving, entries_of, mail }
 import ./mailboxes { Entry, Mail, Skip }
 import ./mend
 
@@ -78,4 +78,19 @@ test "whatever Python skips is listed with its reason, however many there are" {
 test "a guess from References that stop short is explained" {
   report = written([mail("a", 1), Mail { ..mail("c", 3, "a"), in_reply_to: "<b>" }])
   expect report.contains("G1 probably replies to #1: the References of #2 stop short of its parent")
+}
+
+test "dates from envelopes are listed, in a section that's left out if there are none" {
+  others = [arriving(5, mail("a", 1)), mail("u", none)]
+  expect not written(others).contains("envelope")
+
+  arrivals = [3, 2].map(day => arriving(day, mail("b", none))) + [arriving(0, mail("", none))]
+  expect written(others + arrivals).contains("""
+
+    Dates taken from envelopes (2)
+      #1 is dated 1970-01-01 00:00 UTC (on arrival)
+      #3 is dated 1970-01-03 00:00 UTC (on arrival)
+
+
+    """)
 }

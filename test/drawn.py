@@ -74,6 +74,9 @@ def check(places):
         expected = (mail.name, mail.date, mail.part.lines, mail.part.attachments)
         assert shown[label] == expected, f"{place}\n   shown {shown[label]}\nexpected {expected}"
 
+    arrivals = {label: date for label, (_, date, *_) in shown.items() if date.endswith("(on arrival)")}
+    assert dict(listed(report, "Dates taken from envelopes", r"(#\d+) is dated (.*)")) == arrivals
+
     senders = sorted(sender for sender, *_ in shown.values())
     assert senders == sorted({mail.name for place, mail in places.items() if place not in refused})
     return threads

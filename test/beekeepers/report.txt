@@ -30,6 +30,9 @@ Loops broken (2)
   #7 -> #8 -> #7 was a loop of replies, so #7 no longer follows #8
   #13 named its own ID as an ancestor, which was ignored
 
+Dates taken from envelopes (1)
+  #12 is dated 2013-06-12 08:00 UTC (on arrival)
+
 Where each message came from (13)
   #1 <swarm@ann.example> is 2004.mbox, message 1
   #2 <jars@bo.example> is 2004.mbox, message 2
