@@ -2,7 +2,7 @@
 // duplicates, shared IDs, ties and loops are common.
 import random
 import ./forest { Link }
-import ./helpers { entries_of, links_of, mail }
+import ./helpers { arriving, entries_of, links_of, mail }
 import ./mailboxes { Mail }
 import ./report_file
 import ./threads_file
@@ -27,13 +27,14 @@ table Body      | text: Str {
 }
 
 type Day = Int where 0 <= it <= 2
-data Draft { id: Id, day: Day?, references: [Id; 3], is_reply: Bool, body: Body }
+data Draft { id: Id, day: Day?, arrival: Day?, references: [Id; 3], is_reply: Bool, body: Body }
 
 const caps = Caps { text: 60 }
 
 fn Draft.titled(self, title: Str) -> Mail {
   references = @references.map(id => id.word).join(" ")
-  mail(@id.word, @day, references, if @is_reply { "Re: {title}" } else { title }, @body.text)
+  subject: Text = if @is_reply { "Re: {title}" } else { title }
+  arriving(@arrival, mail(@id.word, @day, references, subject, @body.text))
 }
 
 fn mails_of(drafts: [Draft]) -> List<Mail> { drafts.map(draft => draft.titled("Help with bees")) }
@@ -68,6 +69,65 @@ test "any order of reading gives the same threads" (drafts: List<Draft>, seed: u
   var shuffled = mails_of(drafts), rng = random.new(seed)
   rng.shuffle(edit shuffled)
   expect threads_text(shuffled) == threads_text(mails_of(drafts))
+}
+
+// Gives each draft a copy that has only its envelope changed.
+fn with_copies(drafts: [Draft], arrival: Day?) -> List<Draft> {
+  drafts + drafts.map(draft => Draft { ..draft, arrival })
+}
+
+test "a message has its Date, or else its copies' earliest envelope, and takes its turn by it" (
+  drawn: List<Draft>,
+  arrival: Day?,
+) {
+  drafts = with_copies(drawn, arrival)
+  mended = mend(entries_of(mails_of(drafts)), caps)
+  text = threads_text(mails_of(drafts))
+  var days = List<Int>()
+  for node, found in mended.threads.forest.messages {
+    places = [found.place]
+      + mended.duplicates.filter(each => each.original == node).map(each => each.place)
+    copies = places.map(place => drafts[place.position - 1])
+    (day, date): (Int, Text) = match (
+      copies[0].day,
+      copies.filter_map(each => each.arrival).min(),
+    ) {
+      (some(sent), _) => (sent, "1970-01-0{sent + 1} 00:00 UTC")
+      (none, some(arrived)) => (arrived, "1970-01-0{arrived + 1} 00:00 UTC (on arrival)")
+      (none, none) => (3, "date unknown")
+    }
+
+    expect text.contains("#{node + 1} ann@example.org, {date}\n")
+    days.push(day)
+  }
+
+  expect days.is_sorted()
+}
+
+test "envelopes change nothing about what's a duplicate" (drawn: List<Draft>, arrival: Day?) {
+  drafts = with_copies(drawn, arrival)
+  (dated, bare) = (
+    threaded(mails_of(drafts)),
+    threaded(mails_of(drafts.map(draft => Draft { ..draft, arrival: none }))),
+  )
+  expect dated.messages.map(found => (found.message.post, found.message.ancestry)).sorted()
+    == bare.messages.map(found => (found.message.post, found.message.ancestry)).sorted()
+}
+
+test "moving Dates to the envelopes changes only how they're marked" (drawn: List<Draft>) {
+  // A Date does decide what's a duplicate, so no two of these have one text.
+  drafts = drawn.filter(draft => draft.body != :too_long)
+  dated = List.filled_by(drafts.size, at => Mail {
+    ..Draft { ..drafts[at], arrival: none }.titled("Help with bees"),
+    text: "{drafts[at].body.text}\n{at}",
+  })
+
+  moved = List.filled_by(dated.size, at => {
+    if drafts[at].arrival is none { return dated[at] }
+    Mail { ..dated[at], unix_seconds: none, envelope_seconds: dated[at].unix_seconds }
+  })
+
+  expect threads_text(moved).replace(" (on arrival)", "") == threads_text(dated)
 }
 
 test "each row is indented under its parent" (drafts: List<Draft>) {
@@ -185,7 +245,7 @@ test "a short title joins no posts that different titles wouldn't" (drawn: List<
   drafts = drawn.map(draft => Draft { ..draft, references: [:absent; 3] })
   alike = threaded(drafts.map(draft => draft.titled(title)))
   apart = threaded(drafts.map(draft => {
-    draft.titled("{title} {draft.body.text} {draft.id.word} {draft.day else -1}")
+    draft.titled("{title} {draft.body.text} {draft.id.word} {draft.day else 3}")
   }))
 
   expect links_by_position(alike) == links_by_position(apart)
@@ -337,10 +397,10 @@ test "no version of a post starts a thread if another names a parent" (drafts: L
   for row in threads.rows {
     root = threads.forest.messages.get(row.node)?.message else continue
     if row.depth > 0 or threads.cuts.any(cut => cut.members[0] == row.node) { continue }
-    if root.post.id.is_empty() or root.post.sent.is_unknown { continue }
+    if root.post.id.is_empty() or root.date().when.is_unknown { continue }
 
     for found in threads.forest.messages {
-      if found.message.post.id == root.post.id and found.message.post.sent == root.post.sent {
+      if found.message.post.id == root.post.id and found.message.date().when == root.date().when {
         expect found.message.ancestry.parent == ""
       }
     }

@@ -2,7 +2,7 @@
 // duplicates, shared IDs, gaps, guesses and loops are common.
 import html
 import random
-import ./helpers { entries_of, mail }
+import ./helpers { arriving, entries_of, mail }
 import ./mailboxes { Caps, Mail }
 import ./mend
 import ./pages
@@ -30,14 +30,33 @@ table Sender | header: Str {
 }
 
 type Step = Int where 0 <= it <= 2
-data Draft { id: Id, time: Step?, references: [Id; 2], is_reply: Bool, body: Body, sender: Sender }
+
+data Draft {
+  id: Id,
+  time: Step?,
+  arrival: Step?,
+  references: [Id; 2],
+  is_reply: Bool,
+  body: Body,
+  sender: Sender,
+}
+
+// These days are in two years.
+fn day(time: Step?) -> Int? { time.map(step => 330 + step * 40) }
 
 fn threads_of(drafts: [Draft]) -> Threads {
   mails = drafts.map(draft => {
     references = draft.references.map(id => id.word).join(" ")
     subject = if draft.is_reply { "Re: Mail for di@secret.org" } else { "Mail for di@secret.org" }
-    day = draft.time.map(step => 330 + step * 40)  // These days are in two years.
-    mail(draft.id.word, day, references, subject, draft.body.text, draft.sender.header)
+    sent = mail(
+      draft.id.word,
+      day(draft.time),
+      references,
+      subject,
+      draft.body.text,
+      draft.sender.header,
+    )
+    arriving(day(draft.arrival), sent)
   })
 
   mend.mend(entries_of(mails), Caps {}).threads
@@ -128,7 +147,10 @@ fn Site.what_is(self, node: Node, drafts: [Draft]) -> Text {
 }
 
 // Gives the links to each message, by what it is and what its thread starts with.
-fn links_of(drafts: [Draft]) -> Map<(Text, Text), Set<Text>> {
+fn links_of(drawn: [Draft]) -> Map<(Text, Text), Set<Text>> {
+  // Posts with no ID that differ only in their envelopes may trade links, as NOTES.md says.
+  drafts =
+    drawn.map(draft => if draft.id == :absent { Draft { ..draft, arrival: none } } else { draft })
   threads = threads_of(drafts)
   site = Site(threads)
   var links = Map<(Text, Text), Set<Text>>()
