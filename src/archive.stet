@@ -21,6 +21,7 @@ pub fn Archive.gather(take entries: List<Entry>, caps: Caps) -> Archive {
   claim accounts_for(old entries, result.messages, result.duplicates, result.skipped)
   claim obeys_caps(old entries, caps, result.messages, result.skipped)
   claim are_copies(result.duplicates, old entries, caps, result.messages)
+  claim keeps_dates(old entries, result.messages)
   claim senders_of(old entries, caps) returns _
   claim result.messages == merge(by_date(admitted(old entries, caps).sorted())).0
 
@@ -57,6 +58,16 @@ pub spec fn obeys_caps(entries: [Entry], caps: Caps, kept: [Found], skipped: [Sk
     }
 }
 
+pub spec fn keeps_dates(entries: [Entry], kept: [Found]) -> Bool {
+  every found in kept {
+    any entry in entries {
+      entry.place == found.place
+        and entry.finding is :mail(mail)
+        and found.message.date().is_true_to(mail)
+    }
+  }
+}
+
 spec fn fits(entry: Entry, caps: Caps) -> Bool {
   entry.finding is :mail(mail) and is_within(mail, caps)
 }
@@ -71,6 +82,7 @@ fn screen(take entries: List<Entry>, caps: Caps) -> (List<Found>, List<Skipped>)
   claim senders_of(old entries, caps) returns _
   claim result.0 == admitted(old entries, caps)
   claim obeys_caps(old entries, caps, result.0, result.1)
+  claim keeps_dates(old entries, result.0)
 
   senders = senders_of(entries, caps)
   var found = List<Found>(), skipped = List<Skipped>()
@@ -137,6 +149,14 @@ fn is_fuller(a: Message, b: Message) -> Bool {
 
 // Sorting has put duplicates side by side. They stay that way, since they all get one date.
 fn by_date(take sorted: List<Found>) -> List<Found> {
+  claim every place: Place {
+    result.count(each => each.place == place) == (old sorted).count(each => each.place == place)
+  }
+
+  claim every dated in result {
+    any given in old sorted { is_redated(dated, given) }
+  }
+
   var found = share_arrivals(sorted)
   found.sort_by(each => each.message.date().when)
   found
@@ -145,8 +165,20 @@ fn by_date(take sorted: List<Found>) -> List<Found> {
 // Copies of a message may have reached different archives at different times, so each is given the
 // earliest. That's passed down a run of them, and then back up it.
 fn share_arrivals(take found: List<Found>) -> List<Found> {
-  for at in 1..found.size { take_earlier_arrival(edit found, at, at - 1) }
-  for at in reverse 1..found.size { take_earlier_arrival(edit found, at - 1, at) }
+  claim are_redated(result, old found)
+
+  for at in 1..found.size {
+    invariant are_redated(found, old found)
+
+    take_earlier_arrival(edit found, at, at - 1)
+  }
+
+  for at in reverse 1..found.size {
+    invariant are_redated(found, old found)
+
+    take_earlier_arrival(edit found, at - 1, at)
+  }
+
   found
 }
 
@@ -156,6 +188,16 @@ fn take_earlier_arrival(edit found: [Found], at: Size, beside: Size) {
       and is_duplicate(found[at].message, found[beside].message) {
     found[at].message.arrived = arrived
   }
+}
+
+// Whether nothing but its arrival has changed.
+spec fn is_redated(dated: Found, given: Found) -> Bool {
+  dated.place == given.place
+    and dated.message == Message { ..given.message, arrived: dated.message.arrived }
+}
+
+spec fn are_redated(dated: [Found], given: [Found]) -> Bool {
+  dated.size == given.size and every at in 0..given.size { is_redated(dated[at], given[at]) }
 }
 
 // Duplicates have to be side by side. Of each run, this keeps the copy with the most

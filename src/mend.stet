@@ -13,6 +13,7 @@ pub data Mended { threads: Threads, duplicates: List<Duplicate>, skipped: List<S
 pub fn mend(take entries: List<Entry>, caps: Caps) -> Mended {
   claim identical(result.threads, thread(Archive.gather(old entries, caps).messages))
   claim is_complete(result, old entries, caps)
+  claim archive.keeps_dates(old entries, result.threads.forest.messages)
   claim respects_headers(result.threads)
 
   Archive { messages, duplicates, skipped } = Archive.gather(entries, caps)

@@ -43,8 +43,19 @@ pub fn Sent.moment(self) -> Moment? {
 }
 
 pub fn Message.date(self) -> Date {
+  claim result.when == if @post.sent.is_unknown { @arrived } else { @post.sent }
+
   if not @post.sent.is_unknown { return Date { when: @post.sent } }
   Date { when: @arrived, is_on_arrival: not @arrived.is_unknown }
+}
+
+// A Date that can be read is always kept, and any other date is marked as on arrival.
+pub spec fn Date.is_true_to(self, mail: Mail) -> Bool {
+  if mail.unix_seconds is some(seconds) and time.min_millis <= seconds * 1000 <= time.max_millis {
+    not @is_on_arrival and not @when.is_unknown and @when.unix_seconds == seconds
+  } else {
+    @is_on_arrival == not @when.is_unknown
+  }
 }
 
 // Python applies the same caps, but nothing that it hands over is taken on trust.

@@ -35,6 +35,28 @@ pub proof fn one_sorted_order<T: Ordered + Copy>(a: List<T>, b: List<T>) {
 
 proof fn is_in_order<T: Ordered + Copy>(items: List<T>) {
   claim items.sorted().sorted((x, y) => x < y)
+
+  prove every x in items {
+    every y in items { not (x < y and y < x) }
+  } by {
+    one_way(x, y)
+  }
+
+  prove every x in items {
+    every y in items {
+      every z in items {
+        if x < y and y < z { x < z }
+      }
+    }
+  } by {
+    chains(x, y, z)
+  }
+
+  prove every x in items {
+    every y in items { x < y or y < x or identical(x, y) }
+  } by {
+    never_tie(x, y)
+  }
 }
 
 proof fn in_order_once<T: Ordered>(a: [T], b: [T]) {
@@ -50,3 +72,9 @@ proof fn in_order_once<T: Ordered>(a: [T], b: [T]) {
 }
 
 proof fn never_tie<T: Ordered>(x: T, y: T) { claim x < y or y < x or identical(x, y) }
+
+proof fn one_way<T: Ordered>(x: T, y: T) { claim not (x < y and y < x) }
+
+proof fn chains<T: Ordered>(x: T, y: T, z: T) {
+  claim if x < y and y < z { x < z }
+}

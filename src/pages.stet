@@ -101,6 +101,10 @@ fn article(site: Site, node: Node, title: Title) -> Html {
     result.text().contains(link_line(site, link).text())
   }
 
+  claim if site.forest.messages.get(node) is some(found) and found.message.date().is_on_arrival {
+    result.text().contains(" (on arrival)")
+  }
+
   anchor = site.anchor(node)
   reply: Html = if site.forest.links[node] is some(link) { link_line(site, link) } else { "" }
   if site.forest.gap(node) is some(gap) {

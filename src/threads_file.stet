@@ -25,6 +25,11 @@ fn lines(forest: Forest, row: Row, title: Title) -> List<Text> {
     result.size > 1 and result[1].ends_with("(GUESS)") == (link.basis is :guessed(_))
   }
 
+  // A message's heading says whether its date came from an envelope.
+  claim if forest.messages.get(row.node) is some(found) {
+    result.size > 0 and result[0].ends_with(" (on arrival)") == found.message.date().is_on_arrival
+  }
+
   var shown: List<Text> = ["{label(forest, row.node)} {heading(forest, row)}"]
   if forest.links[row.node] is some(link) { shown.push(link_line(forest, link)) }
   if forest.gap(row.node) is not none { return shown }

@@ -24,6 +24,8 @@ pub fn attachment(file: Attachment) -> Text {
 }
 
 pub fn date(shown: Date) -> Text {
+  claim result.ends_with(" (on arrival)") == (shown.is_on_arrival and not shown.when.is_unknown)
+
   moment = shown.when.moment() else return "date unknown"
   clock = time.time_of_day(moment)
   text = "{time.date(moment)} {clock.hour.zero_pad(2)}:{clock.minute.zero_pad(2)} UTC"
