@@ -18,11 +18,18 @@ pub fn threads(forest: Forest, rows: [Row]) -> List<Thread> {
   // No row is lost, repeated or moved.
   claim result.flat_map(thread => thread.rows) == rows
 
-  split(rows).map(thread => {
-    dates = thread.filter_map(row => forest.messages.get(row.node)?.message.date())
-    date = dates.min() else panic("every thread has a message")
-    Thread { rows: thread, date, message_count: dates.size }
-  })
+  parts = split(rows)
+  all = parts.map(part => thread_of(forest, part))
+  proof flat_map_same(all, thread => thread.rows, parts, part => part)
+  all
+}
+
+fn thread_of(forest: Forest, rows: [Row]) -> Thread {
+  claim result.rows == rows
+
+  dates = rows.filter_map(row => forest.messages.get(row.node)?.message.date())
+  date = dates.min() else panic("every thread has a message")
+  Thread { rows, date, message_count: dates.size }
 }
 
 fn split(rows: [Row]) -> List<List<Row>> {
