@@ -167,18 +167,8 @@ fn by_date(take sorted: List<Found>) -> List<Found> {
 fn share_arrivals(take found: List<Found>) -> List<Found> {
   claim are_redated(result, old found)
 
-  for at in 1..found.size {
-    invariant are_redated(found, old found)
-
-    take_earlier_arrival(edit found, at, at - 1)
-  }
-
-  for at in reverse 1..found.size {
-    invariant are_redated(found, old found)
-
-    take_earlier_arrival(edit found, at - 1, at)
-  }
-
+  for at in 1..found.size { take_earlier_arrival(edit found, at, at - 1) }
+  for at in reverse 1..found.size { take_earlier_arrival(edit found, at - 1, at) }
   found
 }
 
