@@ -79,7 +79,11 @@ fn link_ancestors(edit forest: Forest, witness: Node, last: Node) {
   claim forest.follows_headers()
 
   var child = last
+  spec listed = forest.messages[witness].message.ancestry.references
   for at in reverse 1..forest.messages[witness].message.ancestry.references.size {
+    // The child is the ancestor that the walk has reached. Without this, the proof is slow.
+    invariant if listed.size > 0 { has_id(forest.messages, forest.gaps, child, listed[at - 1]) }
+
     if is_shared_id(forest, child) { return }
 
     id = forest.messages[witness].message.ancestry.references[at - 1]
