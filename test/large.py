@@ -16,8 +16,8 @@ import time
 COUNT = int(sys.argv[1]) if len(sys.argv) > 1 else 20_000
 
 
-def mail(headers, text):
-    return f"From a@example.org Mon Mar  1 10:00:00 2004\n{headers}\n\n{text}\n"
+def mail(headers, text, arrived="Mon Mar  1 10:00:00 2004"):
+    return f"From a@example.org {arrived}\n{headers}\n\n{text}\n"
 
 
 def mend(name, files, expected_code, timeout=None):
@@ -59,7 +59,7 @@ def long_archive():
 
 def extremes():
     ring = [mail(f"Message-ID: <{n}>\nReferences: <{(n + 1) % COUNT}>", "") for n in range(COUNT)]
-    one_id = [mail("Message-ID: <same>", f"post {n}") for n in range(COUNT)]
+    one_id = [mail("Message-ID: <same>", f"post {n}", time.asctime(time.gmtime(0))) for n in range(COUNT)]
     one_id += [mail("Subject: Re:\nIn-Reply-To: <same>", f"reply {n}") for n in range(COUNT)]
     attachment = "Subject: Big\nContent-Type: image/png"
     room = (16 << 20) - len(mail(attachment, ""))
@@ -83,6 +83,23 @@ def extremes():
     assert len(re.findall(r"^ *#\d+ ", threads, re.MULTILINE)) == 3 * COUNT + 5
     assert threads.count("| > a b c\n") == 1 << 17, "the longest text was cut short"
     assert threads.count("[MISSING") == 8192 and "Loops broken (1)" in report
+
+
+def envelopes():
+    """Copies with no Date take the earliest of any number of envelopes. An odd envelope may be long,
+    so long as its headers begin within 64 KiB."""
+    arrivals = [time.asctime(time.gmtime(1_078_135_200 + 60 * abs(n - COUNT // 8))) for n in range(COUNT // 4)]
+    scraps = [" ", "9", " Mar 1 1:0", " 1 Mar 04", " 1:0 ("]
+    files = {
+        "copies": [mail("Message-ID: <a>", "", arrived) for arrived in arrivals],
+        "versions": [mail("Message-ID: <b>", f"version {n}") for n in range(COUNT // 4)],
+    }
+    for at, scrap in enumerate(scraps):
+        files[str(at)] = [mail("From: Ann", "", "Mon Feb 30 1:00" + scrap * (60_000 // len(scrap)))]
+    threads, report = mend("envelopes", files, 0, timeout=60)
+    assert threads.count(", 2004-03-01 10:00 UTC (on arrival)\n") == 1 + COUNT // 4
+    assert threads.count(", date unknown\n") == len(scraps)
+    assert f"Duplicates merged ({COUNT // 4 - 1:,})" in report
 
 
 def encoded_forwards():
@@ -170,6 +187,7 @@ def repeated_syntax():
 
 long_archive()
 extremes()
+envelopes()
 encoded_forwards()
 joined_files()
 late_headers()
