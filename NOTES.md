@@ -9,7 +9,8 @@
 
 ## Rules that must always hold
 1. Every message shows up exactly once, or is listed in the report, as skipped with a reason or as a
-   true duplicate of one that is shown. A message that's shown keeps each line of its text.
+   true duplicate of one that is shown, even if its mbox grows during the run. A message that's shown
+   keeps each line of its text.
 2. My original archives stay untouched.
 3. Two unrelated posts are never joined just because they have the same title. Two posts titled Help
    are only joined by a guess if they would be under different titles too.
@@ -50,6 +51,9 @@
   Content-Type counts. A line of spaces isn't blank.
 - Headers also run on past a line that begins with "From ", or an indented first line, if a From,
   Date or Subject that's new is straight below. An envelope that a relay put among them isn't shown.
+- Posts that arrive during a run may be left out, and aren't listed. A file that's replaced while it's
+  read gives the version that was opened. One that's cut or rewritten gives one version whole, or is
+  listed as one skip, with none of its messages shown.
 - Links and special files in the archives are never opened, and are listed as skipped.
 - A date with no zone, or with a rare name for one, is UTC. BST is British time.
 - A message whose Date is missing or can't be read takes its envelope's date, with any zone that's

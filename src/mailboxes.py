@@ -2,15 +2,18 @@
 from __future__ import annotations
 
 import codecs
+import io
 import itertools
 import mailbox
 import os
+import pickle
 import re
 
 from header_lines import ENVELOPE, HEADER, HEADER_OR_BLANK, INDENTS, LINE, MAIL_HEADER, split_headers, with_lf
 from mail_dates import envelope_seconds, unix_seconds
 from mime_parts import TooComplex, parse, parse_headers
 from mime_text import body, decode_words, header
+from snapshots import BLOCK_BYTES, Snapshot
 from stet import Attachment, Caps, Entry, Finding, Mail, Place, Skip, SkipReason
 
 PEEK_BYTES = 64 << 10  # how much is read to tell whether something is mail
@@ -51,11 +54,13 @@ def read_folder(top, caps):
                 if item.is_dir(follow_symlinks=False):
                     folders.append(item.path)
                 elif item.is_file(follow_symlinks=False):
-                    for position, finding in read_file(item.path, caps):
+                    found = read_file(item.path, caps)
+                    while found:
+                        position, _, finding = found.pop()
                         yield Entry(Place(name, position), finding)
                 else:
                     yield Entry(Place(name, 0), skipped(SkipReason.not_a_file))
-            except (OSError, mailbox.Error) as error:
+            except OSError as error:
                 yield Entry(Place(name, 0), unreadable(error))
 
 
@@ -63,36 +68,82 @@ def shown_name(path, top):
     return os.fsencode(os.path.relpath(path, top)).decode("utf-8", "backslashreplace")
 
 
+class Pile:
+    """Holds a file's messages until it's known not to have changed. They're packed in one block,
+    since Python wouldn't give back the memory of many small ones as they're handed over."""
+
+    def __init__(self):
+        self.packed, self.starts = bytearray(), []
+
+    def __len__(self):
+        return len(self.starts)
+
+    def extend(self, items):
+        for item in items:
+            self.starts.append(len(self.packed))
+            self.packed += pickle.dumps(item)
+
+    def pop(self):
+        start = self.starts.pop()
+        item = pickle.loads(self.packed[start:])
+        del self.packed[start:]
+        return item
+
+
 def read_file(path, caps):
-    """Yields a position and a Finding for each message in an mbox, or in a file that holds one."""
-    with open(path, "rb") as file:
-        size = os.fstat(file.fileno()).st_size
-        head = file.read(PEEK_BYTES)
-        if head.startswith(COMPRESSED):
-            yield 0, skipped(SkipReason.compressed)
-            return
-
-        start = len(codecs.BOM_UTF8) if head.startswith(codecs.BOM_UTF8) else 0
-        if ONE_MESSAGE.search(path) and has_mail_headers(head[start:]):
-            yield 1, read_message(file, start, size, caps, is_mbox=False)
-            return
-
-        # The mailbox module ignores whatever comes before its first message, so that's read here.
-        spans = mbox_spans(path, file, size)
-        preamble_end = spans[0][0] if spans else size
-        file.seek(start)
-        preamble = file.read(min(preamble_end - start, PEEK_BYTES))
-        text = preamble.lstrip()
-        if starts_message(text):
-            spans.insert(0, (start + len(preamble) - len(text), preamble_end))
-        elif text or not spans or preamble_end > PEEK_BYTES:
-            yield 0, skipped(SkipReason.not_mail)
-
-        for position, (start, stop) in enumerate(without_pasted(file, spans), 1):
-            yield position, read_message(file, start, stop, caps, is_mbox=True)
+    """Returns all that's in one version of a file, or fails if it's cut or rewritten meanwhile."""
+    with open(path, "rb", buffering=0) as file:
+        old, found = Snapshot(file), Pile()
+        found.extend(read_snapshot(old, path, caps))
+        if old.has_grown():
+            read_growth(file, found, path, caps)
+        old.check()
+    return found
 
 
-def mbox_spans(path, file, size):
+def read_growth(file, found, path, caps):
+    """The last message may have been half written, so this reads on from its start. It does that
+    just once, since a busy list may never stop."""
+    position, start, _ = found.pop()
+    if not found:  # Even what kind of file it is may have been unclear.
+        position, start = 1, 0
+
+    rest, old_count = Snapshot(file, start), len(found) + 1
+    found.extend(read_snapshot(rest, path, caps, position))
+    if rest.has_grown() and len(found) > old_count:
+        found.pop()  # It's new, and may be half written too.
+    rest.check()
+
+
+def read_snapshot(snapshot, path, caps, first_position=1):
+    """Yields a position, an offset and a Finding for each message in an mbox, or in a file of one."""
+    file, size = io.BufferedReader(snapshot, BLOCK_BYTES), snapshot.size
+    head = file.read(PEEK_BYTES)
+    if head.startswith(COMPRESSED):
+        yield 0, 0, skipped(SkipReason.compressed)
+        return
+
+    start = len(codecs.BOM_UTF8) if head.startswith(codecs.BOM_UTF8) else 0
+    if ONE_MESSAGE.search(path) and has_mail_headers(head[start:]):
+        yield 1, start, read_message(file, start, size, caps, is_mbox=False)
+        return
+
+    # The mailbox module ignores whatever comes before its first message, so that's read here.
+    spans = mbox_spans(file, size)
+    preamble_end = spans[0][0] if spans else size
+    file.seek(start)
+    preamble = file.read(min(preamble_end - start, PEEK_BYTES))
+    text = preamble.lstrip()
+    if starts_message(text):
+        spans.insert(0, (start + len(preamble) - len(text), preamble_end))
+    elif text or not spans or preamble_end > PEEK_BYTES:
+        yield 0, 0, skipped(SkipReason.not_mail)
+
+    for position, (start, stop) in enumerate(without_pasted(file, spans), first_position):
+        yield position, start, read_message(file, start, stop, caps, is_mbox=True)
+
+
+def mbox_spans(file, size):
     """Returns the offsets at which each message starts and stops.
 
     Many archivers didn't escape the lines of a message's text that begin with "From ". So a piece
@@ -100,7 +151,7 @@ def mbox_spans(path, file, size):
     linear however many there are.
     """
     hidden = [cut for cut in hidden_cuts(file, size) if may_be_envelope(*around(file, cut, 1000))]
-    cuts, starts = sorted([*mailbox_cuts(path, file, size), *hidden]), []
+    cuts, starts = sorted([*OpenMbox(file).cuts(), *hidden]), []
     for cut, next_cut in itertools.pairwise([*cuts, size]):
         before, head = around(file, cut, min(next_cut - cut, PEEK_BYTES))
         if starts_message(head) if ends_line(before) else has_headers_below(head):
@@ -129,20 +180,16 @@ def has_mail_header_line(file, start, stop):
     return False
 
 
-def mailbox_cuts(path, file, size):
-    """Yields the offsets at which the mailbox module cuts, which is at each "From " after an LF."""
-    box = mailbox.mbox(os.path.realpath(path), create=False)  # It would misread ~ and link/..
-    try:
-        sizes = [piece_size(box.get_file(key, from_=True)) for key in box.iterkeys()]
-    finally:
-        box.close()
+class OpenMbox(mailbox.mbox):
+    """The mailbox module would open the path again, and might find another version there. It has no
+    public way to take an open file, or to say where its messages are."""
 
-    # The pieces run to the end of the file, but each leaves out the blank line after it, if any.
-    cut = size
-    for piece in reversed(sizes):
-        file.seek(cut - 2)
-        cut -= piece + (1 if file.read(2) == b"\n\n" else 0)
-        yield cut
+    def __init__(self, file):
+        self._file, self._toc = file, None
+
+    def cuts(self):
+        """Returns the offsets at which the module cuts, which is at each "From " after an LF."""
+        return [self._lookup(key)[0] for key in self.iterkeys()]
 
 
 def hidden_cuts(file, size):
@@ -178,11 +225,6 @@ def is_quoted(before):
     if before.endswith((b" ", b"\t")):
         return before.rstrip(b" \t")[-1:] in (b"", b"\n", b"\r", b">", b":")
     return not before.rstrip(b">")[-1:].strip()
-
-
-def piece_size(piece):
-    piece.seek(0, os.SEEK_END)
-    return piece.tell()
 
 
 def starts_message(head):

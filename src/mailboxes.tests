@@ -1,7 +1,8 @@
 // These tests call the real Python, in its sandbox, on the files in testdata/.
 
 fn in_file(entries: [Entry], file: Str) -> List<Finding> {
-  entries.filter(entry => entry.place.file == file).map(entry => entry.finding)
+  found = entries.filter(entry => entry.place.file == file)
+  found.sorted_by(entry => entry.place.position).map(entry => entry.finding)
 }
 
 fn layout(file: Str) -> List<Finding> {

@@ -32,7 +32,7 @@ SKIPPED = [(("list", 0), "skipped")]
 
 
 def draw_texts(rng):
-    return [f"Line {rng.random()}\n" * rng.choice([1, 9, 3000]) for _ in range(rng.randint(1, 6))]
+    return [(f"{rng.random()} " * 40 + "\n") * rng.choice([1, 9, 100]) for _ in range(rng.randint(1, 6))]
 
 
 def stored(texts):
