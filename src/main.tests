@@ -153,6 +153,16 @@ test "after at, only a sender's address is hidden" with scenarios {
   })
 }
 
+test "each address in From is hidden, and joins no strangers" with scenarios {
+  with_cases(["two-addresses"], () => {
+    expect publish("two-addresses") == printed(
+      "5 messages in 5 threads, 0 duplicates merged, 0 skipped.",
+      "Wrote 7 pages, and hid 3 addresses in the text.",
+    )
+    expect not whole_site().contains("x.org") and not whole_site().contains("y.org")
+  })
+}
+
 test "threads with one title, one ID or one text have a page each" with scenarios {
   with_cases(["site-alike"], () => {
     expect publish("site-alike") == printed(
