@@ -129,6 +129,64 @@ test "no address or ID is anywhere in the site" (drafts: List<Draft>) {
   }
 }
 
+// Ways to put an address in From, where * stands for it.
+table Layout | text: Str {
+  bare       | "*"
+  named      | "Jo at home <*>"
+  nicknamed  | "\"Roy (Bees)\" <*>"
+  commented  | "* (Jo <the keeper>)"
+  redirected | "(by way of Quin <*>)"
+  as_name    | "\"'*'\""
+  escaped    | "\"Jo \\\"*\\\"\""
+  linked     | "Jo [mailto:*]"
+  grouped    | "Keepers:*;"
+  sentence   | "via *."
+  curly      | "“*”"
+  wide       | "山田（*）"
+}
+
+table Spelling | sign: Str {
+  plain        | "@"
+  pipermail    | " at "
+  loud         | " AT "
+  escaped      | "%40"
+}
+
+table Joint | text: Str {
+  space     | " "
+  comma     | ","
+  slash     | "/"
+  wide      | "、"
+}
+
+data Mailbox { layout: Layout, spelling: Spelling, joint: Joint }
+
+const people: List<Text> = ["jo@secret.org", "O'Neil.K+bees@Secret-2.org", "zoë@mail.secret.org"]
+
+fn from_header(mailboxes: [Mailbox; 3]) -> Text {
+  List
+    .filled_by(3, at => {
+      address = people[at].replace("@", mailboxes[at].spelling.sign)
+      "{mailboxes[at].layout.text.replace("*", address)}{mailboxes[at].joint.text}"
+    })
+    .join("")
+}
+
+test "no address in From is anywhere in the site, in any spelling" (mailboxes: [Mailbox; 3]) {
+  text = Spelling.all.map(spelling => people.join(" or ").replace("@", spelling.sign)).join("\n")
+  post = mail("a", 1, text: "{text}\nLook at open.org", sender: from_header(mailboxes))
+  threads = mend.mend(entries_of([post]), Caps {}).threads
+  site = Site(threads)
+  source = site.pages().map(page => pages.render(site, page).into_text()).join("")
+  expect not source.lower_ascii().contains("secret") and source.contains("Look at open.org")
+}
+
+test "no address in From joins the replies that name it" (mailboxes: [Mailbox; 3]) {
+  replies = people.map(address => mail("", 2, address))
+  post = mail("a", 1, sender: from_header(mailboxes))
+  expect mend.mend(entries_of([post] + replies), Caps {}).threads.forest.gaps.is_empty()
+}
+
 test "any order of reading gives the same site" (drafts: List<Draft>, seed: u32) {
   var shuffled = copy drafts, rng = random.new(seed)
   rng.shuffle(edit shuffled)
