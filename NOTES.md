@@ -21,7 +21,8 @@
 8. A reply stays under the ID that its own headers surely name, unless that link is cut from a loop.
    A shown sender's address is no ID, unless a shown message has it for one.
 9. Nothing in the site gives away a domain after "@" or "%40", or a shown sender's after " at ", even
-   in a page's source or a file's name. Hiding changes nothing about what's merged or linked.
+   in a page's source or a file's name. Every address in a shown message's From is a shown sender's.
+   Hiding changes nothing about what's merged or linked.
 10. Every message in threads.txt is on exactly one page, and every guess is marked there.
 11. Whatever a message holds is shown as plain characters. Pages run no scripts and load nothing.
 12. A message's link stays the same, so long as its thread starts with the same message or gap.
@@ -74,6 +75,9 @@
 - Brackets in In-Reply-To or References that hold the address of a shown message's sender, in any
   case, are ignored unless a shown message has exactly that ID. They make no gap and no link, and
   don't count when a copy is chosen. They still keep two posts with no ID from being merged.
+- An address in From may be spelled with "@", "%40" or " at ", and may be in a name or a comment. For
+  reply headers, those in a merged copy's From count too. Duplicates and links go by just one: the
+  last in <brackets>, or else what's before any "(".
 - Where References stop short of the parent, the parent is guessed to follow the last of them, if
   it's missing or its subject has "Re:". Where they're cut off and nothing names the parent, the
   message itself is.

@@ -13,11 +13,8 @@ pub data Masked { text: Text, count: Size }
 // `senders` are From headers.
 pub fn Mask.new(senders: [Text]) -> Mask {
   var addresses = Set<Text>()
-  for sender in senders {
-    addresses.extend(addresses_in(headers.address(sender)))
-
-    // Pipermail puts the name after the address, and a name may have <brackets> of its own.
-    addresses.extend(addresses_in(headers.address(sender.cut('(').0)))
+  for sender in Set.of(senders) {
+    for address in headers.addresses(sender) { addresses.extend(addresses_in(address)) }
   }
 
   Mask { addresses, sizes: Set.of(addresses.map(address => address.size)) }

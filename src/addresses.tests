@@ -47,6 +47,8 @@ test "a name may have any punctuation" {
   expect hidden("{name} at x.org", sender: "{name} at x.org (Ann)") == "{name} at …"
 }
 
+expect hidden("a+b at x.org", sender: "Ann at a+b at x.org <list@y.org>") == "a+b at …"
+
 // The slow model below is written from the ticket's words, for texts that are made of these scraps.
 table Scrap | text: Str {
   sign      | "@"

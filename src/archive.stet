@@ -111,7 +111,7 @@ fn senders_of(entries: [Entry], caps: Caps) -> Senders {
 fn origin(entry: Entry, caps: Caps) -> Origin? {
   :mail(mail) = entry.finding else return none
   if broken_cap(mail, caps) is not none { return none }
-  Origin { id: headers.own_id(mail.message_id), address: headers.address(mail.sender) }
+  Origin { id: headers.own_id(mail.message_id), sender: mail.sender }
 }
 
 type Admission = admitted(Message) | refused(Skip)

@@ -44,7 +44,7 @@ spec fn are_runs(chars: [Char], start: Int, end: Int) -> Bool {
 }
 
 // Many alphabets write accents or vowels as marks on a letter.
-fn is_in_run(char: Char) -> Bool {
+pub fn is_in_run(char: Char) -> Bool {
   char == '-'
     or unicode.is_letter(char)
     or unicode.is_digit(char)

@@ -1,17 +1,20 @@
 // Tells a sender's address from a message's ID, since some mailers wrote one where the other
 // belongs.
 import unicode
+import ./headers
 
-// A message's own ID, and its sender's address.
-pub data Origin { id: Text, address: Text }
+// A message's own ID, and its From header.
+pub data Origin { id: Text, sender: Text }
 Origin is Ordered
 
 pub type Senders { ids: Set<Text>, addresses: Set<Text> }
 
 pub fn Senders.new(origins: [Origin]) -> Senders {
   var addresses = Set<Text>()
-  for address in Set.of(origins.map(origin => origin.address)) {
-    addresses.extend(spellings(unicode.fold_full(address)))
+  for sender in Set.of(origins.map(origin => origin.sender)) {
+    for address in headers.addresses(sender) {
+      addresses.extend(spellings(unicode.fold_full(address)))
+    }
   }
 
   Senders { ids: Set.of(origins.map(origin => origin.id)), addresses }
