@@ -102,6 +102,14 @@ test "an envelope's date lets a short quote count, and a late one not" with scen
     == "2 messages in 2 threads, 0 duplicates merged, 0 skipped.\n"
 }
 
+test "one odd line doesn't garble a Japanese post" with scenarios {
+  results = results_of("japanese")
+  expect results.summary == "3 messages in 3 threads, 1 duplicate merged, 0 skipped.\n"
+  for line in ["Café list", "①", "ｱ"] {
+    expect results.threads.contains("| こんにちは\n| {line}\n")
+  }
+}
+
 fn with_cases(names: [Str], scene: fn()) {
   paths = names.map(name => "testdata/cases/{name}/keep")
   scenarios.run(main, autostart: false, files: paths.map(path => (path[..], "".bytes)), scene)
