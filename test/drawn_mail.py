@@ -118,6 +118,47 @@ def foreign(rng):
     return Part(headers, body, lines + footer, language=(used, words))
 
 
+# What may turn up in the middle of a run of Japanese, and how it should be shown.
+ODD_JAPANESE = [
+    (b"-!", "①"),
+    (b"yu", "﨑"),
+    (b"\x1b(I1\x1b$B", "ｱ"),
+    (b"\x1b$(D0!\x1b$B", "丂"),
+    (b"\x1b(J\\\x1b$@", "¥"),
+    (b" ", " "),
+    (b"\n", "\n"),
+    ("\x1b(Bé\x1b$B".encode(), "é"),
+    (b")!", "\ufffd"),
+    (b"\x1b(I~\x1b$B", "\ufffd"),
+    (b"\x1b$(Z!!\x1b$B", "\ufffd"),
+    (b"$\x1b(B\x1b$B", "\ufffd"),
+    (b"\x1b(B\xe9\x1b$B", "\ufffd"),
+    (b"\xff", "\ufffd"),
+    (b"\xa4_", "\ufffd"),
+    (b"$\xdf", "\ufffd"),
+]
+# These charsets use ASCII's bytes, so a text in one is valid UTF-8 too.
+SEVEN_BIT = [
+    ("iso-2022-jp", b"\x1b$B$_$D%b$P$A\x1b(B", "みつ{}ばち", ODD_JAPANESE),
+    ("ISO-2022-JP-2", b"\x1b$B$_$D%b$P$A\x1b(B", "みつ{}ばち", ODD_JAPANESE),
+    ("iso-2022-kr", b"\x0e2\\%b9z\x0f", "꿀{}벌", [(b"/!", "\ufffd")]),
+    ("hz-gb-2312", b"~{C[%b7d~}", "蜜{}蜂", []),
+    ("utf-7", b"na+AO8-%bve", "naï{}ve", []),
+]
+
+
+def seven_bit(rng):
+    """An odd character or a footer costs nothing else."""
+    declared, stored, shown, oddities = rng.choice(SEVEN_BIT)
+    body, text = b"\x1b$)C" if declared == "iso-2022-kr" else b"", ""
+    for number in itertools.islice(NUMBERS, rng.randint(1, 4)):
+        odd, read = rng.choice([(b"", ""), *oddities])
+        body, text = body + stored % odd + b" %d\n" % number, f"{text}{shown.format(read)} {number}\n"
+    footer = rng.choice(["", f"Café list {next(NUMBERS)}\n"])
+    body += footer.encode(rng.choice(["utf-8", "latin-1"]))
+    return Part(f"Content-Type: text/plain; charset={declared}\n", body, (text + footer).splitlines())
+
+
 def base64_by_lines(data):
     return b"".join(base64.encodebytes(line) for line in data.splitlines(keepends=True))
 
@@ -241,7 +282,7 @@ def notice(rng):
     return maybe_encoded(rng, Part(f"Content-Type: message/{kind}\n", body, lines))
 
 
-SHAPES = [plain, plain, unspaced, foreign, encoded, page, picture, blank]
+SHAPES = [plain, plain, unspaced, foreign, seven_bit, encoded, page, picture, blank]
 SHAPES += [mixed, alternatives, unopened, forwarded, notice]
 
 
