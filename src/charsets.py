@@ -2,6 +2,8 @@
 import codecs
 import re
 
+import japanese
+
 # Windows mailers gave the name of each of these to their own superset of it.
 SUPERSETS = {
     "big5": "cp950",
@@ -11,6 +13,8 @@ SUPERSETS = {
     "shift_jis": "cp932",
 }
 WESTERN = {"ascii", "cp1252", "iso8859-1"}
+SEVEN_BIT = ("iso2022", "hz", "utf-7")  # Any text in these is valid UTF-8 too, but isn't meant as that.
+KOREAN = b"\x1b$)C"  # ISO-2022-KR has this once, above all its lines.
 NOT_CHARSETS = {"idna", "punycode", "raw-unicode-escape", "unicode-escape"}  # Two can take hours.
 MISREAD = re.compile(r"[\ufffd\uf8f0-\uf8f3\ud800-\udfff]")  # what codecs make of a wrong byte
 
@@ -18,13 +22,14 @@ MISREAD = re.compile(r"[\ufffd\uf8f0-\uf8f3\ud800-\udfff]")  # what codecs make 
 def to_text(data, charset=None):
     """Tries the declared charset and then UTF-8, on all of the text or else on each line."""
     codec = codec_for(charset or "")
-    text = fitting_text(data, codec)
+    is_seven_bit = codec and codec.startswith(SEVEN_BIT)
+    text = fitting_text(data, [codec] if is_seven_bit else [codec, "utf-8"])
     if text is not None:
         return text
     if codec and codec.startswith(("utf-16", "utf-32")):  # These can't be split at the byte for LF.
         return data.decode(codec, "replace")
 
-    lines = data.split(b"\n")
+    lines = japanese.split_lines(data) if is_japanese(codec) else data.split(b"\n")
     if not codec and not is_mostly_utf8(lines):
         return data.decode("cp1252", "replace")
     return "\n".join(line_text(line, codec or "utf-8") for line in lines)
@@ -40,8 +45,12 @@ def codec_for(charset):
     return None if name in WESTERN | NOT_CHARSETS else SUPERSETS.get(name, name)
 
 
-def fitting_text(data, codec=None):
-    for name in [codec, "utf-8"] if codec else ["utf-8"]:
+def is_japanese(codec):
+    return codec and codec.startswith("iso2022_jp")
+
+
+def fitting_text(data, names):
+    for name in filter(None, names):
         try:
             text = data.decode(name)
         except ValueError:
@@ -53,13 +62,18 @@ def fitting_text(data, codec=None):
 
 def is_mostly_utf8(lines):
     """One line of Windows-1252 among many may be valid UTF-8 by chance."""
-    fits = [fitting_text(line) is not None for line in lines if not line.isascii()]
+    fits = [fitting_text(line, ["utf-8"]) is not None for line in lines if not line.isascii()]
     return sum(fits) * 2 >= len(fits)
 
 
 def line_text(line, codec):
     """A line that mostly fits loses just the bytes that don't. Windows-1252 reads any other."""
-    text = fitting_text(line, codec)
+    if is_japanese(codec) and (b"\x1b" in line or not line.decode("utf-8", "ignore").isascii()):
+        return fitting_text(line, [codec]) or japanese.line_text(line)
+    if codec == "iso2022_kr" and b"\x0e" in line:
+        return (KOREAN + line).decode(codec, "replace")
+
+    text = fitting_text(line, [codec, "utf-8"])
     if text is not None:
         return text
 

@@ -128,6 +128,7 @@ ODD_JAPANESE = [
     (b" ", " "),
     (b"\n", "\n"),
     ("\x1b(Bé\x1b$B".encode(), "é"),
+    (b"\x1b(B\nCaf\xc3\xa9 \xff\n\x1b$B", "\nCafé \ufffd\n"),
     (b")!", "\ufffd"),
     (b"\x1b(I~\x1b$B", "\ufffd"),
     (b"\x1b$(Z!!\x1b$B", "\ufffd"),

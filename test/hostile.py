@@ -48,6 +48,16 @@ def repeated_syntax():
     assert report.count("list, message ") == len(mails)
 
 
+def odd_japanese():
+    """Each of these is read a character at a time."""
+    scraps = ["-!", "$3\n", "\x7f$", "\x1b", "\x1b$B-", "\x1b(I1\n"]
+    texts = [f"\x1b$B\x7f{scrap * 200_000}" for scrap in scraps]
+    mails = [mail("From: Ann\nContent-Type: text/plain; charset=iso-2022-jp", text) for text in texts]
+    threads, _ = mend("japanese", {"list": mails}, 0, timeout=60)
+    assert threads.count("①") == threads.count("ｱ") == 200_000
+
+
+odd_japanese()
 false_envelopes()
 repeated_syntax()
 slow_messages()
