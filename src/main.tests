@@ -110,6 +110,12 @@ test "one odd line doesn't garble a Japanese post" with scenarios {
   }
 }
 
+test "an HTML post means what its plain copy does" with scenarios {
+  results = results_of("html-meaning")
+  expect results.summary == "1 message in 1 thread, 1 duplicate merged, 0 skipped.\n"
+  expect results.threads.contains("| With 10^6 spores, H_2O_2 is [struck: not] enough.\n|\n| Ann\n")
+}
+
 fn with_cases(names: [Str], scene: fn()) {
   paths = names.map(name => "testdata/cases/{name}/keep")
   scenarios.run(main, autostart: false, files: paths.map(path => (path[..], "".bytes)), scene)
