@@ -115,6 +115,9 @@
   Its depth counts from the top of the message, and what doesn't decode is shown as it is.
 - Of a message's alternative versions, each different plain text is shown, or if there's none, the
   last other version that has any text. HTML loses its links' addresses.
+- In HTML, a superscript has "^" before it and a subscript "_". What's in s, strike or del is shown as
+  "[struck: not]", in one pair of brackets however many lines it has, and to the end if it's never
+  closed. Each br straight after another leaves a blank line. `<!-->` and `<!--->` are whole comments.
 - Attachments are named and not copied, whichever version has them.
 - A tab becomes four spaces, and other control characters become U+FFFD.
 - Each result replaces the old file whole, but they're saved one after the other. After a failure or

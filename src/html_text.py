@@ -11,7 +11,8 @@ NAME = r"[a-z][a-z0-9]*+(?:[:_-][a-z0-9]++)*+"
 INNER_BRACKET = rf"<(?!/?{NAME}[\s/])"
 VALUE = rf"""=\s*+(?:"(?:[^"<]++|{INNER_BRACKET})*+"|'(?:[^'<]++|{INNER_BRACKET})*+')"""
 MARKUP = re.compile(
-    rf"<(?P<end>/?)(?P<tag>{NAME})(?:[\s/](?:[^<>=]++|{VALUE}|=)*+)?>|<!--|<!\[CDATA\[|<[!?][^<>]*+>",
+    rf"<(?P<end>/?)(?P<tag>{NAME})(?:[\s/](?:[^<>=]++|{VALUE}|=)*+)?>"
+    r"|<!---?>|<!--|<!\[CDATA\[|<[!?][^<>]*+>",
     re.IGNORECASE | re.ASCII,
 )
 
@@ -27,24 +28,27 @@ BREAKS = set(
     figure footer form h1 h2 h3 h4 h5 h6 header hr legend li main nav ol option p pre section summary
     table title tr ul""".split()
 )
+SIGNS = {"sup": "^", "sub": "_"}
+STRUCK = "[struck: "
 MAX_MARKS = 20  # so that deep nesting can't multiply the size of the text
 
 
 def html_to_text(source):
     page, at, ends = Page(), 0, dict(SECTION_ENDS)
     while markup := MARKUP.search(source, at):
-        page.pieces.append(html.unescape(source[at : markup.start()]))
+        page.add_text(html.unescape(source[at : markup.start()]))
         at, name = markup.end(), (markup["tag"] or markup[0]).lower()
         if markup["end"] or name not in ends:
             page.add_tag(name, -1 if markup["end"] else 1)
         elif end := ends[name].search(source, at):
             if name == "<![cdata[":
-                page.pieces.append(source[at : end.start()])
+                page.add_text(source[at : end.start()])
             at = end.end()
         else:  # It's never closed, so what follows is kept, and no later one is closed either.
             del ends[name]
 
-    page.pieces.append(html.unescape(source[at:]))
+    page.add_text(html.unescape(source[at:]))
+    page.set_struck_depth(0)
     page.end_line()
     return "\n".join(page.lines)
 
@@ -54,20 +58,63 @@ class Page:
 
     def __init__(self):
         self.lines, self.pieces, self.quote_depth, self.pre_depth = [], [], 0, 0
+        self.struck_depth, self.has_struck_words, self.is_after_br = 0, False, False
+        self.signs = []  # These wait for the next word, so an empty element leaves nothing.
+        self.last_worded = None  # the index of the last line that isn't blank
+
+    def add_text(self, text):
+        if words := text.lstrip():
+            text = text[: -len(words)] + "".join(self.signs) + words
+            self.signs, self.has_struck_words, self.is_after_br = [], self.struck_depth > 0, False
+        self.pieces.append(text)
 
     def add_tag(self, tag, step):
         if tag in BREAKS:
             self.end_line()
+            if tag == "br" and step > 0 and self.is_after_br:
+                self.add_line("")
+            self.is_after_br = tag == "br"
         elif tag in ("td", "th"):
             self.pieces.append(" ")
         if tag == "blockquote":
             self.quote_depth = max(self.quote_depth + step, 0)
         elif tag == "pre":
             self.pre_depth = max(self.pre_depth + step, 0)
+        elif tag in ("s", "strike", "del"):
+            self.set_struck_depth(max(self.struck_depth + step, 0))
+        elif tag in SIGNS and step > 0:
+            self.signs.append(SIGNS[tag])
+        elif tag in SIGNS and self.signs[-1:] == [SIGNS[tag]]:
+            self.signs.pop()
+
+    def set_struck_depth(self, depth):
+        if depth and not self.struck_depth:
+            self.signs.append(STRUCK)
+            self.has_struck_words = False
+        elif self.struck_depth and not depth:
+            self.end_struck()
+        self.struck_depth = depth
+
+    def end_struck(self):
+        if self.has_struck_words:
+            self.add_to_last_word("]")
+        else:
+            while self.signs.pop() != STRUCK:
+                pass
+
+    def add_to_last_word(self, ending):
+        worded = next((at for at in reversed(range(len(self.pieces))) if self.pieces[at].strip()), None)
+        texts, at = (self.lines, self.last_worded) if worded is None else (self.pieces, worded)
+        end = len(texts[at].rstrip())
+        texts[at] = texts[at][:end] + ending + texts[at][end:]
 
     def end_line(self):
         text, self.pieces = "".join(self.pieces), []
-        marks = "> " * min(self.quote_depth, MAX_MARKS)
         if text.strip():
-            lines = text.splitlines() if self.pre_depth else [" ".join(text.split())]
-            self.lines += [marks + line for line in lines]
+            for line in text.splitlines() if self.pre_depth else [" ".join(text.split())]:
+                self.add_line(line)
+
+    def add_line(self, line):
+        if line.strip():
+            self.last_worded = len(self.lines)
+        self.lines.append("> " * min(self.quote_depth, MAX_MARKS) + line)

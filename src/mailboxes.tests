@@ -275,3 +275,8 @@ test "a plain word isn't taken for base64" {
 test "HTML loses no words, and runs none together" {
   expect encoded("loose.eml").text == "Jars\n1\n2\nAsk <ann@x> or see <http://x/y>.\nKept\nLast"
 }
+
+test "the brackets of struck words stay beside them, even if their tag is never closed" {
+  expect encoded("struck.eml").text
+    == "It's [struck: not] so.\n> [struck: One]\n> \nTwo [struck: three]"
+}

@@ -40,6 +40,7 @@ def repeated_syntax():
     kinds += [f"Content-Transfer-Encoding: {name}" for name in ("base64", "quoted-printable", "x-uue")]
     kinds += [f"Content-Type: text/plain; charset={name}" for name in ("utf-7", "idna", "punycode")]
     in_text = ["9", "=", "<a ", "</", "<!--", "<style>", '<a b="', "&#", "--b ", "xn--9"]
+    in_text += ["<s>a</s>", "<sup><s> </s>"]
 
     filled = [(f'{name}: a;"{scrap * (60_000 // len(scrap))}', "") for name in names for scrap in in_headers]
     filled += [(kind, scrap * (1_000_000 // len(scrap))) for kind in kinds for scrap in in_text]
