@@ -116,6 +116,14 @@ test "an HTML post means what its plain copy does" with scenarios {
   expect results.threads.contains("| With 10^6 spores, H_2O_2 is [struck: not] enough.\n|\n| Ann\n")
 }
 
+test "a reply is guessed by the marked text below its divider" with scenarios {
+  results = results_of("outlook")
+  expect results.summary == "4 messages in 2 threads, 0 duplicates merged, 0 skipped.\n"
+  for reply in ["#2", "#3"] {
+    expect results.report.contains("{reply} probably replies to #1: 28 of its 28 quoted words")
+  }
+}
+
 fn with_cases(names: [Str], scene: fn()) {
   paths = names.map(name => "testdata/cases/{name}/keep")
   scenarios.run(main, autostart: false, files: paths.map(path => (path[..], "".bytes)), scene)
