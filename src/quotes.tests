@@ -15,6 +15,56 @@ test split {
   "- - - * * *"                                       => ("", "", false)
 }
 
+// What a mailer puts above the post that's answered.
+table Heading | text: Str {
+  outlook     | "-----Original Message-----\nFrom: Ann\nSent: Monday\nSubject: Hi\n"
+  spaced      | "-----Original Message-----\n\nFrom: Ann\nSent: Monday\nImportance: High\n"
+  ruled       | "________________\nFrom: Ann\nSent: Monday\n"
+  news        | "----- Original Message -----\nFrom: Ann\nNewsgroups: sci.bees\nSubject: Hi\n"
+  wrapped_to  | "----- Original Message -----\nFrom: Ann\nTo: Cy\n<cy@x>\nSubject: Hi\n"
+  long_title  | "----- Original Message -----\nSubject:{" very".repeat(13)}\nlong\n"
+  folded      | "----- Original Message -----\nSubject: A\n folded one\n"
+  indented    | "  ----- Original Message -----\n  From: Ann\n  Subject: Hi\n"
+  unspaced    | "-------- Original Message --------\nSubject: Hi\nFrom: Ann"
+  headerless  | "-----Original Message-----"
+}
+
+type Marking = nothing | post | post_and_heading
+data Answer { heading: Heading, marking: Marking, has_words_below: Bool }
+
+fn marked(text: Str) -> Text {
+  text.split('\n').map(line => "> {line}".trim_end() + "").join("\n")
+}
+
+fn Answer.copy_of(self, post: Str) -> Text {
+  match @marking {
+    :nothing => "{@heading.text}\n{post}"
+    :post => "{@heading.text}\n{marked(post)}"
+    :post_and_heading => marked("{@heading.text}\n{post}")
+  }
+}
+
+test "in any chain of layouts, a reply owns its words and quotes its parent's" (
+  answers: [Answer; 4],
+) {
+  var text = "first", parents_above = "first ", parents_below = "", is_divided = false
+  for at, answer in answers {
+    above = "above{at} "
+    below = if answer.has_words_below and answer.marking != :nothing { "below{at} " } else { "" }
+    text = "{above}\n\n{answer.copy_of(text)}\n\n{below}"
+
+    // The parent's own divider ends the quote, once it's marked.
+    is_cut = is_divided and answer.marking != :nothing
+    parts = parts_of(text)
+    expect parts.own.text == above + below
+    expect parts.quoted.text == if is_cut { parents_above } else { parents_above + parents_below }
+
+    parents_above = above
+    parents_below = below
+    is_divided = answer.marking == :post
+  }
+}
+
 // Returns the sources of what the last message quotes.
 fn sources(mails: [Mail]) -> List<Source> {
   trace_all(forest_of(mails), [mails.size - 1])[0].sources
@@ -113,3 +163,5 @@ test "all that's below a divider is quoted, unless the mailer marked its quotes"
   expect quoting("Yes.\n{divider}\nFrom: Bo\n\nOne\n> Two\nThree") == "-qqqqqq"
   expect quoting("Yes.\n{divider}\nFrom: Bo\n\n> One\nNo.\n> Two") == "----q-q"
 }
+
+expect quoting("---Original Message---\nTo: Cy\n<cy@x>\nSubject: Hi\n\n> One\nNo.") == "-----q-"
