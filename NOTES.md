@@ -102,6 +102,11 @@
 - threads.txt shows senders' addresses as the archive has them.
 - Signatures, list footers, forwarded mail and quotes within quotes are never evidence for a guess.
   Words are split at spaces, so languages that are written without them seldom get one.
+- Unmarked text below a divider, such as "-----Original Message-----", is quoted. Where the text below
+  a divider and its headers begins with ">", that's the first level of quoting, and unmarked lines are
+  the writer's own. A divider that's itself marked ">" ends a quote only if words are quoted above it.
+- A divider's headers begin with From, Sent, Date, To, Cc or Subject. Up to the next blank line, they
+  take in lines between those, others such as "Importance: High", and the wrapped end of a long one.
 - Text that doesn't all fit its charset is read a line at a time, and a line that mostly fits none
   is read as Windows-1252.
 - In ISO-2022-JP, a character that can't be read becomes U+FFFD, and costs nothing else. Half-width

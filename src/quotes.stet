@@ -1,5 +1,6 @@
 // Tells a message's own words from those that it quotes, and finds who wrote the quoted ones.
 import xxh
+import ./dividers { Line, is_banner, is_copied_header }
 import ./forest { Forest, Node }
 import ./quote_rules { are_traced, is_traced, tallies_hold }
 
@@ -34,26 +35,36 @@ pub fn Words.passages(self) -> List<u64> {
 pub fn parts_of(text: Str) -> Parts {
   var own = Words {}, quoted = Words {}, has_attribution = false
 
-  // Outlook marks no lines, and puts each earlier message below a divider.
-  var dividers = 0, has_own_ended = false, has_quote_ended = false
-  lines = text.lines()
+  // A divider whose text isn't marked adds a level of quoting to all that's below it.
+  var depth = 0, text_start = 0, has_own_ended = false, has_quote_ended = false
+  lines = text.lines().map(line => Line(line))
   for at, line in lines {
-    (marks, rest) = without_marks(line)
-    if marks == 0 and is_divider(rest, lines.get(at + 1) else "") {
-      dividers += 1
-      has_attribution = true
-    } else if marks == 0 and is_forward(rest) {
+    if at < text_start { continue }
+
+    (level, rest) = (line.marks + depth, line.text)
+    if level > 1 { continue }
+
+    if dividers.find(lines, at) is some(divider) {
+      text_start = divider.text_start
+      if line.marks > 0 {
+        if not quoted.starts.is_empty() { has_quote_ended = true }
+      } else {
+        has_attribution = true
+        has_own_ended = false
+        if not divider.is_text_marked { depth += 1 }
+      }
+    } else if line.marks == 0 and is_forward(rest) {
       break
-    } else if marks + dividers == 0 {
+    } else if level == 0 {
       if is_footer(rest) { has_own_ended = true }
       if is_attribution(rest) {
         has_attribution = true
       } else if not has_own_ended {
         own.add_line(rest)
       }
-    } else if marks + dividers == 1 {
-      if is_footer(rest) or is_forward(rest) or is_divider(rest, "") { has_quote_ended = true }
-      is_heading = is_attribution(rest) or (dividers == 1 and is_copied_header(rest))
+    } else {
+      if is_footer(rest) or is_forward(rest) { has_quote_ended = true }
+      is_heading = is_attribution(rest) or (depth == 1 and is_copied_header(rest))
       if not has_quote_ended and not is_heading { quoted.add_line(rest) }
     }
   }
@@ -63,13 +74,11 @@ pub fn parts_of(text: Str) -> Parts {
 
 // Says which lines a reader should see as quoted, at any level. Some mailers mark the lines below
 // their divider too, and then the writer may answer between them.
-pub fn are_quoted(lines: [Str]) -> List<Bool> {
-  var quoted = lines.map(line => is_marked(line))
-  for at, line in lines {
-    if quoted[at] or not is_divider(line.trim_start(), lines.get(at + 1) else "") { continue }
-
-    first = lines[at + 1..].first_where(each => not each.is_blank() and not is_copied_header(each))
-    if not is_marked(first else "") {
+pub fn are_quoted(written: [Str]) -> List<Bool> {
+  lines = written.map(line => Line(line))
+  var quoted = lines.map(line => line.marks > 0)
+  for at in 0..lines.size {
+    if not quoted[at] and dividers.find(lines, at) is some(divider) and not divider.is_text_marked {
       for edit is_quoted in quoted[at..] { is_quoted = true }
       break
     }
@@ -78,34 +87,12 @@ pub fn are_quoted(lines: [Str]) -> List<Bool> {
   quoted
 }
 
-fn is_marked(line: Str) -> Bool { without_marks(line).0 > 0 }
-
-const quote_marks = ascii_set("> \t")
-
-fn without_marks(line: Str) -> (Size, Str) {
-  end = line.bytes.skip(0, quote_marks)
-  (line[..end].count(">"), line[end..])
-}
-
-fn is_divider(line: Str, next_line: Str) -> Bool {
-  is_banner(line, "original message")
-    or (line.starts_with("____") and next_line.starts_with("From:"))
-}
-
 fn is_forward(line: Str) -> Bool { is_banner(line, "forwarded message") }
-
-fn is_banner(line: Str, words: Str) -> Bool {
-  line.starts_with("--") and line.lower_ascii().contains(words)
-}
 
 fn is_footer(line: Str) -> Bool { line == "--" or line.starts_with("________") }
 
 fn is_attribution(line: Str) -> Bool {
   line.ends_with(":") and ["wrote", "writes", "schrieb", "écrit"].any(verb => line.contains(verb))
-}
-
-fn is_copied_header(line: Str) -> Bool {
-  ["From:", "Sent:", "Date:", "To:", "Cc:", "Subject:"].any(name => line.starts_with(name))
 }
 
 // What a message quotes. Each source is the only post in the archive that wrote some of it.

@@ -12,6 +12,9 @@ test split {
   "top\n---Original Message---\nFrom: Ann\n\nasked\n> old" => ("top", "asked", true)
   "top\n________\nFrom: Ann\nasked\n________\nFrom: Bo\nold" => ("top", "asked", true)
   "see this\n----- Forwarded message -----\ntheirs\n> quoted" => ("see this", "", false)
+  "--\nsig\n---Original Message---\n> asked\nanswer\n--\nsig" => ("answer", "asked", true)
+  "> Bo wrote:\n> ---Original Message---\n> From: Ann\n> asked" => ("", "asked", false)
+  "---Original Message---\nFrom: Bo\n\nTip: warm it\n> old" => ("", "Tip: warm it", true)
   "- - - * * *"                                       => ("", "", false)
 }
 
