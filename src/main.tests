@@ -124,6 +124,18 @@ test "a reply is guessed by the marked text below its divider" with scenarios {
   }
 }
 
+test "an unmarked copy of a post is a quote of it, and not of what it quoted" with scenarios {
+  results = results_of("unmarked-copy")
+  expect results.summary == "4 messages in 1 thread, 0 duplicates merged, 0 skipped.\n"
+  expect results.threads.count("Probably a reply to #2 (GUESS)") == 2
+}
+
+test "From and Sent don't make a forward read as a reply" with scenarios {
+  results = results_of("unmarked-forward")
+  expect results.summary == "4 messages in 2 threads, 0 duplicates merged, 0 skipped.\n"
+  expect results.threads.contains("\n#4 Ed ")
+}
+
 fn with_cases(names: [Str], scene: fn()) {
   paths = names.map(name => "testdata/cases/{name}/keep")
   scenarios.run(main, autostart: false, files: paths.map(path => (path[..], "".bytes)), scene)
