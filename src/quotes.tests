@@ -15,21 +15,29 @@ test split {
   "--\nsig\n---Original Message---\n> asked\nanswer\n--\nsig" => ("answer", "asked", true)
   "> Bo wrote:\n> ---Original Message---\n> From: Ann\n> asked" => ("", "asked", false)
   "---Original Message---\nFrom: Bo\n\nTip: warm it\n> old" => ("", "Tip: warm it", true)
+  "top\n________\n\nFrom: Bo\nSent: 1\n\nasked"       => ("top", "asked", false)
+  "From: Bo\nSent: 2\n\nFrom: Ann\nSent: 1\n\nold"    => ("", "", false)
+  "From: Bo\n\nSent: 1"                               => ("From: Bo Sent: 1", "", false)
+  "I wrote on the 3 jars:\nhoney"                     => ("honey", "", true)
+  "I wrote on 3 jars.\nhoney"                         => ("I wrote on 3 jars. honey", "", false)
   "- - - * * *"                                       => ("", "", false)
 }
 
 // What a mailer puts above the post that's answered.
-table Heading | text: Str {
-  outlook     | "-----Original Message-----\nFrom: Ann\nSent: Monday\nSubject: Hi\n"
-  spaced      | "-----Original Message-----\n\nFrom: Ann\nSent: Monday\nImportance: High\n"
-  ruled       | "________________\nFrom: Ann\nSent: Monday\n"
-  news        | "----- Original Message -----\nFrom: Ann\nNewsgroups: sci.bees\nSubject: Hi\n"
-  wrapped_to  | "----- Original Message -----\nFrom: Ann\nTo: Cy\n<cy@x>\nSubject: Hi\n"
-  long_title  | "----- Original Message -----\nSubject:{" very".repeat(13)}\nlong\n"
-  folded      | "----- Original Message -----\nSubject: A\n folded one\n"
-  indented    | "  ----- Original Message -----\n  From: Ann\n  Subject: Hi\n"
-  unspaced    | "-------- Original Message --------\nSubject: Hi\nFrom: Ann"
-  headerless  | "-----Original Message-----"
+table Heading   | text: Str {
+  outlook       | "-----Original Message-----\nFrom: Ann\nSent: Monday\nSubject: Hi\n"
+  spaced        | "-----Original Message-----\n\nFrom: Ann\nSent: Monday\nImportance: High\n"
+  ruled         | "________________\nFrom: Ann\nSent: Monday\n"
+  news          | "----- Original Message -----\nFrom: Ann\nNewsgroups: sci.bees\nSubject: Hi\n"
+  wrapped_to    | "----- Original Message -----\nFrom: Ann\nTo: Cy\n<cy@x>\nSubject: Hi\n"
+  long_title    | "----- Original Message -----\nSubject:{" very".repeat(13)}\nlong\n"
+  folded        | "----- Original Message -----\nSubject: A\n folded one\n"
+  indented      | "  ----- Original Message -----\n  From: Ann\n  Subject: Hi\n"
+  unspaced      | "-------- Original Message --------\nSubject: Hi\nFrom: Ann"
+  headerless    | "-----Original Message-----"
+  bare          | "From: Ann\nSent: Monday\nTo: Bees\nSubject: Hi\n"
+  dated         | "Ann wrote on 03/02/2004 10:00:\n"
+  dated_headers | "Ann wrote on 2 March:\n\nFrom: Ann\nSent: Monday\n"
 }
 
 type Marking = nothing | post | post_and_heading
@@ -56,15 +64,17 @@ test "in any chain of layouts, a reply owns its words and quotes its parent's" (
     below = if answer.has_words_below and answer.marking != :nothing { "below{at} " } else { "" }
     text = "{above}\n\n{answer.copy_of(text)}\n\n{below}"
 
-    // The parent's own divider ends the quote, once it's marked.
+    // The parent's own divider ends the quote, once it's marked, unless it's just an attribution.
     is_cut = is_divided and answer.marking != :nothing
     parts = parts_of(text)
     expect parts.own.text == above + below
     expect parts.quoted.text == if is_cut { parents_above } else { parents_above + parents_below }
+    expect parts.has_attribution
+      == (answer.marking != :post_and_heading and answer.heading != :bare)
 
     parents_above = above
     parents_below = below
-    is_divided = answer.marking == :post
+    is_divided = answer.marking == :post and answer.heading != :dated
   }
 }
 
@@ -168,3 +178,8 @@ test "all that's below a divider is quoted, unless the mailer marked its quotes"
 }
 
 expect quoting("---Original Message---\nTo: Cy\n<cy@x>\nSubject: Hi\n\n> One\nNo.") == "-----q-"
+
+test "the dividers that are only for guesses set nothing apart for a reader" {
+  expect quoting(each("From: Bo\nSent: Monday\nOne", "Bo wrote on 2 March:\n\nOne")) == "---"
+  expect quoting("---Original Message---\nFrom: Bo\nFrom: Ann\nSent: 1\n> One\nNo.") == "----q-"
+}
