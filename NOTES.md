@@ -105,6 +105,10 @@
 - Unmarked text below a divider, such as "-----Original Message-----", is quoted. Where the text below
   a divider and its headers begins with ">", that's the first level of quoting, and unmarked lines are
   the writer's own. A divider that's itself marked ">" ends a quote only if words are quoted above it.
+- For guesses only, two more things are dividers. One is a "From:" line with "Sent:" straight below,
+  unless they're a divider's own headers. Neither it nor a divider in its copy makes a post read as a
+  reply. The other is a line that has " wrote on " with a digit straight after, and ends in a colon.
+  If that's marked ">" and its text has more marks, it doesn't end a quote.
 - A divider's headers begin with From, Sent, Date, To, Cc or Subject. Up to the next blank line, they
   take in lines between those, others such as "Importance: High", and the wrapped end of a long one.
 - Text that doesn't all fit its charset is read a line at a time, and a line that mostly fits none

@@ -10,22 +10,33 @@ pub fn Line.new(written: Str) -> Line {
   Line { marks: written[..indent].count(">"), indent, text: written[indent..] }
 }
 
+pub type Kind =
+  | rule          // "-----Original Message-----", or underscores above "From:"
+  | bare_headers  // "From:" above "Sent:"
+  | attribution   // "Bo wrote on 03/02/2004 10:00:"
+
 // `text_start` is the index of the first line below its headers that isn't blank. The text is
 // marked if that line has more marks than the divider.
-pub data Divider { text_start: Size, is_text_marked: Bool }
+pub data Divider { kind: Kind, text_start: Size, is_text_marked: Bool }
 
 // Returns the divider that begins on this line, if one does.
 pub fn find(lines: [Line], at: Size) -> Divider? {
-  if not is_divider(lines, at) { return none }
-
-  text_start = skip_headers(lines, at)
+  kind = try kind_at(lines, at)
+  text_start = skip_headers(lines, if kind is :bare_headers { at } else { at + 1 }, lines[at].marks)
   is_text_marked = lines.get(text_start) is some(first) and first.marks > lines[at].marks
-  Divider { text_start, is_text_marked }
+  Divider { kind, text_start, is_text_marked }
 }
 
-fn is_divider(lines: [Line], at: Size) -> Bool {
-  is_banner(lines[at].text, "original message")
-    or (lines[at].text.starts_with("____") and has_below(lines, at, "From:"))
+fn kind_at(lines: [Line], at: Size) -> Kind? {
+  line = lines[at].text
+  if is_banner(line, "original message") { return :rule }
+  if line.starts_with("____") and has_below(lines, at, "From:") { return :rule }
+  if line.starts_with("From:") and has_below(lines, at, "Sent:") { return :bare_headers }
+  if line.ends_with(":") and says_when(line) { :attribution } else { none }
+}
+
+fn says_when(line: Str) -> Bool {
+  line.split_text(" wrote on ").list()[1..].any(after => after.get(0) is some('0'..='9'))
 }
 
 fn has_below(lines: [Line], at: Size, name: Str) -> Bool {
@@ -36,23 +47,26 @@ pub fn is_banner(line: Str, words: Str) -> Bool {
   line.starts_with("--") and line.lower_ascii().contains(words)
 }
 
-// A line between two headers was wrapped from the first. The search stops at the next divider,
-// which keeps the work linear.
-fn skip_headers(lines: [Line], divider: Size) -> Size {
-  var end = divider + 1, is_among_headers = false
-  for at in divider + 1..lines.size {
+// A line between two headers was wrapped from the first. The search stops at the next divider or a
+// second "From:", which keeps the work linear.
+fn skip_headers(lines: [Line], start: Size, marks: Size) -> Size {
+  var end = start, is_among_headers = false, has_sender = false
+  for at in start..lines.size {
     line = lines[at]
-    if line.marks != lines[divider].marks or is_divider(lines, at) { break }
+    is_sender = line.text.starts_with("From:")
+    is_next_copy = if is_sender { has_sender } else { kind_at(lines, at) is not none }
+    if line.marks != marks or is_next_copy { break }
 
     if line.text.is_blank() {
       if end < at { break }
       is_among_headers = false
       end = at + 1
     } else if is_copied_header(line.text) {
+      has_sender = has_sender or is_sender
       is_among_headers = true
       end = at + 1
     } else if not is_among_headers {
-      break
+      if not has_header_name(line.text) { break }
     } else if end == at and (has_header_name(line.text) or is_wrapped(lines[at - 1], line)) {
       end = at + 1
     }

@@ -47,9 +47,12 @@ pub fn parts_of(text: Str) -> Parts {
     if dividers.find(lines, at) is some(divider) {
       text_start = divider.text_start
       if line.marks > 0 {
-        if not quoted.starts.is_empty() { has_quote_ended = true }
+        // Below an ordinary attribution, the parent's answers go on between its own quotes.
+        is_ordinary = divider.kind is :attribution and divider.is_text_marked
+        if not is_ordinary and not quoted.starts.is_empty() { has_quote_ended = true }
       } else {
-        has_attribution = true
+        // A forward has bare headers too, and the post in it may have any divider.
+        if depth == 0 and divider.kind is not :bare_headers { has_attribution = true }
         has_own_ended = false
         if not divider.is_text_marked { depth += 1 }
       }
@@ -78,7 +81,14 @@ pub fn are_quoted(written: [Str]) -> List<Bool> {
   lines = written.map(line => Line(line))
   var quoted = lines.map(line => line.marks > 0)
   for at in 0..lines.size {
-    if not quoted[at] and dividers.find(lines, at) is some(divider) and not divider.is_text_marked {
+    divider = dividers.find(lines, at) else continue
+    if quoted[at] or divider.kind is not :rule { continue }
+
+    first = lines[divider.text_start..].first_where(line => {
+      line.marks > 0 or not (line.text.is_blank() or is_copied_header(line.text))
+    })
+
+    if (first?.marks else 0) == 0 {
       for edit is_quoted in quoted[at..] { is_quoted = true }
       break
     }

@@ -20,6 +20,7 @@ test split {
   "From: Bo\n\nSent: 1"                               => ("From: Bo Sent: 1", "", false)
   "I wrote on the 3 jars:\nhoney"                     => ("honey", "", true)
   "I wrote on 3 jars.\nhoney"                         => ("I wrote on 3 jars. honey", "", false)
+  "--Original Message--\nReply-To: Bees\nFrom: Bo\nSent: 1\n\nasked" => ("", "asked", true)
   "- - - * * *"                                       => ("", "", false)
 }
 
@@ -74,7 +75,7 @@ test "in any chain of layouts, a reply owns its words and quotes its parent's" (
 
     parents_above = above
     parents_below = below
-    is_divided = answer.marking == :post and answer.heading != :dated
+    is_divided = answer.marking == :post and answer.heading is not :dated | :dated_headers
   }
 }
 

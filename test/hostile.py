@@ -58,6 +58,16 @@ def odd_japanese():
     assert threads.count("①") == threads.count("ｱ") == 200_000
 
 
+def many_dividers():
+    """This takes minutes if each divider costs a look at all that follows."""
+    scraps = ["--original message\n", "From:\nSent:\n", "a wrote on 1:\nTo:\nb\n", "____\nFrom:\n"]
+    scraps += [re.sub("(?m)^(?=.)", ">", scrap) for scrap in scraps]
+    mails = [mail("Subject: Re:", scrap * (1_000_000 // len(scrap))) for scrap in scraps]
+    _, report = mend("dividers", {"list": mails}, 0, timeout=60)
+    assert f"Likely replies left unlinked ({len(mails)})" in report
+
+
+many_dividers()
 odd_japanese()
 false_envelopes()
 repeated_syntax()

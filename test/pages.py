@@ -168,6 +168,7 @@ def extremes():
     """Work that grows with the square of any of these takes minutes."""
     chain = [mail(f"Message-ID: <{n}>\nReferences: <{n - 1}>", "") for n in range(COUNT)]
     scraps = ["@", "@a.b", "@1.", "%40", " at ", "u at x.org ", "<", "> a\nb\n", "--original message\n>\n"]
+    scraps.append("From:\nSent:\n")
     texts = [scrap * (((1 << 20) - 1) // len(scrap)) for scrap in scraps]
     texts += ["@" + "1." * 500_000, "u." * 500_000 + "u at x.org"]
     files = {
