@@ -136,6 +136,14 @@ test "From and Sent don't make a forward read as a reply" with scenarios {
   expect results.threads.contains("\n#4 Ed ")
 }
 
+test "a line of IDs continues References, even if it isn't indented" with scenarios {
+  results = results_of("wrapped-references")
+  expect results.summary == "3 messages in 1 thread, 0 duplicates merged, 0 skipped.\n"
+  expect results.threads.contains("Reply to #2 (recorded)")
+    and not results.threads.contains("bo2@x")
+  expect results.report.contains("#2 follows #1 in the References of #3")
+}
+
 fn with_cases(names: [Str], scene: fn()) {
   paths = names.map(name => "testdata/cases/{name}/keep")
   scenarios.run(main, autostart: false, files: paths.map(path => (path[..], "".bytes)), scene)

@@ -1,0 +1,27 @@
+From ann@x.org Mon Mar  1 10:00:00 2004
+From: Ann <ann@x.org>
+Subject: Honey set in the extractor
+Date: 1 Mar 2004 10:00:00 +0000
+Message-ID: <ann1@x>
+
+My rapeseed honey has set like concrete in the extractor.
+Can it be saved? I only left it there for the weekend and now nothing will shift it.
+
+From bo@x.org Mon Mar  1 10:00:00 2004
+From: Bo <bo@x.org>
+Subject: Re: Honey set in the extractor
+Date: 2 Mar 2004 10:00:00 +0000
+Message-ID: <bo2@x>
+
+Warm it.
+
+From cy@x.org Mon Mar  1 10:00:00 2004
+From: Cy <cy@x.org>
+Subject: Re: Honey set in the extractor
+Date: 3 Mar 2004 10:00:00 +0000
+Message-ID: <cy3@x>
+References: <ann1@x>
+<bo2@x>
+
+How warm?
+
