@@ -340,12 +340,13 @@ def draw_mail(rng, number):
     name, part = f"m{number}", draw_part(rng)
     written, date = draw_date(rng)
     is_over_cap = rng.random() < 0.02
+    between = rng.choice(["", "", "\n <m{0}:1@x>", "\n <m{0}.1@x> <m{0}.2@x><m{0}.3@x> "]).format(number)
     headers = [
         f"From: {name}",
         f"Message-ID: <{name}@x>",
         "Subject: " + rng.choice(["Help", "Re: Help", "Re:\n\t[Bees] Help"]) + " x" * 40_000 * is_over_cap,
         f"Date: {written}",
-        f"References: <m{rng.randint(0, number + 9)}@x>\n <m{rng.randint(0, number + 9)}@x>",
+        f"References: <m{rng.randint(0, number + 9)}@x>{between}\n <m{rng.randint(0, number + 9)}@x>",
         "X-Mailbox-Line: From ann@example.org Mon Mar  1 10:00:00 2004",
         f"Organization: {rng.choice(string.punctuation + 'x')}{rng.choice(LINES).splitlines()[0]}",
     ]
@@ -359,6 +360,8 @@ def draw_mail(rng, number):
         lines.insert(rng.randint(1, id_at), broken)
         part.lines = shown + part.lines
     stored = b"".join(lines) + part.stored()
+    if continued := re.search(rb"\n <m\d+@x>\n(<cut\d+@x>)\n", stored):  # It's straight below References.
+        part.lines.remove(continued[1].decode())
     if rng.random() < 0.1:  # The next message has lost all its headers.
         lost = [PASTED_LOGS[0].format(next(NUMBERS)), f"Lost its headers {next(NUMBERS)}"]
         stored += "\n{}\n\n{}\n".format(*lost).encode()
@@ -382,6 +385,7 @@ def in_mbox(rng, mail, bare_envelopes=BARE_ENVELOPES):
 
 def as_saved(rng, data):
     """Returns a file's bytes as one system or another would have saved them."""
+    data = re.sub(rb"\n (?=<m\d)", lambda _: rng.choice([b"\n", b"\n ", b"\n\t"]), data)  # in References
     if rng.random() < 0.3:
         data = data.rstrip(b"\n")
         if data[-1:].isdigit():  # It ends in a line of text, which may have had a space after it.
