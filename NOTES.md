@@ -50,6 +50,8 @@
   the message doesn't yet have is between them. The broken lines are then shown, undecoded, at the
   top of the text. Otherwise the text starts at the broken line. In a MIME part or a forward, only
   Content-Type counts. A line of spaces isn't blank.
+- A line of nothing but bracketed IDs with "@", straight below References or its continuation,
+  continues it even if it isn't indented.
 - Headers also run on past a line that begins with "From ", or an indented first line, if a From,
   Date or Subject that's new is straight below. An envelope that a relay put among them isn't shown.
 - Posts that arrive during a run may be left out, and aren't listed. A file that's replaced while it's

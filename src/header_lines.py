@@ -13,6 +13,7 @@ MAIL_HEADER = re.compile(rb"(from|date|subject|message-id|received|return-path):
 # Finds the next mail header, whose name is group 1, or else the blank line that comes before it.
 HEADER_OR_BLANK = re.compile(rb"\n[\r\n]|\r\r[^\r\n]|[\r\n]" + MAIL_HEADER.pattern, re.IGNORECASE)
 FROM_LINE = re.compile(rb"^From .*", re.MULTILINE)
+ID_LINE = re.compile(rb"(?:<[^<>@\s]*+@[^<>\s]*+>\s*+)++")
 INDENTS = (b" ", b"\t")
 
 # The headers that are looked for below a broken line. IDs in a part or a forward link nothing.
@@ -38,16 +39,28 @@ def split_headers(lines, sought=SOUGHT_IN_MESSAGE):
     headers, broken = [], []
     last = broken
     end = pasted_at(lines)
-    for line in lines[:end]:
+    folded = list(with_ids_indented(lines[:end]))
+    for line in folded:
         if not line.startswith(INDENTS):  # An indented line goes with the one above it.
             last = headers if HEADER.match(line) else broken
         last.append(line)
 
-    intact = lines.index(broken[0]) if broken else end
-    late = names(headers) - names(lines[:intact])
-    if late & sought or late & names(filter(MAIL_HEADER.match, above_prose(lines))):
+    intact = folded.index(broken[0]) if broken else end
+    late = names(headers) - names(folded[:intact])
+    if late & sought or late & names(filter(MAIL_HEADER.match, above_prose(folded))):
         return Split(headers, broken, lines[end:])
-    return Split(lines[:intact], [], lines[intact:])
+    return Split(folded[:intact], [], lines[intact:])
+
+
+def with_ids_indented(lines):
+    """A line of nothing but IDs continues References, even if its mailer didn't indent it."""
+    is_in_references = False
+    for line in lines:
+        if is_in_references and ID_LINE.fullmatch(line):
+            line = b" " + line
+        elif not line.startswith(INDENTS):
+            is_in_references = line.lower().startswith(b"references:")
+        yield line
 
 
 def names(lines):

@@ -160,6 +160,17 @@ test "a part or a forward keeps its broken lines too" {
   ]
 }
 
+test "only a line of IDs continues References, and only straight below them" {
+  expect mails(layout("references.mbox")).map(mail => (mail.subject, mail.references, mail.text))
+    == [
+      ("One", "<a@x> <b@x> <c:1@x> <d@x>", "Text.\n"),
+      ("Two", "<a@x> <b@x>", "<html>\n<c@x>\n"),
+      ("Three", "<a@x>", "<ann@x> wrote:\n"),
+      ("Four", "<a@x>", "<b@x>\nReferences: <c@x>\n<d@x>\n"),
+      ("Five", "", "----- Forwarded message -----\nFrom: \nSubject: Inner\n\nText.\n"),
+    ]
+}
+
 test "whatever isn't mail is listed" {
   expect layout("notes.txt") == [skip(:not_mail)]
   expect layout("empty") == [skip(:not_mail)]

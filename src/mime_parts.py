@@ -84,8 +84,10 @@ class Parser(email.feedparser.FeedParser):
         super()._parse_headers(lines)
 
     def has_all_sought(self, lines):
-        """If a part has its type, what's below isn't read ahead, which each level would do again."""
-        return self._cur.depth and SOUGHT_IN_PART <= names(map(as_stored, lines))
+        """If a part has its type, what's below isn't read ahead, which each level would do again.
+        But a forward's References may go on there."""
+        seen = names(map(as_stored, lines))
+        return self._cur.depth and SOUGHT_IN_PART <= seen and b"references" not in seen
 
     def read_to_blank(self, lines):
         """Returns all the lines above the first blank one, and that one unless the part ends first."""
@@ -107,7 +109,8 @@ class Parser(email.feedparser.FeedParser):
 
 
 def would_drop_any(lines):
-    return lines and (lines[0][0] in " \t" or any(line.startswith((":", "From ")) for line in lines))
+    """It takes an ID such as <1:2@x> for a header of its own."""
+    return lines and (lines[0][0] in " \t" or any(line.startswith((":", "From ", "<")) for line in lines))
 
 
 def as_parsed(data):

@@ -362,6 +362,8 @@ def draw_mail(rng, number):
     stored = b"".join(lines) + part.stored()
     if continued := re.search(rb"\n <m\d+@x>\n(<cut\d+@x>)\n", stored):  # It's straight below References.
         part.lines.remove(continued[1].decode())
+        if not part.blank_line:  # Nothing else shows where the text starts, and it may look like a header.
+            stored = stored.replace(continued[0], continued[0] + b"\n")
     if rng.random() < 0.1:  # The next message has lost all its headers.
         lost = [PASTED_LOGS[0].format(next(NUMBERS)), f"Lost its headers {next(NUMBERS)}"]
         stored += "\n{}\n\n{}\n".format(*lost).encode()
