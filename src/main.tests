@@ -282,6 +282,18 @@ test "an envelope's date gives a thread its year" with scenarios {
   })
 }
 
+test "a post keeps its link when an older one with the same words turns up" with scenarios {
+  with_cases(["reminder", "reminders"], () => {
+    expect publish("reminder").exit_code == 0
+    listed = site_file("year-2004.html")
+    expect publish("reminders") == printed(
+      "2 messages in 2 threads, 0 duplicates merged, 0 skipped.",
+      "Wrote 5 pages, and hid 0 addresses in the text.",
+    )
+    expect site_file("year-2004.html") == listed
+  })
+}
+
 test "an archive with no mail still has an index" with scenarios {
   with_cases(["site-no-mail"], () => {
     lines = printed(
