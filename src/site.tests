@@ -201,14 +201,12 @@ fn Site.what_is(self, node: Node, drafts: [Draft]) -> Text {
   if draft.id != :absent { return post }
 
   named = "{post} {found.message.as_written}"
-  if draft.time is none { "{named} {draft.is_reply} {draft.sender}" } else { named }
+  if draft.time is not none { return named }
+  "{named} {draft.is_reply} {draft.sender} {draft.arrival else -1}"
 }
 
 // Gives the links to each message, by what it is and what its thread starts with.
-fn links_of(drawn: [Draft]) -> Map<(Text, Text), Set<Text>> {
-  // Posts with no ID that differ only in their envelopes may trade links, as NOTES.md says.
-  drafts =
-    drawn.map(draft => if draft.id == :absent { Draft { ..draft, arrival: none } } else { draft })
+fn links_of(drafts: [Draft]) -> Map<(Text, Text), Set<Text>> {
   threads = threads_of(drafts)
   site = Site(threads)
   var links = Map<(Text, Text), Set<Text>>()
@@ -223,8 +221,13 @@ fn links_of(drawn: [Draft]) -> Map<(Text, Text), Set<Text>> {
   links
 }
 
-test "a link lasts when more mail turns up" (drafts: List<Draft>, more: List<Draft>) {
-  later = links_of(more + drafts)
+test "a link lasts when more mail turns up" (
+  drafts: List<Draft>,
+  more: List<Draft>,
+  arrival: Step?,
+) {
+  redated = each([], drafts.map(draft => Draft { ..draft, arrival }))
+  later = links_of(more + redated + drafts)
   for key, links in links_of(drafts) {
     if later.get(key) is some(kept) { expect kept.has_all(links) }
   }
