@@ -1,11 +1,11 @@
 # Notes
 
 ## Open questions
-1. Which date has a message whose merged copies have different envelopes? I took the earliest, even
-   if another copy is the one that's shown.
-2. May an envelope's date go into a lasting link? I left it out, so that published links still work.
-   The price is that posts with no ID and no Date, which differ only in their envelopes, are told
-   apart by -2, -3 and so on, oldest first. If an older one turns up, it takes the first one's link.
+1. Does the digit have to come straight after " wrote on "? I took it so, or "Here's what I wrote on
+   the 3 jars:" would turn the writer's own words into a quote. So "Bo wrote on Tuesday, 2 March:" is
+   no divider.
+2. Does "> Ann wrote on 1 March:" end a quote if words are quoted above it, and Ann's text below it
+   has more marks? I let the quote go on, as before, since the parent's answers are further down.
 
 ## Rules that must always hold
 1. Every message shows up exactly once, or is listed in the report, as skipped with a reason or as a
@@ -25,8 +25,8 @@
    Hiding changes nothing about what's merged or linked.
 10. Every message in threads.txt is on exactly one page, and every guess is marked there.
 11. Whatever a message holds is shown as plain characters. Pages run no scripts and load nothing.
-12. A message's link stays the same, so long as its thread starts with the same message or gap.
-    Threads never share a page, nor messages a link.
+12. When more mail turns up, a message keeps its link, so long as its thread starts with the same
+    message or gap. Threads never share a page, nor messages a link.
 13. A run with --site leaves no page of an earlier run that it doesn't write, and removes no other
     file. A run without it doesn't touch the site.
 14. A message whose Date can be read keeps that date, whatever its envelope says.
@@ -142,8 +142,9 @@
 - A line is quoted if it begins with ">", after any spaces. So is all that's below a divider such as
   "-----Original Message-----", unless the text there begins with ">".
 - A link is made from what a message says, so editing its ID, Date, address, subject, text or
-  attachments in the archive changes it. With no ID, its reply headers count too. Messages that are
-  alike in all that and aren't merged get -2, -3 and so on.
+  attachments in the archive changes it. With no ID, its reply headers count too, and with no Date
+  either, so does its envelope's date. Messages that are alike in all that and aren't merged get -2, -3
+  and so on.
 - An accent or a vowel sign is part of a domain's run. " at " may be in any case too. The word before
   it may follow anything but a letter from A to Z or a digit.
 - An address with " at " is the whole word and the longest domain. So if ann@x.org is a sender,

@@ -48,8 +48,7 @@ fn identity(forest: Forest, node: Node) -> List<Text> {
 }
 
 // Has only what all true duplicates share, since another archive may have the copy that's shown
-// next time. Nor does it have the ancestry, which depends on who else has posted, or the
-// envelope's date, which another archive may give differently.
+// next time. Nor does it have the ancestry, which depends on who else has posted.
 fn message_identity(message: Message) -> List<Text> {
   post = message.post
   sent: Text = if post.sent.is_unknown { "" } else { "{post.sent.unix_seconds}" }
@@ -74,8 +73,12 @@ fn message_identity(message: Message) -> List<Text> {
     "{written.names_itself}",
   ])
 
-  // With no ID and no Date, a message has no duplicates.
-  if post.sent.is_unknown { fields.append([message.sender, message.subject]) }
+  // With no ID and no Date, a message has no duplicates to give it another sender or envelope.
+  if post.sent.is_unknown {
+    fields.append([message.sender, message.subject])
+    if not message.arrived.is_unknown { fields.push("{message.arrived.unix_seconds}") }
+  }
+
   fields
 }
 

@@ -19,6 +19,7 @@ test "names are the same in every release" {
       "ccf4daa81d3ca3607188", "ae3736fe08c2eb7907c5", "ae3736fe08c2eb7907c5-2",
       "27dedb47e3d83ce09396",
     ]
+  expect names_of([arriving(1, unnamed)])[0] == "2f097772ffceb1eda662"
 }
 
 test "a name doesn't depend on which copy is shown" {
@@ -30,8 +31,8 @@ test "a name doesn't depend on which copy is shown" {
   expect names_of([mail("", 2), respelled]) == names_of([mail("", 2)])
 }
 
-test "a name doesn't depend on an envelope" {
-  sent = mail(each("", "a"), none)
+test "a name doesn't depend on an envelope, if its message has an ID or a Date" {
+  sent = each(mail("a", none), mail("", 2))
   expect names_of([arriving(1, sent)]) == names_of([sent])
 }
 
