@@ -6,6 +6,10 @@
    no divider.
 2. Does "> Ann wrote on 1 March:" end a quote if words are quoted above it, and Ann's text below it
    has more marks? I let the quote go on, as before, since the parent's answers are further down.
+3. May links change once more, for posts with no ID whose reply headers hold a sender's address? Two
+   that are alike in text, subject, sender and date, with "In-Reply-To: <ann@x.org> <a>" and
+   "<ann@x.org> <b>", are only told apart by -2. So one can take the other's link, against rule 12.
+   Mending that would change links that are published, so I left it.
 
 ## Rules that must always hold
 1. Every message shows up exactly once, or is listed in the report, as skipped with a reason or as a

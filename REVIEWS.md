@@ -1,5 +1,8 @@
 # Reviews
 
+Since these were written, bugs 1 to 3 of the first review have been mended, and bugs 1, 2 and 5 of the
+second. "From:" above "Sent:" now counts as a divider for guesses. The rest are open.
+
 ## 2027-01-06, of c809933
 I ran the built program on 55 spellings of Dates and envelopes, odd MIME parts and charsets, mailers'
 ways of quoting and forwarding, odd From and In-Reply-To headers, cut and joined files, and one post
