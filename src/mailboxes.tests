@@ -273,6 +273,10 @@ test "a few bytes that don't fit the charset garble nothing else" {
   expect mail.text == "みつばち①\n" and mail.subject == "пчела"
 }
 
+test "a terminal's escape garbles no Japanese, and kana may be between shift codes" {
+  expect encoded("stray.eml").text == "$ ls\u{1b}[0m\nこんにちは\nｱｲ みつ\n"
+}
+
 test "a sender and an attachment's name may be in unencoded UTF-8" {
   mail = encoded("named.eml")
   expect mail.sender == "Renée" and mail.attachments[0].name == "café.txt"
