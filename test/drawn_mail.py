@@ -137,12 +137,19 @@ ODD_JAPANESE = [
     (b"\xff", "\ufffd"),
     (b"\xa4_", "\ufffd"),
     (b"$\xdf", "\ufffd"),
+    (b"\x0e12\x0f", "ｱｲ"),
+    (b"\x1b(J\x0e1\x0f\x1b$B", "ｱ"),
+    (b"\x1b(B\n\x0e1~\x0f\n\x1b$B", "\nｱ\ufffd\n"),
+    (b"\x1b(B\x1b[0m\x1b$B", "\ufffd[0m"),
+    (b"\x1b(B\n\x1b[0mCaf\xc3\xa9\n\x1b$B", "\n\ufffd[0mCafé\n"),
+    *((form % code, "\ufffd") for form in (b"%c", b"\x1b(B%c\x1b$B") for code in b"\x01\x0e\x0f\x1b"),
 ]
+ODD_KOREAN = [(b"/!", "\ufffd"), (b"\x0f\x1b[0m\n\x0e", "\ufffd[0m\n")]
 # These charsets use ASCII's bytes, so a text in one is valid UTF-8 too.
 SEVEN_BIT = [
     ("iso-2022-jp", b"\x1b$B$_$D%b$P$A\x1b(B", "みつ{}ばち", ODD_JAPANESE),
     ("ISO-2022-JP-2", b"\x1b$B$_$D%b$P$A\x1b(B", "みつ{}ばち", ODD_JAPANESE),
-    ("iso-2022-kr", b"\x0e2\\%b9z\x0f", "꿀{}벌", [(b"/!", "\ufffd")]),
+    ("iso-2022-kr", b"\x0e2\\%b9z\x0f", "꿀{}벌", ODD_KOREAN),
     ("hz-gb-2312", b"~{C[%b7d~}", "蜜{}蜂", []),
     ("utf-7", b"na+AO8-%bve", "naï{}ve", []),
 ]
