@@ -119,9 +119,9 @@
   take in lines between those, others such as "Importance: High", and the wrapped end of a long one.
 - Text that doesn't all fit its charset is read a line at a time, and a line that mostly fits none
   is read as Windows-1252.
-- In ISO-2022-JP, a character that can't be read becomes U+FFFD, and costs nothing else. Half-width
-  kana and Windows' own characters, such as ①, can be read. A line with no Japanese, such as a footer,
-  may be in UTF-8 or Windows-1252.
+- In ISO-2022-JP, a character that can't be read becomes U+FFFD, and costs nothing else. So does a
+  stray escape or shift code. Half-width kana and Windows' own characters, such as ①, can be read. A
+  line with no Japanese, such as a footer, may be in UTF-8 or Windows-1252.
 - Text above or below a message's MIME parts is shown, unless it's a mailer's stock notice such as
   "This is a multi-part message in MIME format."
 - Where text claims to be base64 or uuencoded, lines that aren't are shown as they are, below it.

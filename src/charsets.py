@@ -17,6 +17,8 @@ SEVEN_BIT = ("iso2022", "hz", "utf-7")  # Any text in these is valid UTF-8 too, 
 KOREAN = b"\x1b$)C"  # ISO-2022-KR has this once, above all its lines.
 NOT_CHARSETS = {"idna", "punycode", "raw-unicode-escape", "unicode-escape"}  # Two can take hours.
 MISREAD = re.compile(r"[\ufffd\uf8f0-\uf8f3\ud800-\udfff]")  # what codecs make of a wrong byte
+# An ISO 2022 codec lets through an escape or a shift that it doesn't know, and misreads what follows.
+SWITCH = re.compile(r"[\x0e\x1b]")
 
 
 def to_text(data, charset=None):
@@ -55,6 +57,8 @@ def fitting_text(data, names):
             text = data.decode(name)
         except ValueError:
             continue
+        if name.startswith("iso2022") and SWITCH.search(text):
+            continue
         if name == "utf-8" or not MISREAD.search(text):
             return text
     return None
@@ -68,8 +72,10 @@ def is_mostly_utf8(lines):
 
 def line_text(line, codec):
     """A line that mostly fits loses just the bytes that don't. Windows-1252 reads any other."""
-    if is_japanese(codec) and (b"\x1b" in line or not line.decode("utf-8", "ignore").isascii()):
-        return fitting_text(line, [codec]) or japanese.line_text(line)
+    if is_japanese(codec):
+        as_utf8 = line.decode("utf-8", "ignore")
+        if SWITCH.search(as_utf8) or not as_utf8.isascii():
+            return fitting_text(line, [codec]) or japanese.line_text(line)
     if codec == "iso2022_kr" and b"\x0e" in line:
         return (KOREAN + line).decode(codec, "replace")
 

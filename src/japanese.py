@@ -1,12 +1,14 @@
-"""Reads ISO-2022-JP a character at a time, for text that Python's codec refuses.
+"""Reads ISO-2022-JP a character at a time, for text that Python's codec refuses or misreads.
 
 Such text is made of runs, each after an escape that names its set of characters.
 """
+import itertools
 import re
 
 ASCII, KANA, KANJI = b"\x1b(B", b"\x1b(I", (b"\x1b$@", b"\x1b$B")
 CODECS = ["iso2022_jp_ext", "iso2022_jp_2", "iso2022_jp_3", "iso2022_jp_2004"]  # Each knows some sets.
-ESCAPE = re.compile(rb"(?:\x1b&@)?(\x1b(?:\(|\$\(?)[@-Z])")
+ESCAPE = re.compile(rb"(?:\x1b&@)?(\x1b(?:\$?\([@-Z]|\$[@AB]))")
+SHIFTED = re.compile(rb"\x0e([!-~]++)\x0f")  # Windows' other way to write half-width kana
 # A stray byte may stand for half of a pair, and then it takes the other half with it.
 PAIR = re.compile(rb"[!-~]{2}|[!-~]?[\x1b\x7f-\xff]++(?:[!-~](?=(?:[!-~]{2})*+(?![!-~])))?|.")
 
@@ -40,6 +42,10 @@ def line_text(line):
 
 
 def run_text(escape, run):
+    return "".join(map(unshifted_text, itertools.cycle([escape, KANA]), SHIFTED.split(run)))
+
+
+def unshifted_text(escape, run):
     if escape == KANA:
         return "".join(character(escape, bytes([byte])) for byte in run)
     if b"$" in escape:
