@@ -266,9 +266,7 @@ fn as_found(entry: Entry, caps: Caps, senders: Senders) -> Found? {
 
 pub proof fn order_is_ignored(a: List<Entry>, b: List<Entry>, caps: Caps) {
   require is_permutation(a, b)
-  claim if Archive.gather(a, caps) returns first {
-    if Archive.gather(b, caps) returns second { first.messages == second.messages }
-  }
+  claim Archive.gather(a, caps).messages == Archive.gather(b, caps).messages
 
   // Both orders give the same senders, so they admit the same messages, which sort just one way.
   if senders_of(a, caps) returns senders and senders_of(b, caps) returns _ {
@@ -280,9 +278,7 @@ pub proof fn order_is_ignored(a: List<Entry>, b: List<Entry>, caps: Caps) {
 
 proof fn same_senders(a: List<Entry>, b: List<Entry>, caps: Caps) {
   require is_permutation(a, b)
-  claim if senders_of(a, caps) returns first {
-    if senders_of(b, caps) returns second { identical(first, second) }
-  }
+  claim identical(senders_of(a, caps), senders_of(b, caps))
 
   permutation_filter_map(a, b, entry => origin(entry, caps))
   one_sorted_order(

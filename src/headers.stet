@@ -132,10 +132,8 @@ pub fn addresses(sender: Str) -> List<Text> {
 // they more likely set the address apart.
 fn name_at_end(text: Str) -> Str {
   (before, _) = unicode.split_suffix_where(text.trim_suffix("\""), char => is_in_name(char))
-  text[text.bytes.skip(before.size, opening_marks)..]
+  unicode.split_prefix_where(text.trim_prefix(before), char => "&'*-./`\{|".chars.has(char)).1
 }
-
-const opening_marks = ascii_set("&'*-./`\{|")
 
 fn is_in_name(char: Char) -> Bool {
   domains.is_in_run(char) or "!#$%&'*+./=?^_`\{|}~".chars.has(char)
