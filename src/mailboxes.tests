@@ -183,7 +183,7 @@ test "whatever isn't mail is listed" {
 
 test "a message at the caps is handed over, and one over any of them is skipped" {
   caps = Caps { message: 200, header: 20, text: 30 }
-  findings = in_file(read_all(grants.readable("testdata/caps"), caps), "sizes.mbox")
+  findings = in_file(read_all(grants.readable("testdata/cases/caps"), caps), "sizes.mbox")
   expect findings[0] is :mail(_)
   expect findings[1..] == [
     skip(:header_too_large, "<2@x>"),

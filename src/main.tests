@@ -2,160 +2,177 @@
 import io
 import server/scenarios { CommandResult, read_file, run_command }
 
-fn with_tool(scene: fn()) {
-  scenarios.run(main, autostart: false, files: [("testdata/caps/keep", "")], scene)
-}
-
-test "the threads and the report are saved" with scenarios {
-  with_tool(() => {
-    expect run_command("testdata/caps out")
-      == CommandResult { stdout: "4 messages in 4 threads, 0 duplicates merged, 0 skipped.\n" }
-    expect read_file("out/report.txt") is some(report) and report.contains("sizes.mbox, message 4")
-    expect read_file("out/threads.txt") is some(threads) and threads.contains("#4 ")
-  })
-}
-
-test "the results never go among the archives" with scenarios {
-  out = each("testdata/caps", "testdata/caps/new/out", "testdata")
-  refusal = "mend-threads: neither ARCHIVES nor OUT may be inside the other\n"
-  with_tool(() => {
-    expect run_command("testdata/caps {out}") == CommandResult { exit_code: 2, stderr: refusal }
-    expect read_file("{out}/threads.txt") is none
-  })
-}
-
-data Results { summary: Text, threads: Text, report: Text }
-
-// Runs the command on a folder in testdata/cases.
-fn results_of(name: Str) -> Results {
-  var results = Results { summary: "", threads: "", report: "" }
-  scenarios.run(main, autostart: false, files: [("testdata/cases/{name}/keep", "")], () => {
-    ran = run_command("testdata/cases/{name} out")
-    expect ran.exit_code == 0 and ran.stderr == ""
-    results = Results {
-      summary: ran.stdout,
-      threads: read_file("out/threads.txt") else panic("the threads are saved"),
-      report: read_file("out/report.txt") else panic("the report is saved"),
-    }
-  })
-
-  results
-}
-
-test "a short title doesn't make up for a short quote" with scenarios {
-  results = results_of(each("stock-phrase", "short-title"))
-  expect results.summary == "2 messages in 2 threads, 0 duplicates merged, 0 skipped.\n"
-  expect results.report.contains("#2 quotes #1, but the quote is too short")
-  expect not results.report.contains("don't match")
-}
-
-test "twenty words are enough under Help, and six under a title of three words" with scenarios {
-  results = results_of("enough-words")
-  expect results.summary == "4 messages in 2 threads, 0 duplicates merged, 0 skipped.\n"
-  expect not results.report.contains("don't match")
-}
-
-test "a badly wrapped subject doesn't make its message missing" with scenarios {
-  results = results_of("wrapped-subject")
-  expect results.summary == "2 messages in 1 thread, 0 duplicates merged, 0 skipped.\n"
-  expect results.threads.contains(
-    "#1 ann@x.org, 2004-03-01 10:00 UTC\n| that wrapped badly\n| Bring gloves.\n"
-  )
-  expect results.threads.contains("Reply to #1 (recorded)")
-}
-
-test "a smiley straight below the headers is text" with scenarios {
-  expect results_of("smiley").summary == "1 message in 1 thread, 1 duplicate merged, 0 skipped.\n"
-}
-
-test "a pasted log stays whole, in the post that it was pasted into" with scenarios {
-  results = results_of("pasted-log")
-  expect results.summary == "2 messages in 1 thread, 0 duplicates merged, 0 skipped.\n"
-  expect results.threads.contains("""
-    #1 ann@x.org, 2004-03-01 10:00 UTC
-    | My log says
-    |
-    | From bob@x.org Mon Mar  1 09:00:00 2004
-    |  Subject: Honey
-    |   Folder: trash 1234
-    |
-    | Why was it dropped?
-    """)
-}
-
-test "a sender's address in brackets joins no strangers" with scenarios {
-  results = results_of("address")
-  expect results.summary == "5 messages in 3 threads, 0 duplicates merged, 0 skipped.\n"
-  expect not results.threads.contains("MISSING") and results.report.contains("Gaps (0)")
-}
-
-test "an encoded forward reads the same as a plain one" with scenarios {
-  results = results_of("encoded-forward")
-  expect results.summary == "1 message in 1 thread, 2 duplicates merged, 0 skipped.\n"
-  expect results.threads.contains("| A swarm is in the churchyard, and 1=1.\n")
-}
-
-test "an envelope's date lets a short quote count, and a late one not" with scenarios {
-  expect results_of("envelope-prompt").summary
-    == "2 messages in 1 thread, 0 duplicates merged, 0 skipped.\n"
-  expect results_of("envelope-late").summary
-    == "2 messages in 2 threads, 0 duplicates merged, 0 skipped.\n"
-}
-
-test "one odd line doesn't garble a Japanese post" with scenarios {
-  results = results_of("japanese")
-  expect results.summary == "3 messages in 3 threads, 1 duplicate merged, 0 skipped.\n"
-  for line in ["Café list", "①", "ｱ"] {
-    expect results.threads.contains("| こんにちは\n| {line}\n")
-  }
-}
-
-test "an HTML post means what its plain copy does" with scenarios {
-  results = results_of("html-meaning")
-  expect results.summary == "1 message in 1 thread, 1 duplicate merged, 0 skipped.\n"
-  expect results.threads.contains("| With 10^6 spores, H_2O_2 is [struck: not] enough.\n|\n| Ann\n")
-}
-
-test "a reply is guessed by the marked text below its divider" with scenarios {
-  results = results_of("outlook")
-  expect results.summary == "4 messages in 2 threads, 0 duplicates merged, 0 skipped.\n"
-  for reply in ["#2", "#3"] {
-    expect results.report.contains("{reply} probably replies to #1: 28 of its 28 quoted words")
-  }
-}
-
-test "an unmarked copy of a post is a quote of it, and not of what it quoted" with scenarios {
-  results = results_of("unmarked-copy")
-  expect results.summary == "4 messages in 1 thread, 0 duplicates merged, 0 skipped.\n"
-  expect results.threads.count("Probably a reply to #2 (GUESS)") == 2
-}
-
-test "From and Sent don't make a forward read as a reply" with scenarios {
-  results = results_of("unmarked-forward")
-  expect results.summary == "4 messages in 2 threads, 0 duplicates merged, 0 skipped.\n"
-  expect results.threads.contains("\n#4 Ed ")
-}
-
-test "a line of IDs continues References, even if it isn't indented" with scenarios {
-  results = results_of("wrapped-references")
-  expect results.summary == "3 messages in 1 thread, 0 duplicates merged, 0 skipped.\n"
-  expect results.threads.contains("Reply to #2 (recorded)")
-    and not results.threads.contains("bo2@x")
-  expect results.report.contains("#2 follows #1 in the References of #3")
-}
-
+// Starts the machine with these folders of testdata/cases. Each only has to exist on its disk.
 fn with_cases(names: [Str], scene: fn()) {
   paths = names.map(name => "testdata/cases/{name}/keep")
   scenarios.run(main, autostart: false, files: paths.map(path => (path[..], "".bytes)), scene)
 }
 
-fn publish(name: Str) -> CommandResult { run_command("testdata/cases/{name} out --site") }
-
-fn printed(first_line: Str, second_line: Str) -> CommandResult {
-  CommandResult { stdout: "{first_line}\n{second_line}\n" }
+fn run_case(name: Str, options: Str = "") -> CommandResult {
+  run_command("testdata/cases/{name} out {options}")
 }
 
-fn site_file(name: Str) -> Text { read_file("out/site/{name}") else panic("{name} is saved") }
+fn publish(name: Str) -> CommandResult { run_case(name, "--site") }
+
+// What a run gives if it skips nothing. It only prints a second line for the site.
+fn printed(summary: Str, site_summary: Str = "") -> CommandResult {
+  CommandResult {
+    stdout: summary + if site_summary.is_empty() { "\n" } else { "\n{site_summary}\n" },
+  }
+}
+
+fn saved(name: Str) -> Text { read_file("out/{name}") else panic("{name} is saved") }
+
+fn site_file(name: Str) -> Text { saved("site/{name}") }
+
+test "the threads and the report are saved" with scenarios {
+  with_cases(["caps"], () => {
+    expect run_case("caps") == printed("4 messages in 4 threads, 0 duplicates merged, 0 skipped.")
+    expect saved("report.txt").contains("sizes.mbox, message 4")
+    expect saved("threads.txt").contains("#4 ")
+  })
+}
+
+test "the results never go among the archives" with scenarios {
+  out = each("testdata/cases/caps", "testdata/cases/caps/new/out", "testdata")
+  refusal = "mend-threads: neither ARCHIVES nor OUT may be inside the other\n"
+  with_cases(["caps"], () => {
+    expect run_command("testdata/cases/caps {out}")
+      == CommandResult { exit_code: 2, stderr: refusal }
+    expect read_file("{out}/threads.txt") is none
+  })
+}
+
+test "a short title doesn't make up for a short quote" with scenarios {
+  name = each("stock-phrase", "short-title")
+  with_cases([name], () => {
+    expect run_case(name) == printed("2 messages in 2 threads, 0 duplicates merged, 0 skipped.")
+    expect saved("report.txt").contains("#2 quotes #1, but the quote is too short")
+    expect not saved("report.txt").contains("don't match")
+  })
+}
+
+test "twenty words are enough under Help, and six under a title of three words" with scenarios {
+  with_cases(["enough-words"], () => {
+    expect run_case("enough-words")
+      == printed("4 messages in 2 threads, 0 duplicates merged, 0 skipped.")
+    expect not saved("report.txt").contains("don't match")
+  })
+}
+
+test "a badly wrapped subject doesn't make its message missing" with scenarios {
+  with_cases(["wrapped-subject"], () => {
+    expect run_case("wrapped-subject")
+      == printed("2 messages in 1 thread, 0 duplicates merged, 0 skipped.")
+    expect saved("threads.txt")
+      .contains("#1 ann@x.org, 2004-03-01 10:00 UTC\n| that wrapped badly\n| Bring gloves.\n")
+    expect saved("threads.txt").contains("Reply to #1 (recorded)")
+  })
+}
+
+test "a smiley straight below the headers is text" with scenarios {
+  with_cases(["smiley"], () => {
+    expect run_case("smiley") == printed("1 message in 1 thread, 1 duplicate merged, 0 skipped.")
+  })
+}
+
+test "a pasted log stays whole, in the post that it was pasted into" with scenarios {
+  with_cases(["pasted-log"], () => {
+    expect run_case("pasted-log")
+      == printed("2 messages in 1 thread, 0 duplicates merged, 0 skipped.")
+    expect saved("threads.txt").contains("""
+      #1 ann@x.org, 2004-03-01 10:00 UTC
+      | My log says
+      |
+      | From bob@x.org Mon Mar  1 09:00:00 2004
+      |  Subject: Honey
+      |   Folder: trash 1234
+      |
+      | Why was it dropped?
+      """)
+  })
+}
+
+test "a sender's address in brackets joins no strangers" with scenarios {
+  with_cases(["address"], () => {
+    expect run_case("address")
+      == printed("5 messages in 3 threads, 0 duplicates merged, 0 skipped.")
+    expect not saved("threads.txt").contains("MISSING") and saved("report.txt").contains("Gaps (0)")
+  })
+}
+
+test "an encoded forward reads the same as a plain one" with scenarios {
+  with_cases(["encoded-forward"], () => {
+    expect run_case("encoded-forward")
+      == printed("1 message in 1 thread, 2 duplicates merged, 0 skipped.")
+    expect saved("threads.txt").contains("| A swarm is in the churchyard, and 1=1.\n")
+  })
+}
+
+test "an envelope's date lets a short quote count, and a late one not" with scenarios {
+  with_cases(["envelope-prompt", "envelope-late"], () => {
+    expect run_case("envelope-prompt")
+      == printed("2 messages in 1 thread, 0 duplicates merged, 0 skipped.")
+    expect run_case("envelope-late")
+      == printed("2 messages in 2 threads, 0 duplicates merged, 0 skipped.")
+  })
+}
+
+test "one odd line doesn't garble a Japanese post" with scenarios {
+  with_cases(["japanese"], () => {
+    expect run_case("japanese")
+      == printed("3 messages in 3 threads, 1 duplicate merged, 0 skipped.")
+    for line in ["Café list", "①", "ｱ"] {
+      expect saved("threads.txt").contains("| こんにちは\n| {line}\n")
+    }
+  })
+}
+
+test "an HTML post means what its plain copy does" with scenarios {
+  with_cases(["html-meaning"], () => {
+    expect run_case("html-meaning")
+      == printed("1 message in 1 thread, 1 duplicate merged, 0 skipped.")
+    expect saved("threads.txt")
+      .contains("| With 10^6 spores, H_2O_2 is [struck: not] enough.\n|\n| Ann\n")
+  })
+}
+
+test "a reply is guessed by the marked text below its divider" with scenarios {
+  with_cases(["outlook"], () => {
+    expect run_case("outlook")
+      == printed("4 messages in 2 threads, 0 duplicates merged, 0 skipped.")
+    for reply in ["#2", "#3"] {
+      expect saved("report.txt")
+        .contains("{reply} probably replies to #1: 28 of its 28 quoted words")
+    }
+  })
+}
+
+test "an unmarked copy of a post is a quote of it, and not of what it quoted" with scenarios {
+  with_cases(["unmarked-copy"], () => {
+    expect run_case("unmarked-copy")
+      == printed("4 messages in 1 thread, 0 duplicates merged, 0 skipped.")
+    expect saved("threads.txt").count("Probably a reply to #2 (GUESS)") == 2
+  })
+}
+
+test "From and Sent don't make a forward read as a reply" with scenarios {
+  with_cases(["unmarked-forward"], () => {
+    expect run_case("unmarked-forward")
+      == printed("4 messages in 2 threads, 0 duplicates merged, 0 skipped.")
+    expect saved("threads.txt").contains("\n#4 Ed ")
+  })
+}
+
+test "a line of IDs continues References, even if it isn't indented" with scenarios {
+  with_cases(["wrapped-references"], () => {
+    expect run_case("wrapped-references")
+      == printed("3 messages in 1 thread, 0 duplicates merged, 0 skipped.")
+    expect saved("threads.txt").contains("Reply to #2 (recorded)")
+      and not saved("threads.txt").contains("bo2@x")
+    expect saved("report.txt").contains("#2 follows #1 in the References of #3")
+  })
+}
 
 // Each file's name, and then what it holds.
 fn whole_site() -> Text {
@@ -235,8 +252,7 @@ test "a message with no Date is dated by its envelope, and marked" with scenario
       "2 messages in 2 threads, 0 duplicates merged, 0 skipped.",
       "Wrote 4 pages, and hid 0 addresses in the text.",
     )
-    expect read_file("out/threads.txt") is some(threads)
-      and threads.contains("#1 Bo <bo@y.org>, 2004-03-01 10:00 UTC (on arrival)\n")
+    expect saved("threads.txt").contains("#1 Bo <bo@y.org>, 2004-03-01 10:00 UTC (on arrival)\n")
     expect whole_site().count("2004-03-01 10:00 UTC (on arrival)") == 2
   })
 }
@@ -310,13 +326,13 @@ test "if site is a file, nothing is written" with scenarios {
     scenarios.write_file("out/site", "My notes.\n")
     expect publish("site-no-smoker") == CommandResult { exit_code: 2, stderr: refusal }
     expect io.list_names("out") == ["site"] and read_file("out/site") == "My notes.\n"
-    expect run_command("testdata/cases/site-no-smoker out").exit_code == 0
+    expect run_case("site-no-smoker").exit_code == 0
   })
 }
 
 test "without the option, the site is neither made nor touched" with scenarios {
   with_cases(["site-smoker", "site-years"], () => {
-    expect run_command("testdata/cases/site-smoker out").exit_code == 0
+    expect run_case("site-smoker").exit_code == 0
     expect io.list_names("out") == ["report.txt", "threads.txt"]
 
     texts = (read_file("out/threads.txt"), read_file("out/report.txt"))
@@ -324,7 +340,7 @@ test "without the option, the site is neither made nor touched" with scenarios {
     expect (read_file("out/threads.txt"), read_file("out/report.txt")) == texts
 
     published = whole_site()
-    expect run_command("testdata/cases/site-years out").exit_code == 0 and whole_site() == published
+    expect run_case("site-years").exit_code == 0 and whole_site() == published
   })
 }
 
