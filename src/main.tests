@@ -34,7 +34,12 @@ test "the threads and the report are saved" with scenarios {
 }
 
 test "the results never go among the archives" with scenarios {
-  out = each("testdata/cases/caps", "testdata/cases/caps/new/out", "testdata")
+  out = each(
+    "testdata/cases/caps",
+    "testdata/cases/caps/out",
+    "testdata/cases/caps/new/out",
+    "testdata",
+  )
   refusal = "mend-threads: neither ARCHIVES nor OUT may be inside the other\n"
   with_cases(["caps"], () => {
     expect run_command("testdata/cases/caps {out}")
@@ -174,6 +179,63 @@ test "a line of IDs continues References, even if it isn't indented" with scenar
   })
 }
 
+test "old Mac files, joined files and Maildirs are read, and the rest is listed" with scenarios {
+  with_cases(["odd-files"], () => {
+    summary = printed("5 messages in 4 threads, 0 duplicates merged, 2 skipped.")
+    expect run_case("odd-files") == CommandResult { ..summary, exit_code: 1 }
+    expect saved("report.txt").contains("  joined.mbox: it doesn't begin with mail")
+    expect saved("report.txt").contains("  old.bz2: it's compressed")
+    expect saved("threads.txt").contains("| Wired or not?\n")
+    expect saved("threads.txt").contains("| From: Flo <flo@x.org>\n")
+  })
+}
+
+test "a signature, a forward and a copy with no divider are no evidence" with scenarios {
+  with_cases(["not-evidence"], () => {
+    expect run_case("not-evidence")
+      == printed("4 messages in 4 threads, 0 duplicates merged, 0 skipped.")
+    expect saved("report.txt").contains("#2 quotes no passage that just one other post wrote")
+    for reply in ["#3", "#4"] {
+      expect saved("report.txt").contains("{reply} quotes nothing")
+    }
+  })
+}
+
+test "a quote goes on below the parent's own dated attribution" with scenarios {
+  with_cases(["quoted-attribution"], () => {
+    expect run_case("quoted-attribution")
+      == printed("3 messages in 1 thread, 0 duplicates merged, 0 skipped.")
+    expect saved("report.txt").contains("#2 probably replies to #1: 28 of its 28 quoted words")
+    expect saved("report.txt").contains("#3 probably replies to #2: 17 of its 17 quoted words")
+  })
+}
+
+test "a Korean post with a footer reads the same as its copy in UTF-8" with scenarios {
+  with_cases(["korean"], () => {
+    expect run_case("korean") == printed("1 message in 1 thread, 1 duplicate merged, 0 skipped.")
+    expect saved("threads.txt").contains("| 꿀벌\n| 꿀\n| Café list\n")
+  })
+}
+
+test "a loop is cut, and only a quote chooses among posts that share an ID" with scenarios {
+  with_cases(["loop-and-shared-id"], () => {
+    expect run_case("loop-and-shared-id")
+      == printed("7 messages in 4 threads, 0 duplicates merged, 0 skipped.")
+    expect saved("report.txt").contains("so #1 no longer follows #3")
+    expect saved("report.txt").contains("#6 probably replies to #4")
+    expect saved("report.txt").contains("G1 stands for <same@x>, which could be any of #4, #5")
+  })
+}
+
+test "a reply is guessed after exactly 90 days, and not a second later" with scenarios {
+  with_cases(["ninety-days"], () => {
+    expect run_case("ninety-days")
+      == printed("3 messages in 2 threads, 0 duplicates merged, 0 skipped.")
+    expect saved("report.txt").contains("#2 probably replies to #1")
+    expect saved("report.txt").contains("#3 quotes #1, but the dates don't fit")
+  })
+}
+
 // Each file's name, and then what it holds.
 fn whole_site() -> Text {
   io.list_names("out/site").map(name => "{name}\n{site_file(name)}").join("")
@@ -219,6 +281,17 @@ test "each address in From is hidden, and joins no strangers" with scenarios {
       "Wrote 7 pages, and hid 3 addresses in the text.",
     )
     expect not whole_site().contains("x.org") and not whole_site().contains("y.org")
+  })
+}
+
+test "a sender is known in any spelling, and another address is a gap" with scenarios {
+  with_cases(["sender-spellings"], () => {
+    expect publish("sender-spellings") == printed(
+      "11 messages in 10 threads, 0 duplicates merged, 0 skipped.",
+      "Wrote 12 pages, and hid 3 addresses in the text.",
+    )
+    expect whole_site().contains("Ask ann at …, bo at … or cy at …, but not joann at x.org.")
+    expect saved("report.txt").contains("Gaps (1)\n  G1 stands for <dev@w.org>")
   })
 }
 

@@ -1,0 +1,44 @@
+From list@x.org Mon Mar  1 10:00:00 2004
+From: Ann <ann@x.org>
+Subject: Honey set in the extractor
+Date: 1 Mar 2004 10:00:00 +0000
+Message-ID: <ann1@x>
+
+My rapeseed honey has set like concrete in the extractor.
+Can it be saved? I only left it there for the weekend and now nothing will shift it.
+-- 
+Ann Okafor keeps twelve hives at the old orchard by the mill
+
+From list@x.org Mon Mar  1 10:00:00 2004
+From: Bo <bo@x.org>
+Subject: Re: Honey set in the extractor
+Date: 2 Mar 2004 10:00:00 +0000
+Message-ID: <bo2@x>
+
+> Ann Okafor keeps twelve hives at the old orchard by the mill
+Which mill?
+
+From list@x.org Mon Mar  1 10:00:00 2004
+From: Cy <cy@x.org>
+Subject: Re: Honey set in the extractor
+Date: 3 Mar 2004 10:00:00 +0000
+Message-ID: <cy3@x>
+
+For the minutes.
+
+----- Forwarded message -----
+> My rapeseed honey has set like concrete in the extractor.
+> Can it be saved? I only left it there for the weekend and now nothing will shift it.
+
+From list@x.org Mon Mar  1 10:00:00 2004
+From: Di <di@x.org>
+Subject: Re: Honey set in the extractor
+Date: 4 Mar 2004 10:00:00 +0000
+Message-ID: <di4@x>
+
+Warm it.
+
+Ann wrote on Tuesday, 2 March:
+
+My rapeseed honey has set like concrete in the extractor.
+

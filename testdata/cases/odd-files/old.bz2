@@ -1,0 +1,1 @@
+BZh91AY&SY
