@@ -3,28 +3,14 @@ import itertools
 import re
 from typing import NamedTuple
 
-ENVELOPE = re.compile(
-    rb"From +(\S+( at \S+)? +)?(Mon|Tue|Wed|Thu|Fri|Sat|Sun) [A-Z][a-z]{2} +\d+ +\d+:\d\d(:\d\d)?"
-    rb"( +[-+A-Z\d]+)+( remote from \S+)?"  # the year, and any time zone
-)
-LINE = re.compile(rb"([^\r\n]*)(\r*\n|\r|\Z)")
-HEADER = re.compile(rb"([!-9;-~]+):")
-MAIL_HEADER = re.compile(rb"(from|date|subject|message-id|received|return-path):", re.IGNORECASE)
-# Finds the next mail header, whose name is group 1, or else the blank line that comes before it.
-HEADER_OR_BLANK = re.compile(rb"\n[\r\n]|\r\r[^\r\n]|[\r\n]" + MAIL_HEADER.pattern, re.IGNORECASE)
-FROM_LINE = re.compile(rb"^From .*", re.MULTILINE)
+import pasted
+from mail_lines import HEADER, INDENTS, MAIL_HEADER, is_envelope, last_match
+
 ID_LINE = re.compile(rb"(?:<[^<>@\s]*+@[^<>\s]*+>\s*+)++")
-INDENTS = (b" ", b"\t")
 
 # The headers that are looked for below a broken line. IDs in a part or a forward link nothing.
 SOUGHT_IN_PART = {b"content-type"}
 SOUGHT_IN_MESSAGE = {b"content-type", b"message-id", b"in-reply-to", b"references"}
-
-
-def with_lf(stored):
-    """Ends a message's lines with LF. CR alone only ends one if it ends the first."""
-    stored = stored.replace(b"\r\n", b"\n")
-    return stored.replace(b"\r", b"\n") if LINE.match(stored)[2] == b"\r" else stored
 
 
 class Split(NamedTuple):
@@ -38,7 +24,7 @@ def split_headers(lines, sought=SOUGHT_IN_MESSAGE):
     lines = without_relays(lines)
     headers, broken = [], []
     last = broken
-    end = pasted_at(lines)
+    end = pasted.find_in_headers(lines)
     folded = list(with_ids_indented(lines[:end]))
     for line in folded:
         if not line.startswith(INDENTS):  # An indented line goes with the one above it.
@@ -78,29 +64,3 @@ def without_relays(lines):
     end = min(last_match(HEADER, above_prose(lines)), last_match(MAIL_HEADER, lines))
     above = itertools.dropwhile(lambda line: line.startswith(b"From "), lines[:end])
     return [line for line in above if not is_envelope(line)] + lines[end:]
-
-
-def pasted_at(lines):
-    """Returns the index of the first envelope with no mail header below it, which is always text."""
-    below = range(last_match(MAIL_HEADER, lines), len(lines))
-    return next((at for at in below if is_envelope(lines[at])), len(lines))
-
-
-def find_pasted(text, start):
-    """Returns the offset in a text of the next such envelope, or None."""
-    while line := FROM_LINE.search(text, start):
-        start = line.end()
-        if is_envelope(line[0]):
-            below = HEADER_OR_BLANK.search(text, start)
-            if not below or not below[1]:
-                return line.start()
-            start = below.end()
-    return None
-
-
-def is_envelope(line):
-    return ENVELOPE.fullmatch(line.rstrip())
-
-
-def last_match(pattern, lines):
-    return max((at for at, line in enumerate(lines) if pattern.match(line)), default=0)

@@ -9,8 +9,10 @@ import os
 import pickle
 import re
 
-from header_lines import ENVELOPE, HEADER, HEADER_OR_BLANK, INDENTS, LINE, MAIL_HEADER, split_headers, with_lf
+import pasted
+from header_lines import split_headers
 from mail_dates import envelope_seconds, unix_seconds
+from mail_lines import ENVELOPE, HEADER, INDENTS, LINE, MAIL_HEADER, first_line, with_lf
 from mime_parts import TooComplex, parse, parse_headers
 from mime_text import body, decode_words, header
 from snapshots import BLOCK_BYTES, Snapshot
@@ -139,7 +141,7 @@ def read_snapshot(snapshot, path, caps, first_position=1):
     elif text or not spans or preamble_end > PEEK_BYTES:
         yield 0, 0, skipped(SkipReason.not_mail)
 
-    for position, (start, stop) in enumerate(without_pasted(file, spans), first_position):
+    for position, (start, stop) in enumerate(pasted.join_spans(file, spans), first_position):
         yield position, start, read_message(file, start, stop, caps, is_mbox=True)
 
 
@@ -157,27 +159,6 @@ def mbox_spans(file, size):
         if starts_message(head) if ends_line(before) else has_headers_below(head):
             starts.append(cut)
     return list(itertools.pairwise([*starts, size]))
-
-
-def without_pasted(file, spans):
-    """Joins each span that has no mail header to the one above it, as its envelope was just pasted."""
-    joined = spans[:1]
-    for start, stop in spans[1:]:
-        if has_mail_header_line(file, start, stop):
-            joined.append((start, stop))
-        else:
-            joined[-1] = (joined[-1][0], stop)
-    return joined
-
-
-def has_mail_header_line(file, start, stop):
-    """Looks as far as the first blank line, whatever the other lines are."""
-    for offset in range(start, stop, PEEK_BYTES):
-        file.seek(offset)
-        chunk = file.read(min(PEEK_BYTES + len(b"return-path:"), stop - offset))
-        if found := HEADER_OR_BLANK.search(chunk):
-            return bool(found[1])
-    return False
 
 
 class OpenMbox(mailbox.mbox):
@@ -238,10 +219,6 @@ def starts_message(head):
     # A sentence may begin with "From " too. It may introduce pasted headers, or have a line such as
     # "Date: Saturday" below it.
     return not line.endswith(b":") and has_headers_below(head)
-
-
-def first_line(head):
-    return LINE.match(head)[1].rstrip()
 
 
 def has_headers_below(head):

@@ -3,7 +3,8 @@ import email.errors
 import email.feedparser
 import email.message
 
-from header_lines import SOUGHT_IN_MESSAGE, SOUGHT_IN_PART, names, split_headers, with_lf
+from header_lines import SOUGHT_IN_MESSAGE, SOUGHT_IN_PART, names, split_headers
+from mail_lines import with_lf
 from mime_text import decode_text, is_encoded
 
 ENCODED_MESSAGE = "application/x-encoded-message"

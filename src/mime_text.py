@@ -7,8 +7,8 @@ import hashlib
 import itertools
 import re
 
+import pasted
 from charsets import to_text
-from header_lines import find_pasted
 from html_text import html_to_text
 
 ENCODED_WORD = r"=\?[!->@-~]+\?[bBqQ]\?[ ->@-~]*\?="
@@ -81,7 +81,7 @@ def cut_trailing_text(message):
         part = part.get_payload()[-1]
 
     kind, end = part.get_content_type(), part.stored_end()
-    cut = find_pasted(end, end.rfind(b"</") + 1 if kind == "text/html" else 0)
+    cut = pasted.find_in_body(end, end.rfind(b"</") + 1 if kind == "text/html" else 0)
     if cut is None:
         return None
 
