@@ -4,13 +4,30 @@ import re
 from typing import NamedTuple
 
 import pasted
-from mail_lines import HEADER, INDENTS, MAIL_HEADER, is_envelope, last_match
+from mail_lines import HEADER, INDENTS, LINE, MAIL_HEADER, is_envelope, last_match
 
+PEEK_BYTES = 64 << 10  # how much is read to tell whether something is mail
 ID_LINE = re.compile(rb"(?:<[^<>@\s]*+@[^<>\s]*+>\s*+)++")
 
 # The headers that are looked for below a broken line. IDs in a part or a forward link nothing.
 SOUGHT_IN_PART = {b"content-type"}
 SOUGHT_IN_MESSAGE = {b"content-type", b"message-id", b"in-reply-to", b"references"}
+
+
+def begins_with_headers(head, wanted=MAIL_HEADER):
+    """Whether these bytes begin with headers, of which one is wanted."""
+    for line in LINE.finditer(head):
+        if wanted.match(line[1]):
+            return True
+        if not HEADER.match(line[1]) and not line[1].startswith(INDENTS):
+            break
+
+    if not HEADER.match(head):
+        return False
+
+    # They may run on below a broken line.
+    lines = list(itertools.takewhile(bool, (line[1] for line in LINE.finditer(head))))
+    return any(map(wanted.match, split_headers(lines).headers))
 
 
 class Split(NamedTuple):
