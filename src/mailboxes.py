@@ -2,15 +2,15 @@
 from __future__ import annotations
 
 import codecs
+import functools
 import io
 import os
-import pickle
 import re
 
 from findings import read_message, skipped, unreadable
 from header_lines import PEEK_BYTES, begins_with_headers
 from mbox_cuts import cut_mbox
-from snapshots import BLOCK_BYTES, Snapshot
+from snapshots import BLOCK_BYTES, Piece, read_one_version
 from stet import Caps, Entry, Place, SkipReason
 
 COMPRESSED = (b"\x1f\x8b", b"BZh", b"\xfd7zXZ", b"PK\x03\x04", b"\x28\xb5\x2f\xfd")
@@ -47,10 +47,10 @@ def read_folder(top, caps):
                 if item.is_dir(follow_symlinks=False):
                     folders.append(item.path)
                 elif item.is_file(follow_symlinks=False):
-                    found = read_file(item.path, caps)
-                    while found:
-                        position, _, finding = found.pop()
-                        yield Entry(Place(name, position), finding)
+                    pieces = read_file(item.path, caps)
+                    while pieces:
+                        piece = pieces.pop()
+                        yield Entry(Place(name, piece.position), piece.finding)
                 else:
                     yield Entry(Place(name, 0), skipped(SkipReason.not_a_file))
             except OSError as error:
@@ -61,68 +61,26 @@ def shown_name(path, top):
     return os.fsencode(os.path.relpath(path, top)).decode("utf-8", "backslashreplace")
 
 
-class Pile:
-    """Holds a file's messages until it's known not to have changed. They're packed in one block,
-    since Python wouldn't give back the memory of many small ones as they're handed over."""
-
-    def __init__(self):
-        self.packed, self.starts = bytearray(), []
-
-    def __len__(self):
-        return len(self.starts)
-
-    def extend(self, items):
-        for item in items:
-            self.starts.append(len(self.packed))
-            self.packed += pickle.dumps(item)
-
-    def pop(self):
-        start = self.starts.pop()
-        item = pickle.loads(self.packed[start:])
-        del self.packed[start:]
-        return item
-
-
 def read_file(path, caps):
-    """Returns all that's in one version of a file, or fails if it's cut or rewritten meanwhile."""
     with open(path, "rb", buffering=0) as file:
-        old, found = Snapshot(file), Pile()
-        found.extend(read_snapshot(old, path, caps))
-        if old.has_grown():
-            read_growth(file, found, path, caps)
-        old.check()
-    return found
+        return read_one_version(file, functools.partial(read_snapshot, path, caps))
 
 
-def read_growth(file, found, path, caps):
-    """The last message may have been half written, so this reads on from its start. It does that
-    just once, since a busy list may never stop."""
-    position, start, _ = found.pop()
-    if not found:  # Even what kind of file it is may have been unclear.
-        position, start = 1, 0
-
-    rest, old_count = Snapshot(file, start), len(found) + 1
-    found.extend(read_snapshot(rest, path, caps, position))
-    if rest.has_grown() and len(found) > old_count:
-        found.pop()  # It's new, and may be half written too.
-    rest.check()
-
-
-def read_snapshot(snapshot, path, caps, first_position=1):
-    """Yields a position, an offset and a Finding for each message in an mbox, or in a file of one."""
+def read_snapshot(path, caps, snapshot, first_position):
+    """Yields a Piece for each message in an mbox, or in a file of one."""
     file = io.BufferedReader(snapshot, BLOCK_BYTES)
     head = file.read(PEEK_BYTES)
     if head.startswith(COMPRESSED):
-        yield 0, 0, skipped(SkipReason.compressed)
+        yield Piece(0, 0, skipped(SkipReason.compressed))
         return
 
     text_start = len(codecs.BOM_UTF8) if head.startswith(codecs.BOM_UTF8) else 0
     if ONE_MESSAGE.search(path) and begins_with_headers(head[text_start:]):
-        yield 1, text_start, read_message(file, text_start, snapshot.size, caps, is_mbox=False)
+        yield Piece(1, text_start, read_message(file, text_start, snapshot.size, caps, is_mbox=False))
         return
 
     mbox = cut_mbox(file, text_start, snapshot.size)
     if not mbox.begins_with_mail:
-        yield 0, 0, skipped(SkipReason.not_mail)
+        yield Piece(0, 0, skipped(SkipReason.not_mail))
     for position, (start, stop) in enumerate(mbox.spans, first_position):
-        yield position, start, read_message(file, start, stop, caps, is_mbox=True)
+        yield Piece(position, start, read_message(file, start, stop, caps, is_mbox=True))
