@@ -1,6 +1,5 @@
-// Reads IDs, addresses and topics out of headers, as twenty years of mailers wrote them.
+// Reads IDs and topics out of headers, as twenty years of mailers wrote them.
 import unicode
-import ./domains
 import ./senders { Senders }
 
 // Something in <brackets>, with the text on each side of it as far as the next brackets. `inside`
@@ -101,50 +100,6 @@ pub fn Ancestry.stops_short(self) -> Bool { @references.last() is some(last) and
 
 pub fn Ancestry.ancestor_count(self) -> Int {
   @references.count(id => id != @parent) + if @parent.is_empty() { 0 } else { 1 }
-}
-
-// Returns the address that a From header is compared by, or all of it if none is found, in one
-// spelling. Pipermail writes " at " for "@".
-pub fn address(sender: Str) -> Text {
-  (before, inside) = sender.cut_last('<')
-  written = if inside is some(rest) { rest.cut('>').0 } else { before.cut('(').0 }
-  known = if written.is_blank() { sender } else { written }
-  known.trim().lower_ascii().replace(" at ", "@")
-}
-
-// Returns that address and each other one in the header, even in a name or a comment such as
-// "(by way of Quin <quin@y.org>)".
-pub fn addresses(sender: Str) -> List<Text> {
-  spelled = sender.lower_ascii().replace(" at ", "@").replace("%40", "@")
-  pieces = spelled.split('@').list()
-  var found: List<Text> = [address(sender)], before = pieces[0]
-  for piece in pieces[1..] {
-    name = name_at_end(before)
-    (host, after) = cut_host(piece)
-    if not name.is_empty() { found.push("{name}@{host.trim_chars(".")}") }
-    before = if after.get(0) is some('&' | '/' | '|') { after } else { piece }  // as in a@x/b@y
-  }
-
-  found
-}
-
-// A name may be in quotes. The marks that are dropped from its start are allowed in one, but there
-// they more likely set the address apart.
-fn name_at_end(text: Str) -> Str {
-  (before, _) = unicode.split_suffix_where(text.trim_suffix("\""), char => is_in_name(char))
-  unicode.split_prefix_where(text.trim_prefix(before), char => "&'*-./`\{|".chars.has(char)).1
-}
-
-fn is_in_name(char: Char) -> Bool {
-  domains.is_in_run(char) or "!#$%&'*+./=?^_`\{|}~".chars.has(char)
-}
-
-fn cut_host(text: Str) -> (Str, Str) {
-  if text.starts_with("[") and text.find(']') is some(end) {
-    return (text[..end + 1], text[end + 1..])
-  }
-
-  unicode.split_prefix_where(text, char => domains.is_in_run(char) or char is '.' | '_')
 }
 
 // `name` is a subject without its leading [tags], "Re:" marks, case and spacing.

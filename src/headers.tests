@@ -25,20 +25,6 @@ test named {
   "", "Ann <ann@x>'s message of Monday, 10:00:00" => ("", [])
 }
 
-test address {
-  "Ann Lee <Ann@Example.org>"    => "ann@example.org"
-  "ann at example.org (Ann Lee)" => "ann@example.org"
-  ""                             => ""
-}
-
-fn all_in(sender: Str) -> Text { Set.of(addresses(sender)).keys().sorted().join(" ") }
-
-test all_in {
-  "Pat <Pat@x> (by way of Quin <quin at y.org>)" => "pat@x quin@y.org"
-  "mary.ann@x.org, r&d@my_host.org, <_@y.org>"   => "_@y.org mary.ann@x.org r&d@my_host.org"
-  "jo@[10.0.0.1], (Bees) at x.org <kim@y.org>"   => "jo@[10.0.0.1] kim@y.org"
-}
-
 test "a topic has no tags or reply marks" {
   expect topic("RE: [Bees] Re[2]: AW:  Swarm   SEASON")
     == Topic { name: "swarm season", tags: ["bees"], is_reply: true }
@@ -61,5 +47,5 @@ test words_in {
 test "no header makes these panic" (header: Text) {
   expect not own_id(header).has(' ')
   expect named(header, header).1.all(id => not id.is_empty())
-  _ = (addresses(header), topic(header))
+  _ = topic(header)
 }

@@ -1,5 +1,6 @@
 // A message that has passed the size caps, with its headers understood.
 import time
+import ./from_header
 import ./headers { Ancestry }
 import ./mailboxes { Attachment, Caps, Mail, SkipReason }
 import ./senders { Senders }
@@ -96,7 +97,7 @@ fn understand(mail: Mail, senders: Senders) -> Message {
   Message {
     post: Post {
       id,
-      address: headers.address(mail.sender),
+      address: from_header.main_address(mail.sender),
       topic: topic.name,
       text: tidied(mail.text),
       attachments: mail.attachments,

@@ -1,5 +1,5 @@
 // What the site has in it, and what its pages are called.
-import ./addresses { Mask, Masked }
+import ./hiding { Mask, Masked }
 import ./contents { Thread, Year }
 import ./forest { Forest, Node }
 import ./link_names

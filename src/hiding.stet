@@ -1,7 +1,7 @@
 // Hides the domains of addresses, so that "ann@x.org" is published as "ann@…".
 import unicode
 import ./domains
-import ./headers
+import ./from_header { Address }
 
 // The senders' addresses, without case. Only these are hidden after " at ", since most such phrases
 // aren't addresses. Their `sizes` save looking up every ending of a long word.
@@ -14,22 +14,17 @@ pub data Masked { text: Text, count: Size }
 pub fn Mask.new(senders: [Text]) -> Mask {
   var addresses = Set<Text>()
   for sender in Set.of(senders) {
-    for address in headers.addresses(sender) { addresses.extend(addresses_in(address)) }
+    addresses.extend(from_header.addresses_to_hide(sender).filter_map(each => to_domain_end(each)))
   }
 
   Mask { addresses, sizes: Set.of(addresses.map(address => address.size)) }
 }
 
-const separators = ascii_set(" ,;:()<>[]")
-const quote_marks = ascii_set("\"'")
-
-// An untidy From header leaves more than the address, as in "(Ann) 'ann@x.org'".
-fn addresses_in(untidy: Str) -> List<Text> {
-  untidy.split_in(separators).filter_map(word => {
-    (name, rest) = word.trim_chars(quote_marks).cut_last('@')
-    chars = (try rest).char_list()
-    spelled(name, chars[..try domains.domain_end(chars, 0)])
-  })
+// Only a domain is ever looked up, so this spells an address as far as its longest one, if it has
+// any.
+fn to_domain_end(address: Address) -> Text? {
+  host = address.host.char_list()
+  spelled(address.name, host[..try domains.domain_end(host, 0)])
 }
 
 fn spelled(name: Str, domain: [Char]) -> Text { unicode.fold_full("{name}@{text_of(domain)}") }

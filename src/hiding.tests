@@ -49,7 +49,7 @@ test "a name may have any punctuation" {
 
 expect hidden("a+b at x.org", sender: "Ann at a+b at x.org <list@y.org>") == "a+b at …"
 
-// The slow model below is written from the ticket's words, for texts that are made of these scraps.
+// The slow model below is written from rule 9 in NOTES.md, for texts that are made of these scraps.
 table Scrap | text: Str {
   sign      | "@"
   escape    | "%40"
@@ -79,7 +79,7 @@ fn is_plainly_domain(text: Str) -> Bool {
     and runs[runs.size - 1][0].is_letter()
 }
 
-// Returns the start and the end of each domain that the ticket hides, if ann@x.org is the sender.
+// Returns the start and the end of each domain that has to be hidden, if ann@x.org is the sender.
 fn exposed(text: Str) -> List<(Int, Int)> {
   places: List<Int> = unicode.char_indices(text).map(((at, _)) => at) + [text.size]
   places.filter_map(start => {
