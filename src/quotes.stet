@@ -1,8 +1,9 @@
 // Tells a message's own words from those that it quotes, and finds who wrote the quoted ones.
 import xxh
-import ./dividers { Line, is_banner, is_copied_header }
+import ./dividers
 import ./forest { Forest, Node }
 import ./quote_rules { are_traced, is_traced, tallies_hold }
+import ./text_lines { Line }
 
 // Quotes are matched by runs of this many words, so it doesn't matter how they were wrapped.
 pub const passage_words = 6
@@ -48,7 +49,7 @@ pub fn parts_of(text: Str) -> Parts {
       text_start = divider.text_start
       if line.marks > 0 {
         // Below an ordinary attribution, the parent's answers go on between its own quotes.
-        is_ordinary = divider.kind is :attribution and divider.is_text_marked
+        is_ordinary = divider.kind is :wrote_on and divider.is_text_marked
         if not is_ordinary and not quoted.starts.is_empty() { has_quote_ended = true }
       } else {
         // A forward has bare headers too, and the post in it may have any divider.
@@ -56,18 +57,18 @@ pub fn parts_of(text: Str) -> Parts {
         has_own_ended = false
         if not divider.is_text_marked { depth += 1 }
       }
-    } else if line.marks == 0 and is_forward(rest) {
+    } else if line.marks == 0 and line.starts_forward() {
       break
     } else if level == 0 {
-      if is_footer(rest) { has_own_ended = true }
-      if is_attribution(rest) {
+      if line.starts_footer() { has_own_ended = true }
+      if line.is_attribution() {
         has_attribution = true
       } else if not has_own_ended {
         own.add_line(rest)
       }
     } else {
-      if is_footer(rest) or is_forward(rest) { has_quote_ended = true }
-      is_heading = is_attribution(rest) or (depth == 1 and is_copied_header(rest))
+      if line.starts_footer() or line.starts_forward() { has_quote_ended = true }
+      is_heading = line.is_attribution() or (depth == 1 and line.is_usual_header())
       if not has_quote_ended and not is_heading { quoted.add_line(rest) }
     }
   }
@@ -85,7 +86,7 @@ pub fn are_quoted(written: [Str]) -> List<Bool> {
     if quoted[at] or divider.kind is not :rule { continue }
 
     first = lines[divider.text_start..].first_where(line => {
-      line.marks > 0 or not (line.text.is_blank() or is_copied_header(line.text))
+      line.marks > 0 or not (line.is_blank() or line.is_usual_header())
     })
 
     if (first?.marks else 0) == 0 {
@@ -95,14 +96,6 @@ pub fn are_quoted(written: [Str]) -> List<Bool> {
   }
 
   quoted
-}
-
-fn is_forward(line: Str) -> Bool { is_banner(line, "forwarded message") }
-
-fn is_footer(line: Str) -> Bool { line == "--" or line.starts_with("________") }
-
-fn is_attribution(line: Str) -> Bool {
-  line.ends_with(":") and ["wrote", "writes", "schrieb", "écrit"].any(verb => line.contains(verb))
 }
 
 // What a message quotes. Each source is the only post in the archive that wrote some of it.
