@@ -123,7 +123,7 @@ fn by_sender_and_date(forest: Forest) -> List<List<Node>> {
 
 fn looks_like_reply(forest: Forest, node: Node, quotation: Quotation) -> Bool {
   message = forest.messages[node].message
-  message.has_reply_subject or (quotation.has_attribution and quotation.words > 0)
+  message.has_reply_subject or (quotation.introduces_quote and quotation.words > 0)
 }
 
 fn by_quotation(forest: Forest, node: Node, quotation: Quotation) -> Link {

@@ -6,16 +6,16 @@ import ./quotes { Parts, Quotation, Words, Writer, parts_of }
 
 // Whether this is what the message quotes, and no source is credited with more than it wrote.
 pub spec fn is_traced(messages: [Found], quoter: Int, quotation: Quotation) -> Bool {
-  has_quote(messages, quoter, quotation.words, quotation.has_attribution)
+  has_quote(messages, quoter, quotation.words, quotation.introduces_quote)
     and every source in quotation.sources {
       source.words >= 6 and is_source(messages, quoter, source.writer, source.words)
     }
 }
 
-pub spec fn has_quote(messages: [Found], quoter: Int, words: Int, has_attribution: Bool) -> Bool {
+pub spec fn has_quote(messages: [Found], quoter: Int, words: Int, introduces_quote: Bool) -> Bool {
   split(messages, quoter) is some(parts)
     and words == parts.quoted.starts.size
-    and has_attribution == parts.has_attribution
+    and introduces_quote == parts.introduces_quote
 }
 
 // Whether the writer is another post, and at least this many of the quoted words lie in passages

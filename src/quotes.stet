@@ -1,6 +1,6 @@
 // Tells a message's own words from those that it quotes, and finds who wrote the quoted ones.
 import xxh
-import ./dividers
+import ./dividers { Divider }
 import ./forest { Forest, Node }
 import ./quote_rules { are_traced, is_traced, tallies_hold }
 import ./text_lines { Line }
@@ -10,7 +10,11 @@ pub const passage_words = 6
 
 // `quoted` is the first level of quoting, since deeper levels come from earlier ancestors. Neither
 // list has signatures, list footers or forwarded mail.
-pub data Parts { own: Words, quoted: Words, has_attribution: Bool }
+pub data Parts {
+  own: Words = Words {},
+  quoted: Words = Words {},
+  introduces_quote: Bool = false,  // the writer put "Ann wrote:", or a divider that replies have
+}
 
 // Words with a space after each, and the offset at which each starts.
 pub data Words { text: Text = "", starts: List<Size> = [] }
@@ -34,46 +38,85 @@ pub fn Words.passages(self) -> List<u64> {
 }
 
 pub fn parts_of(text: Str) -> Parts {
-  var own = Words {}, quoted = Words {}, has_attribution = false
-
-  // A divider whose text isn't marked adds a level of quoting to all that's below it.
-  var depth = 0, text_start = 0, has_own_ended = false, has_quote_ended = false
   lines = text.lines().map(line => Line(line))
-  for at, line in lines {
-    if at < text_start { continue }
+  var splitter = Splitter {}
+  if splitter.read_post(lines) is some(copy_start) { splitter.read_copy(lines[copy_start..]) }
+  splitter.parts
+}
 
-    (level, rest) = (line.marks + depth, line.text)
-    if level > 1 { continue }
+// A signature ends the writer's own words until the next divider, but a quote ends for good.
+type Splitter {
+  parts: Parts = Parts {},
+  is_in_signature: Bool = false,
+  has_quote_ended: Bool = false,
+}
 
-    if dividers.find(lines, at) is some(divider) {
-      text_start = divider.text_start
-      if line.marks > 0 {
-        // Below an ordinary attribution, the parent's answers go on between its own quotes.
-        is_ordinary = divider.kind is :wrote_on and divider.is_text_marked
-        if not is_ordinary and not quoted.starts.is_empty() { has_quote_ended = true }
-      } else {
-        // A forward has bare headers too, and the post in it may have any divider.
-        if depth == 0 and divider.kind is not :bare_headers { has_attribution = true }
-        has_own_ended = false
-        if not divider.is_text_marked { depth += 1 }
+// Reads the top of a post, where unmarked lines are the writer's and those with one mark are
+// quoted. If that ends at an unmarked copy of the parent, returns where the copy starts.
+fn Splitter.read_post(edit self, lines: [Line]) -> Size? {
+  var at: Size = 0
+  while lines.get(at) is some(line) {
+    divider = if line.marks <= 1 { dividers.find(lines, at) } else { none }
+    match (line.marks, divider) {
+      (0, none) if line.starts_forward() => return none
+      (0, none) => @add_own(line)
+      (0, some(own)) => {
+        @pass_own_divider(own)
+        if not own.is_text_marked { return own.text_start }
       }
-    } else if line.marks == 0 and line.starts_forward() {
-      break
-    } else if level == 0 {
-      if line.starts_footer() { has_own_ended = true }
-      if line.is_attribution() {
-        has_attribution = true
-      } else if not has_own_ended {
-        own.add_line(rest)
-      }
-    } else {
-      if line.starts_footer() or line.starts_forward() { has_quote_ended = true }
-      is_heading = line.is_attribution() or (depth == 1 and line.is_usual_header())
-      if not has_quote_ended and not is_heading { quoted.add_line(rest) }
+      (1, none) => @add_quoted(line)
+      (1, some(quoted)) => @pass_quoted_divider(quoted)
+      else => {}
     }
+
+    at = divider?.text_start else (at + 1)
   }
 
-  Parts { own, quoted, has_attribution }
+  none
+}
+
+// In an unmarked copy, the parent's words have no marks. They end where its own unmarked copy
+// starts.
+fn Splitter.read_copy(edit self, lines: [Line]) {
+  var at: Size = 0
+  while lines.get(at) is some(line) {
+    divider = if line.marks == 0 { dividers.find(lines, at) } else { none }
+    match (line.marks, divider) {
+      (0, none) if not line.is_usual_header() => @add_quoted(line)
+      (0, some(quoted)) if not quoted.is_text_marked => return
+      else => {}
+    }
+
+    at = divider?.text_start else (at + 1)
+  }
+}
+
+fn Splitter.add_own(edit self, line: Line) {
+  if line.starts_footer() { @is_in_signature = true }
+  if line.is_attribution() {
+    @parts.introduces_quote = true
+  } else if not @is_in_signature {
+    @parts.own.add_line(line.text)
+  }
+}
+
+fn Splitter.add_quoted(edit self, line: Line) {
+  if line.starts_footer() or line.starts_forward() { @has_quote_ended = true }
+  if not @has_quote_ended and not line.is_attribution() { @parts.quoted.add_line(line.text) }
+}
+
+// A forward has bare headers too, so they don't show that a post is a reply.
+fn Splitter.pass_own_divider(edit self, divider: Divider) {
+  if divider.kind is not :bare_headers { @parts.introduces_quote = true }
+  @is_in_signature = false
+}
+
+// With no words quoted above it, a marked divider is the writer's own. Any other is the parent's,
+// and older posts are below it. But below "wrote on", the parent may answer between its marked
+// quotes.
+fn Splitter.pass_quoted_divider(edit self, divider: Divider) {
+  has_answers_below = divider.kind is :wrote_on and divider.is_text_marked
+  if not @parts.quoted.starts.is_empty() and not has_answers_below { @has_quote_ended = true }
 }
 
 // Says which lines a reader should see as quoted, at any level. Some mailers mark the lines below
@@ -81,15 +124,11 @@ pub fn parts_of(text: Str) -> Parts {
 pub fn are_quoted(written: [Str]) -> List<Bool> {
   lines = written.map(line => Line(line))
   var quoted = lines.map(line => line.marks > 0)
-  for at in 0..lines.size {
-    divider = dividers.find(lines, at) else continue
-    if quoted[at] or divider.kind is not :rule { continue }
-
-    first = lines[divider.text_start..].first_where(line => {
-      line.marks > 0 or not (line.is_blank() or line.is_usual_header())
-    })
-
-    if (first?.marks else 0) == 0 {
+  for at, line in lines {
+    if line.marks == 0
+        and dividers.find(lines, at) is some(divider)
+        and divider.kind is :rule
+        and not looks_marked(lines[divider.text_start..]) {
       for edit is_quoted in quoted[at..] { is_quoted = true }
       break
     }
@@ -98,8 +137,16 @@ pub fn are_quoted(written: [Str]) -> List<Bool> {
   quoted
 }
 
+// `is_text_marked` won't do for a reader. It takes a second "From:" for unmarked text, since for
+// guesses that may start another copy. Here it's just one more header, so this looks below it.
+fn looks_marked(text: [Line]) -> Bool {
+  first =
+    text.first_where(line => line.marks > 0 or not (line.is_blank() or line.is_usual_header()))
+  (first?.marks else 0) > 0
+}
+
 // What a message quotes. Each source is the only post in the archive that wrote some of it.
-pub data Quotation { has_attribution: Bool = false, words: Size = 0, sources: List<Source> = [] }
+pub data Quotation { introduces_quote: Bool = false, words: Size = 0, sources: List<Source> = [] }
 pub data Source { writer: Node, words: Size }
 
 pub type Writer = nobody | one(Node) | several
@@ -181,7 +228,7 @@ fn quotation(forest: Forest, quoter: Node, writers: Map<u64, Writer>) -> Quotati
   }
 
   Quotation {
-    has_attribution: parts.has_attribution,
+    introduces_quote: parts.introduces_quote,
     words: parts.quoted.starts.size,
     sources: tallies.map((writer, tally) => Source { writer, words: tally.0 }),
   }

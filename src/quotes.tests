@@ -3,7 +3,7 @@ import ./mailboxes { Mail }
 
 fn split(text: Str) -> (Text, Text, Bool) {
   parts = parts_of(text)
-  (parts.own.text.trim(), parts.quoted.text.trim(), parts.has_attribution)
+  (parts.own.text.trim(), parts.quoted.text.trim(), parts.introduces_quote)
 }
 
 test split {
@@ -70,7 +70,7 @@ test "in any chain of layouts, a reply owns its words and quotes its parent's" (
     parts = parts_of(text)
     expect parts.own.text == above + below
     expect parts.quoted.text == if is_cut { parents_above } else { parents_above + parents_below }
-    expect parts.has_attribution
+    expect parts.introduces_quote
       == (answer.marking != :post_and_heading and answer.heading != :bare)
 
     parents_above = above
