@@ -17,10 +17,11 @@ def split_lines(data):
     """Where a run goes on to the next line, that line is given the run's escape."""
     first, *pieces = ESCAPE.split(data)
     escapes, runs, marked = pieces[::2], pieces[1::2], [first]
-    for escape, run, next_escape in zip(escapes, runs, escapes[1:] + escapes[-1:]):
+    for escape, run, next_escape in itertools.zip_longest(escapes, runs, escapes[1:]):
+        is_closed = next_escape not in (None, escape)  # Only a change to another set closes a run.
         if escape == ASCII:
             breaks = 0
-        elif escape != next_escape:
+        elif is_closed:
             breaks = run.count(b"\n")
         else:
             breaks = readable_breaks(escape, run)
@@ -36,7 +37,7 @@ def readable_breaks(escape, run):
     return run.count(b"\n")
 
 
-def line_text(line):
+def read_by_character(line):
     pieces = [ASCII, *ESCAPE.split(line)]
     return "".join(map(run_text, pieces[::2], pieces[1::2]))
 
@@ -73,5 +74,15 @@ def readings(escape, data):
 
 
 def as_shift_jis(row, cell):
-    lead, trail = divmod((row - 0x21) * 94 + cell - 0x21, 188)
-    return bytes([lead + (0x81 if lead < 31 else 0xC1), trail + (0x40 if trail < 63 else 0x41)])
+    """Both charsets number one table, which has 94 rows of 94 cells. ISO 2022 counts each from 0x21.
+
+    Shift JIS has a lead byte for each two rows. Those run from 0x81 to 0x9F, and go on from 0xE0, above
+    the half-width kana. Its trail bytes start at 0x40, and leave out 0x7F, which is DEL.
+    """
+    two_rows, place = divmod((row - 0x21) * 94 + (cell - 0x21), 2 * 94)
+    lead, trail = 0x81 + two_rows, 0x40 + place
+    if lead > 0x9F:
+        lead += 0xE0 - 0xA0
+    if trail >= 0x7F:
+        trail += 1
+    return bytes([lead, trail])
