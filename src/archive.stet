@@ -137,7 +137,7 @@ fn is_duplicate(a: Message, b: Message) -> Bool {
   if a.post != b.post { return false }
   if not a.post.id.is_empty() { return true }
   not a.post.sent.is_unknown
-    and a.as_written == b.as_written
+    and a.ancestry_if_no_id == b.ancestry_if_no_id
     and a.ancestry == b.ancestry
     and a.tags == b.tags
 }
@@ -246,7 +246,7 @@ spec fn says_same(merged: Message, kept: Message) -> Bool {
   merged.post == kept.post
     and if kept.post.id.size == 0 {
       merged.tags == kept.tags
-        and merged.as_written == kept.as_written
+        and merged.ancestry_if_no_id == kept.ancestry_if_no_id
         and merged.ancestry == kept.ancestry
     }
 }

@@ -59,13 +59,13 @@ class Page:
     def __init__(self):
         self.lines, self.pieces, self.quote_depth, self.pre_depth = [], [], 0, 0
         self.struck_depth, self.has_struck_words, self.is_after_br = 0, False, False
-        self.signs = []  # These wait for the next word, so an empty element leaves nothing.
+        self.prefixes = []  # SIGNS and STRUCK wait here for a word, so an empty element leaves nothing.
         self.last_worded = None  # the index of the last line that isn't blank
 
     def add_text(self, text):
         if words := text.lstrip():
-            text = text[: -len(words)] + "".join(self.signs) + words
-            self.signs, self.has_struck_words, self.is_after_br = [], self.struck_depth > 0, False
+            text = text[: -len(words)] + "".join(self.prefixes) + words
+            self.prefixes, self.has_struck_words, self.is_after_br = [], self.struck_depth > 0, False
         self.pieces.append(text)
 
     def add_tag(self, tag, step):
@@ -83,13 +83,13 @@ class Page:
         elif tag in ("s", "strike", "del"):
             self.set_struck_depth(max(self.struck_depth + step, 0))
         elif tag in SIGNS and step > 0:
-            self.signs.append(SIGNS[tag])
-        elif tag in SIGNS and self.signs[-1:] == [SIGNS[tag]]:
-            self.signs.pop()
+            self.prefixes.append(SIGNS[tag])
+        elif tag in SIGNS and self.prefixes[-1:] == [SIGNS[tag]]:
+            self.prefixes.pop()
 
     def set_struck_depth(self, depth):
         if depth and not self.struck_depth:
-            self.signs.append(STRUCK)
+            self.prefixes.append(STRUCK)
             self.has_struck_words = False
         elif self.struck_depth and not depth:
             self.end_struck()
@@ -99,7 +99,7 @@ class Page:
         if self.has_struck_words:
             self.add_to_last_word("]")
         else:
-            while self.signs.pop() != STRUCK:
+            while self.prefixes.pop() != STRUCK:
                 pass
 
     def add_to_last_word(self, ending):

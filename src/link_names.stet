@@ -64,7 +64,7 @@ fn message_identity(message: Message) -> List<Text> {
   ]
   if not post.id.is_empty() { return fields }
 
-  written = message.as_written
+  written = message.ancestry_if_no_id
   fields.append([
     packed(message.tags),
     written.parent,

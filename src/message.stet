@@ -5,12 +5,13 @@ import ./headers { Ancestry }
 import ./mailboxes { Attachment, Caps, Mail, SkipReason }
 import ./senders { Senders }
 
-// When a message was sent. It isn't an optional, since messages sort by it, with the undated last.
-pub data Sent { is_unknown: Bool = false, unix_seconds: UnixSeconds = 0 }
+// When a message was sent, or when it arrived. It isn't an optional, since messages sort by it,
+// with the undated last.
+pub data When { is_unknown: Bool = false, unix_seconds: UnixSeconds = 0 }
 type UnixSeconds = Int where time.min_millis / 1000 <= it <= time.max_millis / 1000
 
 // The date that a message goes by. It's on arrival if it came from an envelope.
-pub data Date { when: Sent, is_on_arrival: Bool = false }
+pub data Date { when: When, is_on_arrival: Bool = false }
 
 // What was posted, without the spellings that differ from one archive's copy to another's.
 pub data Post {
@@ -19,27 +20,27 @@ pub data Post {
   topic: Text,
   text: Text,
   attachments: List<Attachment>,
-  sent: Sent,  // its Date header, and never its envelope
+  sent: When,  // its Date header, and never its envelope
 }
 
 // Messages sort by these fields in turn, so those that tell copies apart come first.
 pub data Message {
   post: Post,
-  as_written: Ancestry,  // if it has no ID, its ancestry with any addresses left in
+  ancestry_if_no_id: Ancestry,  // stands in for an ID, so it keeps any senders' addresses
   ancestry: Ancestry,
   tags: List<Text>,  // its subject's [tags], which may be the list's or the sender's
   has_reply_subject: Bool,
   sender: Text,
   subject: Text,
-  arrived: Sent,  // its envelope's date
+  arrived: When,  // its envelope's date
 }
 
-Sent is Ordered
+When is Ordered
 Date is Ordered
 Post is Ordered
 Message is Ordered
 
-pub fn Sent.moment(self) -> Moment? {
+pub fn When.moment(self) -> Moment? {
   if @is_unknown { none } else { Moment.from_seconds(@unix_seconds) }
 }
 
@@ -101,9 +102,9 @@ fn understand(mail: Mail, senders: Senders) -> Message {
       topic: topic.name,
       text: tidied(mail.text),
       attachments: mail.attachments,
-      sent: sent_at(mail.unix_seconds),
+      sent: when_of(mail.unix_seconds),
     },
-    as_written: if id.is_empty() {
+    ancestry_if_no_id: if id.is_empty() {
       headers.ancestry(id, mail.references, mail.in_reply_to, Senders([]))
     } else {
       Ancestry {}
@@ -113,15 +114,15 @@ fn understand(mail: Mail, senders: Senders) -> Message {
     has_reply_subject: topic.is_reply,
     sender: mail.sender,
     subject: mail.subject,
-    arrived: sent_at(mail.envelope_seconds),
+    arrived: when_of(mail.envelope_seconds),
   }
 }
 
-fn sent_at(unix_seconds: Int?) -> Sent {
+fn when_of(unix_seconds: Int?) -> When {
   if unix_seconds is some(given) and UnixSeconds.of(given) is some(seconds) {
-    Sent { unix_seconds: seconds }
+    When { unix_seconds: seconds }
   } else {
-    Sent { is_unknown: true }
+    When { is_unknown: true }
   }
 }
 

@@ -16,8 +16,8 @@ test "a message isn't its own ancestor" {
 }
 
 test "a date that no calendar has is unknown, and sorts last" {
-  expect sent_at(Int.max_value()).moment() is none
-  expect sent_at(-1) < sent_at(0) and sent_at(2_000_000_000) < sent_at(none)
+  expect when_of(Int.max_value()).moment() is none
+  expect when_of(-1) < when_of(0) and when_of(2_000_000_000) < when_of(none)
 }
 
 expect tidied("\n  indented \r\n\nlast\t\n\n") == "  indented\n\nlast"

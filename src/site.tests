@@ -200,7 +200,7 @@ fn Site.what_is(self, node: Node, drafts: [Draft]) -> Text {
   post = "{draft.id} {draft.time else -1} {draft.body} {draft.sender == :bo}"
   if draft.id != :absent { return post }
 
-  named = "{post} {found.message.as_written}"
+  named = "{post} {found.message.ancestry_if_no_id}"
   if draft.time is not none { return named }
   "{named} {draft.is_reply} {draft.sender} {draft.arrival else -1}"
 }
