@@ -57,27 +57,14 @@ table words_needed(titles: Subjects, when: Timing) -> Int {
 
 // Returns why this isn't enough for a guess, or none if it is.
 pub fn Evidence.doubt(self) -> Doubt? {
-  // No subject and no date is ever enough without a real quote, in a message that reads as a reply.
-  claim if result is none {
-    @looks_like_reply and @matched_words >= 6 and @timing != :before
-  }
-
-  // The table in README.md.
+  // The table in README.md. By it, no subject and no date is ever enough without a real quote, in a
+  // message that reads as a reply.
   claim (result is none)
     == (@looks_like_reply and 3 * @matched_words >= @quoted_words and match @timing {
       :soon_after => @matched_words >= if @subjects is :same { 6 } else { 20 }
       :unknown => @matched_words >= if @subjects is :same { 20 } else { 40 }
       :before | :long_after => false
     })
-
-  // A prompt reply that keeps a long subject, and quotes a sentence of one post, is always
-  // accepted.
-  claim if @looks_like_reply
-      and @subjects is :same
-      and @timing == :soon_after
-      and 6 <= @quoted_words <= @matched_words {
-    result is none
-  }
 
   if not @looks_like_reply { return :not_a_reply }
   if @timing is :before { return :sent_before }
