@@ -1,10 +1,9 @@
-import ./helpers { arriving, entries_of, mail, name_of }
-import ./mailboxes { Caps, Mail }
-import ./mend
+import ./helpers { arriving, mail, name_of, threads_of }
+import ./mailboxes { Mail }
 
 // Lists each year's threads, as the first row's ID and the number of messages.
 fn filed(mails: [Mail]) -> List<Text> {
-  mended = mend.mend(entries_of(mails), Caps {}).threads
+  mended = threads_of(mails)
   years(threads(mended.forest, mended.rows)).map(year => {
     listed =
       year.threads.map(each => "{name_of(mended.forest, each.rows[0].node)}:{each.message_count}")

@@ -1,7 +1,10 @@
-// Builds small archives for the other modules' tests.
+// Builds small archives for the other modules' tests, and takes them as far as each test needs.
 import ./archive { Archive }
 import ./forest { Forest }
 import ./mailboxes { Caps, Entry, Mail, Place }
+import ./mend { Mended, Threads }
+import ./report_file
+import ./threads_file
 
 // `id` and `references` are bare words, as in "a" and "a b". `day` counts from 1970.
 pub fn mail(
@@ -37,6 +40,26 @@ pub fn entries_of(mails: [Mail]) -> List<Entry> {
 pub fn archive_of(mails: [Mail]) -> Archive { Archive.gather(entries_of(mails), Caps {}) }
 
 pub fn forest_of(mails: [Mail]) -> Forest { Forest.new(archive_of(mails).messages) }
+
+pub fn mended_of(mails: [Mail], caps: Caps = Caps {}) -> Mended {
+  mend.mend(entries_of(mails), caps)
+}
+
+pub fn threads_of(mails: [Mail], caps: Caps = Caps {}) -> Threads { mended_of(mails, caps).threads }
+
+pub fn threads_text(mails: [Mail], caps: Caps = Caps {}) -> Text {
+  text_written(add => threads_file.write(threads_of(mails, caps), add))
+}
+
+pub fn report_text(mended: Mended, caps: Caps) -> Text {
+  text_written(add => report_file.write(mended, caps, add))
+}
+
+fn text_written(write: fn(fn([u8]))) -> Text {
+  var bytes = List<u8>()
+  write(piece => bytes.extend(piece))
+  bytes.into_text() else panic("the file is UTF-8")
+}
 
 // Lists each link as "child>parent", by ID, with a ? after a gap's.
 pub fn links_of(forest: Forest) -> Text {

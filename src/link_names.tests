@@ -1,10 +1,7 @@
-import ./helpers { arriving, entries_of, mail }
-import ./mailboxes { Attachment, Caps, Mail }
-import ./mend
+import ./helpers { arriving, mail, threads_of }
+import ./mailboxes { Attachment, Mail }
 
-fn names_of(mails: [Mail]) -> List<Text> {
-  names(mend.mend(entries_of(mails), Caps {}).threads.forest)
-}
+fn names_of(mails: [Mail]) -> List<Text> { names(threads_of(mails).forest) }
 
 // These digests were worked out apart from the program. If one changes, published links break.
 test "names are the same in every release" {

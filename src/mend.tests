@@ -2,10 +2,8 @@
 // duplicates, shared IDs, ties and loops are common.
 import random
 import ./forest { Link }
-import ./helpers { arriving, entries_of, links_of, mail }
+import ./helpers { arriving, links_of, mail, mended_of, report_text, threads_of, threads_text }
 import ./mailboxes { Mail }
-import ./report_file
-import ./threads_file
 import ./wording { label }
 
 table Id | word: Str {
@@ -39,14 +37,8 @@ fn Draft.titled(self, title: Str) -> Mail {
 
 fn mails_of(drafts: [Draft]) -> List<Mail> { drafts.map(draft => draft.titled("Help with bees")) }
 
-fn threads_text(mails: [Mail]) -> Text {
-  var bytes = List<u8>()
-  threads_file.write(mend(entries_of(mails), caps).threads, piece => bytes.extend(piece))
-  bytes.into_text() else panic("the file is UTF-8")
-}
-
 test "every message is shown once, or listed as a duplicate or a skip" (drafts: List<Draft>) {
-  mended = mend(entries_of(mails_of(drafts + drafts.first_items(2))), caps)
+  mended = mended_of(mails_of(drafts + drafts.first_items(2)), caps)
   shown = mended.threads.rows.filter_map(row => mended.threads.forest.messages.get(row.node)?.place)
   places =
     shown + mended.duplicates.map(each => each.place) + mended.skipped.map(each => each.place)
@@ -56,7 +48,7 @@ test "every message is shown once, or listed as a duplicate or a skip" (drafts: 
 
 test "a merged copy says what its original says" (drafts: List<Draft>) {
   mails = mails_of(drafts + drafts)
-  mended = mend(entries_of(mails), caps)
+  mended = mended_of(mails, caps)
   for duplicate in mended.duplicates {
     merged = mails[duplicate.place.position - 1]
     kept = mails[mended.threads.forest.messages[duplicate.original].place.position - 1]
@@ -68,7 +60,7 @@ test "a merged copy says what its original says" (drafts: List<Draft>) {
 test "any order of reading gives the same threads" (drafts: List<Draft>, seed: u32) {
   var shuffled = mails_of(drafts), rng = random.new(seed)
   rng.shuffle(edit shuffled)
-  expect threads_text(shuffled) == threads_text(mails_of(drafts))
+  expect threads_text(shuffled, caps) == threads_text(mails_of(drafts), caps)
 }
 
 // Gives each draft a copy that has only its envelope changed.
@@ -81,8 +73,8 @@ test "a message has its Date, or else its copies' earliest envelope, and takes i
   arrival: Day?,
 ) {
   drafts = with_copies(drawn, arrival)
-  mended = mend(entries_of(mails_of(drafts)), caps)
-  text = threads_text(mails_of(drafts))
+  mended = mended_of(mails_of(drafts), caps)
+  text = threads_text(mails_of(drafts), caps)
   var days = List<Int>()
   for node, found in mended.threads.forest.messages {
     places = [found.place]
@@ -127,23 +119,23 @@ test "moving Dates to the envelopes changes only how they're marked" (drawn: Lis
     Mail { ..dated[at], unix_seconds: none, envelope_seconds: dated[at].unix_seconds }
   })
 
-  expect threads_text(moved).replace(" (on arrival)", "") == threads_text(dated)
+  expect threads_text(moved, caps).replace(" (on arrival)", "") == threads_text(dated, caps)
 }
 
 test "each row is indented under its parent" (drafts: List<Draft>) {
-  threads = mend(entries_of(mails_of(drafts)), caps).threads
+  threads = threads_of(mails_of(drafts), caps)
   for at, row in threads.rows {
     above = threads.rows[..at].last_where(each => each.depth < row.depth)
     expect above?.node == threads.forest.parent(row.node)
   }
 
-  _ = threads_text(mails_of(drafts))
+  _ = threads_text(mails_of(drafts), caps)
 }
 
 test "a message's own header is followed, unless its link was cut from a loop" (
   drafts: List<Draft>,
 ) {
-  threads = mend(entries_of(mails_of(drafts)), caps).threads
+  threads = threads_of(mails_of(drafts), caps)
   forest = threads.forest
   for node, found in forest.messages {
     draft = drafts[found.place.position - 1]
@@ -162,7 +154,7 @@ test "a message's own header is followed, unless its link was cut from a loop" (
 
 test "with no reply headers, a message is only joined to one that it quotes" (drafts: List<Draft>) {
   bare = drafts.map(draft => Draft { ..draft, references: [:absent; 3] })
-  forest = mend(entries_of(mails_of(bare)), caps).threads.forest
+  forest = threads_of(mails_of(bare), caps).forest
   for node, found in forest.messages {
     link = forest.links[node] else continue
     expect link.basis is :guessed(_)
@@ -170,17 +162,11 @@ test "with no reply headers, a message is only joined to one that it quotes" (dr
   }
 }
 
-fn report_lines(mended: Mended) -> List<Text> {
-  var bytes = List<u8>()
-  report_file.write(mended, caps, piece => bytes.extend(piece))
-  text = bytes.into_text() else panic("the file is UTF-8")
-  text.lines().map(line => "{line}")
-}
-
 test "the report names each message once, and explains each guess" (drafts: List<Draft>) {
   mails = mails_of(drafts + drafts.first_items(2))
-  mended = mend(entries_of(mails), caps)
-  report = report_lines(mended)
+  mended = mended_of(mails, caps)
+  text = report_text(mended, caps)
+  report = text.lines()
   for position in 1..=mails.size {
     place = "list.mbox, message {position}"
     expect report.count(
@@ -197,9 +183,9 @@ test "the report names each message once, and explains each guess" (drafts: List
 }
 
 test "the threads show each row with its text, and mark just the guesses" (drafts: List<Draft>) {
-  threads = mend(entries_of(mails_of(drafts)), caps).threads
+  threads = threads_of(mails_of(drafts), caps)
   forest = threads.forest
-  text = threads_text(mails_of(drafts))
+  text = threads_text(mails_of(drafts), caps)
   blocks =
     text.split_text("\n\n").filter(block => not block.is_empty() and not block.starts_with("="))
   expect blocks.size == threads.rows.size
@@ -222,12 +208,12 @@ test "a loop loses a guess before a link that a header records" {
     mail("a", 1, "b", text: Body.swarm.text),
     mail("b", 2, "", "Re: Help with bees", Body.quoting_swarm.text),
   ]
-  threads = mend(entries_of(mails), caps).threads
+  threads = threads_of(mails, caps)
   expect links_of(threads.forest) == "a>b"
   expect threads.cuts is [cut] and cut.link.basis is :guessed(_)
 }
 
-fn threaded(mails: [Mail]) -> Forest { mend(entries_of(mails), caps).threads.forest }
+fn threaded(mails: [Mail]) -> Forest { threads_of(mails, caps).forest }
 
 // A title can change the order of messages that have one date and ID, and so their nodes.
 fn links_by_position(forest: Forest) -> List<(Int, Int)> {
@@ -360,7 +346,7 @@ test "senders' addresses among the IDs change nothing in the threads" (
     in_reply_to: with_addresses(posts[at].1),
   })
 
-  expect threads_text(addressed) == threads_text(plain)
+  expect threads_text(addressed, caps) == threads_text(plain, caps)
 }
 
 test "a reply to a sender's address may still be guessed, however the sender is spelled" {
@@ -393,7 +379,7 @@ test "an address doesn't decide which copy is shown, or make two posts one" {
 
 test "no version of a post starts a thread if another names a parent" (drafts: List<Draft>) {
   stripped = drafts.map(draft => Draft { ..draft, references: [:absent; 3], body: :honey })
-  threads = mend(entries_of(mails_of(drafts + stripped)), caps).threads
+  threads = threads_of(mails_of(drafts + stripped), caps)
   for row in threads.rows {
     root = threads.forest.messages.get(row.node)?.message else continue
     if row.depth > 0 or threads.cuts.any(cut => cut.members[0] == row.node) { continue }

@@ -1,9 +1,6 @@
 import html
-import ./helpers { arriving, entries_of, mail }
-import ./mailboxes { Attachment, Caps, Mail }
-import ./mend
-
-fn threads_of(mails: [Mail]) -> mend.Threads { mend.mend(entries_of(mails), Caps {}).threads }
+import ./helpers { arriving, mail, threads_of }
+import ./mailboxes { Attachment, Mail }
 
 // The page of the first thread.
 fn page_of(mails: [Mail]) -> Text {

@@ -1,12 +1,10 @@
-import ./helpers { arriving, entries_of, mail }
+import ./helpers { arriving, mail, mended_of, report_text }
 import ./mailboxes { Entry, Mail, Skip }
 import ./mend
 
 fn written(mails: [Mail]) -> Text {
   caps = Caps { text: 100 }
-  var bytes = List<u8>()
-  write(mend.mend(entries_of(mails), caps), caps, piece => bytes.extend(piece))
-  bytes.into_text() else panic("the file is UTF-8")
+  report_text(mended_of(mails, caps), caps)
 }
 
 test "skips, duplicates and the gaps that they leave are explained" {
@@ -69,10 +67,9 @@ test "whatever Python skips is listed with its reason, however many there are" {
     finding: :skipped(Skip { reason }),
   })
 
-  var bytes = List<u8>()
-  write(mend.mend(entries, Caps {}), Caps {}, piece => bytes.extend(piece))
+  report = report_text(mend.mend(entries, Caps {}), Caps {})
   listed = entries.map(entry => "  {entry.place.file}: {why}\n").join("")
-  expect bytes.contains("\nSkipped (1,200)\n{listed}\n")
+  expect report.contains("\nSkipped (1,200)\n{listed}\n")
 }
 
 test "a guess from References that stop short is explained" {

@@ -2,11 +2,9 @@
 // duplicates, shared IDs, gaps, guesses and loops are common.
 import html
 import random
-import ./helpers { arriving, entries_of, mail }
-import ./mailboxes { Caps, Mail }
-import ./mend
+import ./helpers { arriving, mail, threads_of, threads_text }
+import ./mailboxes { Mail }
 import ./pages
-import ./threads_file
 
 table Id | word: Str {
   absent | ""
@@ -44,8 +42,8 @@ data Draft {
 // These days are in two years.
 fn day(time: Step?) -> Int? { time.map(step => 330 + step * 40) }
 
-fn threads_of(drafts: [Draft]) -> Threads {
-  mails = drafts.map(draft => {
+fn mails_of(drafts: [Draft]) -> List<Mail> {
+  drafts.map(draft => {
     references = draft.references.map(id => id.word).join(" ")
     subject = if draft.is_reply { "Re: Mail for di@secret.org" } else { "Mail for di@secret.org" }
     sent = mail(
@@ -58,12 +56,10 @@ fn threads_of(drafts: [Draft]) -> Threads {
     )
     arriving(day(draft.arrival), sent)
   })
-
-  mend.mend(entries_of(mails), Caps {}).threads
 }
 
 fn files_of(drafts: [Draft]) -> Map<Text, Text> {
-  threads = threads_of(drafts)
+  threads = threads_of(mails_of(drafts))
   site = Site(threads)
   files = Map.of(site.pages(), page => (site.file_name(page), pages.render(site, page).into_text()))
   expect files.size == site.pages().size
@@ -84,9 +80,7 @@ fn words_of(source: Str) -> Text {
 test "each row of threads.txt is on one page, with its link and its guess marked" (
   drafts: List<Draft>,
 ) {
-  var bytes = List<u8>()
-  threads_file.write(threads_of(drafts), piece => bytes.extend(piece))
-  text = bytes.into_text() else panic("the file is UTF-8")
+  text = threads_text(mails_of(drafts))
   expected = text.split_text("=".repeat(78)).list()[1..].map(thread => skeleton(thread))
   shown = files_of(drafts).filter_map((name, source) => {
     if name.starts_with("thread-") { skeleton(words_of(source)) } else { none }
@@ -175,7 +169,7 @@ fn from_header(mailboxes: [Mailbox; 3]) -> Text {
 test "no address in From is anywhere in the site, in any spelling" (mailboxes: [Mailbox; 3]) {
   text = Spelling.all.map(spelling => people.join(" or ").replace("@", spelling.sign)).join("\n")
   post = mail("a", 1, text: "{text}\nLook at open.org", sender: from_header(mailboxes))
-  threads = mend.mend(entries_of([post]), Caps {}).threads
+  threads = threads_of([post])
   site = Site(threads)
   source = site.pages().map(page => pages.render(site, page).into_text()).join("")
   expect not source.lower_ascii().contains("secret") and source.contains("Look at open.org")
@@ -184,7 +178,7 @@ test "no address in From is anywhere in the site, in any spelling" (mailboxes: [
 test "no address in From joins the replies that name it" (mailboxes: [Mailbox; 3]) {
   replies = people.map(address => mail("", 2, address))
   post = mail("a", 1, sender: from_header(mailboxes))
-  expect mend.mend(entries_of([post] + replies), Caps {}).threads.forest.gaps.is_empty()
+  expect threads_of([post] + replies).forest.gaps.is_empty()
 }
 
 test "any order of reading gives the same site" (drafts: List<Draft>, seed: u32) {
@@ -206,8 +200,8 @@ fn Site.what_is(self, node: Node, drafts: [Draft]) -> Text {
 }
 
 // Gives the links to each message, by what it is and what its thread starts with.
-fn links_of(drafts: [Draft]) -> Map<(Text, Text), Set<Text>> {
-  threads = threads_of(drafts)
+fn lasting_links(drafts: [Draft]) -> Map<(Text, Text), Set<Text>> {
+  threads = threads_of(mails_of(drafts))
   site = Site(threads)
   var links = Map<(Text, Text), Set<Text>>()
   for thread in site.threads {
@@ -227,8 +221,8 @@ test "a link lasts when more mail turns up" (
   arrival: Step?,
 ) {
   redated = each([], drafts.map(draft => Draft { ..draft, arrival }))
-  later = links_of(more + redated + drafts)
-  for key, links in links_of(drafts) {
+  later = lasting_links(more + redated + drafts)
+  for key, links in lasting_links(drafts) {
     if later.get(key) is some(kept) { expect kept.has_all(links) }
   }
 }

@@ -1,4 +1,4 @@
-"""Writes mail to a folder and runs the built program on it, for large.py and hostile.py."""
+"""What the scripts here share: a message as an mbox stores it, and a run of the built program."""
 import os
 import pathlib
 import subprocess

@@ -1,6 +1,7 @@
 #!/usr/bin/env python3
 """Runs the built program with --site, and reads the pages back with Python's own HTML parser. They
-have to say what threads.txt says, once a pattern written from the ticket has hidden its addresses.
+have to say what threads.txt says, once a pattern of this script's own has hidden its addresses, by
+rule 9 in NOTES.md.
 
 An argument sets the number of messages in the large archives.
 """
@@ -17,6 +18,7 @@ import time
 
 sys.dont_write_bytecode = True
 from drawn_mail import draw_file, draw_mail
+from mending import mail
 
 COUNT = int(sys.argv[1]) if len(sys.argv) > 1 else 5_000
 RUN = r"(?:[^\W_]|-)"
@@ -138,10 +140,6 @@ def check(name, files, senders=()):
     assert (site / "index.html").stat().st_mode == os.stat("out/threads.txt").st_mode
 
 
-def mail(headers, text):
-    return f"From a@example.org Mon Mar  1 10:00:00 2004\n{headers}\n\n{text}\n".encode()
-
-
 def drawn():
     rng, files = random.Random(1), {}
     waiting = [draw_mail(rng, number) for number in range(500)]
@@ -161,7 +159,7 @@ def long_archive():
         if rng.random() < 0.7:
             headers += f"\nIn-Reply-To: <{number - rng.randint(1, 50)}@x.org>"
         mails.append(mail(headers, "".join(rng.choices(scraps, k=150))))
-    check("long", {"list": b"".join(mails)}, {f"u{number}@x.org" for number in range(99)})
+    check("long", {"list": "".join(mails).encode()}, {f"u{number}@x.org" for number in range(99)})
 
 
 def extremes():
@@ -172,12 +170,12 @@ def extremes():
     texts = [scrap * (((1 << 20) - 1) // len(scrap)) for scrap in scraps]
     texts += ["@" + "1." * 500_000, "u." * 500_000 + "u at x.org"]
     files = {
-        "chain": b"".join(chain),
+        "chain": "".join(chain),
         "alike": mail("Subject: Help\nReferences: <lost>", "Anyone?") * COUNT,
-        "texts": b"".join(mail("From: u@x.org", text) for text in texts),
+        "texts": "".join(mail("From: u@x.org", text) for text in texts),
         "sender": mail("From: " + "u." * 32_000 + "u@x.org\nSubject: " + "@a.b" * 16_384, ""),
     }
-    check("extremes", files, {"u@x.org"})
+    check("extremes", {name: text.encode() for name, text in files.items()}, {"u@x.org"})
 
 
 drawn()
