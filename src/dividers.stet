@@ -34,14 +34,26 @@ fn has_below(lines: [Line], at: Size, name: Str) -> Bool {
 // Counts a divider's headers at the top of these lines, with any blank lines around them. They may
 // fill several paragraphs, and they end in the first that has any text.
 fn heading_size(lines: [Line], marks: Size) -> Size {
-  var start: Size = 0
-  loop {
-    var end = start
-    while is_same_copy(lines, end, marks) and not lines[end].is_blank() { end += 1 }
-    headers_end = start + header_count(lines[start..end])
-    if headers_end < end or not is_same_copy(lines, end, marks) { return headers_end }
-    start = end + 1
+  var at: Size = 0
+  while is_same_copy(lines, at, marks) {
+    if lines[at].is_blank() {
+      at += 1
+      continue
+    }
+
+    if not lines[at].is_usual_header() and not lines[at].could_be_header() { break }
+    end = paragraph_end(lines, at, marks)
+    at += header_count(lines[at..end])
+    if at < end { break }
   }
+
+  at
+}
+
+fn paragraph_end(lines: [Line], start: Size, marks: Size) -> Size {
+  var end = start + 1
+  while is_same_copy(lines, end, marks) and not lines[end].is_blank() { end += 1 }
+  end
 }
 
 // Other marks, a second "From:" or another divider show that a line is from some other copy.

@@ -22,14 +22,15 @@ pub fn main_address(from: Str) -> Text {
 // Returns what a mailer might have put in <brackets> for this sender, without case. That may be a
 // main address with no "@", such as "root". Pipermail's "ann at x" loses its spaces there.
 pub fn bracketed_forms(from: Str) -> List<Text> {
-  main = main_address(from)
-  var addresses = scan(from).map(address => "{address.name}@{address.host}")
+  main = unicode.fold_full(main_address(from))
+  var forms = scan(from).map(address => unicode.fold_full("{address.name}@{address.host}"))
   for word in main.words() {  // as in "(Ann) ann@x"
-    if word.has('@') { addresses.push(word) }
+    if word.has('@') { forms.push(word) }
   }
 
-  forms = [main] + addresses + addresses.map(address => address.replace("@", "at"))
-  forms.map(form => unicode.fold_full(form))
+  forms.append(forms.map(address => address.replace("@", "at")))
+  forms.push(main)
+  forms
 }
 
 const separators = ascii_set(" ,;:()<>[]")
