@@ -126,7 +126,7 @@ These add to what README.md says.
 - Quotes within quotes are never evidence for a guess. Nor are signatures, list footers and forwards,
   in these layouts alone:
   - A signature or a footer is below a line that's just "--" or "-- ", or that begins with eight
-    underscores. Either may be marked ">".
+    underscores. Either may be marked ">". The writer's own ends at their next divider.
   - A forward is an attached message, or is below a line that begins with "--" and has "forwarded
     message" in it, in any case.
 - A divider stands above a mailer's copy of an earlier post. There are three kinds:
